@@ -1,0 +1,36 @@
+fn runs_of(moments: Moments) -> List<(Int, Int)> {
+  var runs = List<(Int, Int)>()
+  each_run(moments, (start, end) => runs.push((start, end)))
+  runs
+}
+
+test "a range is cut to the word" {
+  expect between(1, 4) == 0b1110
+  expect between(-100, 2) == 0b11
+  expect between(63, 1000) == 1 << 63
+  expect between(0, 64) == all
+  expect between(4, 4) == 0 and between(5, 2) == 0 and between(64, 70) == 0
+}
+
+test "a seed spreads until a closed moment" {
+  expect spread(0b0000_0010, 0b1110_1111) == 0b0000_1110
+  expect spread(0b0001_0000, 0b1110_1111) == 0
+  expect spread(1, all) == all
+}
+
+test "runs may touch either end of the word" {
+  expect runs_of(0).is_empty()
+  expect runs_of(all) == [(0, 64)]
+  expect runs_of(0x8000_0000_0000_000d) == [(0, 1), (2, 4), (63, 64)]
+}
+
+test "the runs are apart, and together make up the word" (moments: Moments) {
+  var rebuilt: Moments = 0, last_end = -1
+  for (start, end) in runs_of(moments) {
+    expect last_end < start < end <= width
+    rebuilt |= between(start, end)
+    last_end = end
+  }
+
+  expect rebuilt == moments
+}
