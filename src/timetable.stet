@@ -1,0 +1,88 @@
+// The trains that run, and the track that they reserve.
+//
+// A train reserves each section from when it enters until the gap has passed after it leaves. So
+// two trains are a gap apart exactly when their reservations don't overlap. Each reserved second
+// then has one owner, which is why canceling a train can just clear its bits.
+import ./clock { Seconds, Time }
+import ./layout { SectionId }
+import ./occupancy { Occupancy, Span }
+
+pub data Stay { section: SectionId, enters: Time, leaves: Time } where enters < leaves
+
+// The sections that a train passes through, in order.
+pub type Stays = List<Stay>
+
+pub type TrainError = duplicate(Text) | unknown(Text)
+
+TrainError is Shown {
+  fn text(self) -> Text {
+    match self {
+      :duplicate(name) => "there's already a train named {name}"
+      :unknown(name) => "there's no train named {name}"
+    }
+  }
+}
+
+// The stay that was wanted comes within the gap of one that another train holds.
+pub data Clash { wanted: Stay, holder: Text, held: Stay }
+
+pub type Timetable {
+  pub readonly gap: Seconds,
+  pub readonly trains: Map<Text, Stays>,
+  pub readonly occupancy: Occupancy,
+}
+  // No train ever moves. It can only be canceled.
+  claim every method {
+    every name, stays in old @trains { not @trains.has(name) or @trains.get(name) == stays }
+  }
+
+pub fn Timetable.new(gap: Seconds) -> Timetable {
+  Timetable { gap, trains: Map(), occupancy: Occupancy.new() }
+}
+
+// Every train, booked or extra, gets its track here.
+pub fn Timetable.add(edit self, name: Str, take stays: Stays) {
+  claim if fails { identical(self, old self) }
+  claim if succeeds { @trains.get(name) == old stays }
+  claim every other: Text {
+    other == name or @trains.get(other) == (old @trains).get(other)
+  }
+
+  if @trains.has(name) { fail TrainError.duplicate(name) }
+
+  // All are checked before any is reserved, since a train needs no gap behind itself.
+  for stay in stays {
+    if not @occupancy.is_free(stay.section, stay.reservation(@gap)) { fail @clash_with(stay) }
+  }
+
+  for stay in stays { @occupancy.reserve(stay.section, stay.reservation(@gap)) }
+  @trains[name] = stays
+}
+
+pub fn Timetable.cancel(edit self, name: Str) {
+  claim fails == not (old @trains).has(name)
+  claim not @trains.has(name)
+  claim every other: Text {
+    other == name or @trains.get(other) == (old @trains).get(other)
+  }
+
+  stays = @trains.swap_remove(name) else fail TrainError.unknown(name)
+  for stay in stays { @occupancy.release(stay.section, stay.reservation(@gap)) }
+}
+
+// The table doesn't say who reserved a second, so this looks through every train.
+fn Timetable.clash_with(self, wanted: Stay) -> Clash {
+  needed = wanted.reservation(@gap)
+  for holder, stays in @trains {
+    for held in stays {
+      taken = held.reservation(@gap)
+      if held.section == wanted.section and taken.start < needed.end and needed.start < taken.end {
+        return Clash { wanted, holder, held }
+      }
+    }
+  }
+
+  panic("every reserved second belongs to a train")
+}
+
+fn Stay.reservation(self, gap: Seconds) -> Span { Span { start: @enters, end: Int(@leaves) + gap } }
