@@ -1,0 +1,92 @@
+// Reads one line of input. README.md describes the format.
+import ./clock { Seconds, Time }
+import ./layout { Heading }
+
+// A booked train stands in a section for `dwell` seconds beyond its running time.
+pub data Call { section: Str, dwell: u32 }
+
+pub type Statement =
+  | blank
+  | gap(Seconds)
+  | section(name: Str, running_time: Seconds, may_wait: Bool)
+  | one_way(Heading, sections: List<Str>)
+  | both_ways(sections: List<Str>)
+  | book(train: Str, start: Time, calls: List<Call>)
+  | cancel(train: Str)
+
+pub type SyntaxError =
+  | not_utf8
+  | unknown_keyword(Text)
+  | bad_shape(Keyword)
+  | bad_name(Text)
+  | bad_seconds(Text)
+  | bad_dwell(Text)
+  | bad_time(Text)
+
+SyntaxError is Shown {
+  fn text(self) -> Text {
+    match self {
+      :not_utf8 => "the line isn't UTF-8"
+      :unknown_keyword(word) =>
+        "{word} isn't one of {Keyword.all.map(each => each.name).join(", ")}"
+      :bad_shape(keyword) => "expected {keyword.name} {keyword.operands}"
+      :bad_name(word) => "{word} can't be a name, as it has a + or a control character"
+      :bad_seconds(word) => "{word} isn't a number of seconds from 1 to {u32.max_value()}"
+      :bad_dwell(word) => "{word} needs a number of seconds up to {u32.max_value()} after its +"
+      :bad_time(word) =>
+        "{word} isn't a time as HH:MM or HH:MM:SS, up to {clock.format(clock.last_time)}"
+    }
+  }
+}
+
+pub table Keyword | operands: Str {
+  gap             | "SECONDS"
+  section         | "NAME SECONDS [wait]"
+  up              | "SECTION SECTION..."
+  down            | "SECTION SECTION..."
+  both            | "SECTION SECTION..."
+  book            | "TRAIN TIME SECTION[+SECONDS]..."
+  cancel          | "TRAIN"
+}
+
+pub fn parse(line: [u8]) -> Statement {
+  text = line.cut('#').0.utf8() else fail SyntaxError.not_utf8
+  words = text.words().list()
+  first = words.first() else return :blank
+  keyword = Keyword.from_name(first) else fail SyntaxError.unknown_keyword(first)
+  match (keyword, words[1..]) {
+    (:gap, [seconds]) => :gap(parse_seconds(seconds))
+    (:section, [name, seconds]) => :section(new_name(name), parse_seconds(seconds), false)
+    (:section, [name, seconds, "wait"]) => :section(new_name(name), parse_seconds(seconds), true)
+    (:up, [_, _, ..]) => :one_way(:up, copy words[1..])
+    (:down, [_, _, ..]) => :one_way(:down, copy words[1..])
+    (:both, [_, _, ..]) => :both_ways(copy words[1..])
+    (:book, [train, start, _, ..]) =>
+      :book(new_name(train), parse_time(start), words[3..].map(parse_call))
+    (:cancel, [train]) => :cancel(train)
+    else => fail SyntaxError.bad_shape(keyword)
+  }
+}
+
+fn new_name(word: Str) -> Str {
+  for char in word.chars {
+    if char == '+' or char.is_unsafe_to_print() { fail SyntaxError.bad_name(word) }
+  }
+
+  word
+}
+
+fn parse_call(word: Str) -> Call {
+  (section, suffix) = word.cut('+')
+  digits = suffix else return Call { section, dwell: 0 }
+  Call { section, dwell: parse_u32(digits) else fail SyntaxError.bad_dwell(word) }
+}
+
+fn parse_seconds(word: Str) -> Seconds {
+  number = parse_u32(word) else fail SyntaxError.bad_seconds(word)
+  Seconds.of(number) else fail SyntaxError.bad_seconds(word)
+}
+
+fn parse_u32(digits: Str) -> u32? { u32.of(try digits.parse_digits(10)) }
+
+fn parse_time(word: Str) -> Time { clock.parse(word) else fail SyntaxError.bad_time(word) }

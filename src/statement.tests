@@ -1,0 +1,27 @@
+test "comments and extra spaces are ignored" {
+  expect parse(each("", " \t", "# gap 1")) == :blank
+  expect parse("  gap\t90 # signals") == :gap(90)
+}
+
+test "each kind of line is read" {
+  expect parse("section दादर 40 wait") == :section("दादर", 40, true)
+  expect parse("section a 40") == :section("a", 40, false)
+  expect parse("up a b c") == :one_way(:up, ["a", "b", "c"])
+  expect parse("down a b") == :one_way(:down, ["a", "b"])
+  expect parse("both a b") == :both_ways(["a", "b"])
+  expect parse("book 91 0:01 a b+20")
+    == :book("91", 60, [Call { section: "a", dwell: 0 }, Call { section: "b", dwell: 20 }])
+  expect parse("cancel 91") == :cancel("91")
+}
+
+test "a malformed line is refused" {
+  expect parse([0xff]) fails :not_utf8
+  expect parse("stop a") fails :unknown_keyword("stop")
+  expect parse(
+    each("gap", "gap 1 2", "section a 1 halt", "up a", "book t 1:00", "cancel")
+  ) fails :bad_shape(_)
+  expect parse(each("section a+b 1", "book \u{1b} 1:00 a")) fails :bad_name(_)
+  expect parse(each("gap 0", "gap -1", "gap 4294967296", "section a 0")) fails :bad_seconds(_)
+  expect parse(each("book t 1:00 a+", "book t 1:00 a+4294967296")) fails :bad_dwell(_)
+  expect parse("book t 100 a") fails :bad_time("100")
+}
