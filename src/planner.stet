@@ -1,0 +1,95 @@
+// Carries out the input's lines, one at a time.
+import ./clock { Seconds, Time }
+import ./layout { Heading, Layout, SectionId }
+import ./statement { Call }
+import ./timetable { Clash, Stay, Stays, Timetable }
+
+pub type PlanError =
+  | no_gap
+  | second_gap
+  | not_linked(from: Text, to: Text)
+  | clock_runs_out
+  | clash(section: Text, Clash)
+
+PlanError is Shown {
+  fn text(self) -> Text {
+    match self {
+      :no_gap => "a gap line has to come before the first train"
+      :second_gap => "the gap has been given already"
+      :not_linked(from, to) => "no track leads from {from} to {to}"
+      :clock_runs_out => "the train would run past {clock.format(clock.last_time)}"
+      :clash(section, Clash { wanted, holder, held }) => "{section} at {times_of(wanted)} is too close to {holder}, which is there at {times_of(held)}"
+    }
+  }
+}
+
+// There's no timetable until the gap is known.
+pub type Planner { layout: Layout, timetable: Timetable? }
+
+pub fn Planner.new() -> Planner { Planner { layout: Layout.new(), timetable: none } }
+
+// Returns the text to print for the line, if there is any.
+pub fn Planner.run(edit self, line: [u8]) -> Text? {
+  match statement.parse(line) {
+    :blank => {}
+    :gap(gap) => @set_gap(gap)
+    :section(name, running_time, may_wait) => @layout.add_section(name, running_time, may_wait)
+    :one_way(heading, sections) => @lay_track(sections, heading)
+    :both_ways(sections) => {
+      @lay_track(sections, :down)
+      @lay_track(sections.reversed(), :up)
+    }
+    :book(train, start, calls) => @book(train, start, calls)
+    :cancel(train) => return @cancel(train)
+  }
+
+  none
+}
+
+fn Planner.set_gap(edit self, gap: Seconds) {
+  if @timetable is not none { fail PlanError.second_gap }
+  @timetable = Timetable.new(gap)
+}
+
+fn Planner.lay_track(edit self, names: [Str], heading: Heading) {
+  sections = names.map(name => @layout.find(name))
+  for i in 1..sections.size { @layout.add_link(sections[i - 1], sections[i], heading) }
+}
+
+fn Planner.book(edit self, train: Str, start: Time, calls: [Call]) {
+  edit trains = @timetable else fail PlanError.no_gap
+  trains.add(train, booked_stays(@layout, start, calls)) catch Clash(clash) {
+    fail PlanError.clash(@layout.sections[clash.wanted.section].name, clash)
+  }
+}
+
+fn Planner.cancel(edit self, train: Str) -> Text {
+  edit trains = @timetable else fail PlanError.no_gap
+  trains.cancel(train)
+  "{train}: canceled"
+}
+
+// A booked train has to follow the track, but it may stand or turn back anywhere.
+fn booked_stays(track: Layout, start: Time, calls: [Call]) -> Stays {
+  var stays = Stays(), enters = start
+  stays.reserve(calls.size)
+  for call in calls {
+    section = track.find(call.section)
+    if stays.last() is some(last) and not is_linked(track, last.section, section) {
+      fail PlanError.not_linked(track.sections[last.section].name, call.section)
+    }
+
+    leaves = Time.of(Int(enters) + track.sections[section].running_time + call.dwell)
+      else fail PlanError.clock_runs_out
+    stays.push(Stay { section, enters, leaves })
+    enters = leaves
+  }
+
+  stays
+}
+
+fn is_linked(track: Layout, from: SectionId, to: SectionId) -> Bool {
+  track.has_link(from, to, :down) or track.has_link(from, to, :up)
+}
+
+fn times_of(stay: Stay) -> Text { "{clock.format(stay.enters)}-{clock.format(stay.leaves)}" }
