@@ -1,0 +1,148 @@
+import random
+import ./layout { Heading }
+import ./timetable { Clash }
+
+// The plain version. It tries each second in turn, and compares the train with the others directly,
+// without the table.
+fn plain_arrival(track: Layout, trains: Timetable, request: Request) -> Int? {
+  others = trains.trains.values().join([])
+  var entries = Set<(u32, Heading, Int)>(), standing = Set<(u32, Int)>(), best: Int? = none
+  for time in Int(request.ready)..=request.deadline {
+    if best is some(arrival) and arrival <= time { break }
+    for heading in Heading.all { entries.add((request.from, heading, time)) }
+    for index, section in track.sections {
+      id = u32(index)
+      headings = Heading.all.filter(heading => entries.has((id, heading, time)))
+      if headings.is_empty() and not standing.has((id, time)) { continue }
+      leaves = time + section.running_time
+      if others.any(
+        other => other.section == id and are_too_close(other, time, leaves, trains.gap)
+      ) {
+        continue
+      }
+
+      if id == request.to and leaves <= request.deadline { best = min(best else leaves, leaves) }
+      if section.may_wait { standing.add((id, time + 1)) }
+      for link in section.exits {
+        if section.may_wait or headings.has(link.heading) {
+          entries.add((link.section, link.heading, leaves))
+        }
+      }
+    }
+  }
+
+  best
+}
+
+fn are_too_close(other: Stay, enters: Int, leaves: Int, gap: Int) -> Bool {
+  enters < other.leaves + gap and other.enters < leaves + gap
+}
+
+// A line from the first section to the last, with random links that make loops and sidings.
+fn random_layout(edit rng: random.Rng, longest: Int) -> Layout {
+  var track = Layout.new()
+  size = rng.between(2, 7)
+  for i in 0..size {
+    track.add_section("{i}", u32(rng.between(1, longest)), rng.chance(0.4))
+  }
+
+  for i in 1..size { track.add_link(u32(i - 1), u32(i), :down) }
+  for _ in 0..rng.below(2 * size) {
+    (from, to) = (u32(rng.below(size)), u32(rng.below(size)))
+    if from != to {
+      track.add_link(from, to, if rng.chance(0.5) { :up } else { :down })
+    }
+  }
+
+  track
+}
+
+fn check_random_world(seed: Int, longest: Int) {
+  var rng = random.new(seed)
+  track = random_layout(edit rng, longest)
+  size = track.sections.size
+  var trains = Timetable.new(u32(rng.between(1, longest)))
+  for i in 0..5 * size {
+    enters = u32(rng.below(15 * longest))
+    stay = Stay {
+      section: u32(rng.below(size)),
+      enters,
+      leaves: enters + u32(rng.between(1, 2 * longest)),
+    }
+
+    trains.add("booked {i}", [stay]) catch Clash(_) {}
+  }
+
+  for i in 0..4 {
+    ready = u32(rng.below(4 * longest))
+    (from, to) = if i < 2 { (0, size - 1) } else { (rng.below(size), rng.below(size)) }
+    request = Request {
+      from: u32(from),
+      to: u32(to),
+      ready,
+      deadline: ready + u32(rng.below(30 * longest)),
+    }
+
+    expected = plain_arrival(track, trains, request)
+    :found(stays) = earliest_path(track, trains, request) else {
+      expect expected is none
+      continue
+    }
+
+    expect expected == Int(stays[stays.size - 1].leaves)
+    for other in trains.trains.values().join([]) {
+      expect not stays.any(own => {
+        own.section == other.section and are_too_close(other, own.enters, own.leaves, trains.gap)
+      })
+    }
+
+    trains.add("extra {i}", stays)
+  }
+}
+
+test "it arrives when the plain version does, where sections take less than a slice" (seed: u32) {
+  check_random_world(seed, longest: 12)
+}
+
+test "it arrives when the plain version does, where sections can take several slices" {
+  for seed in 0..60 { check_random_world(seed, longest: 150) }
+}
+
+// Two routes lead from 0 to 3. The one through 2 is slower by the given time.
+fn two_routes(detour: u32) -> Layout {
+  var track = Layout.new()
+  for i, running_time in [u32(10), 10, 10 + detour, 10] {
+    track.add_section("{i}", running_time, false)
+  }
+
+  for middle in u32(1)..=2 {
+    track.add_link(0, middle, :down)
+    track.add_link(middle, 3, :down)
+  }
+
+  track
+}
+
+test "a detour is timed exactly, even past the end of the calendar" {
+  detour = u32(each(0, 1, 63, 64, 65, 16 * 64 - 1, 16 * 64, 16 * 64 + 1, 5000))
+  var trains = Timetable.new(5)
+  trains.add("works", [Stay { section: 1, enters: 0, leaves: 9000 }])
+  request = Request { from: 0, to: 3, ready: 0, deadline: 30 + detour }
+  expect earliest_path(two_routes(detour), trains, request) == :found([
+    Stay { section: 0, enters: 0, leaves: 10 },
+    Stay { section: 2, enters: 10, leaves: 20 + detour },
+    Stay { section: 3, enters: 20 + detour, leaves: 30 + detour },
+  ])
+
+  expect earliest_path(two_routes(detour), trains, Request { ..request, deadline: 29 + detour })
+    == :too_late
+}
+
+test "it stops at once if there's no route, or at the end of the clock" {
+  (track, trains) = (two_routes(100), Timetable.new(u32.max_value()))
+  request = Request { from: 3, to: 0, ready: 0, deadline: clock.last_time }
+  expect earliest_path(track, trains, request) == :no_route
+  late = Request { ..request, from: 0, to: 3, ready: clock.last_time - 30 }
+  expect earliest_path(track, Timetable.new(60), late) is :found(_)
+  expect earliest_path(track, trains, Request { ..late, ready: late.ready + 1 }) == :too_late
+}
