@@ -6,6 +6,7 @@ import io
 import system
 import ./planner { Planner }
 
+const extra_refused: u8 = 1
 const bad_input: u8 = 2
 
 // Fits extra trains into a timetable. Reads the files in order, or else standard input.
@@ -29,7 +30,7 @@ fn run(options: Options) -> u8 {
   var state = Planner.new()
   if options.files.is_empty() { run_file(edit state, none) }
   for file in options.files { run_file(edit state, file) }
-  0
+  if state.has_refused_extra { extra_refused } else { 0 }
 }
 
 fn main() -> u8 {

@@ -32,6 +32,59 @@ test "a booking that comes too close is refused until the other is canceled" wit
   })
 }
 
+// An extra train has to leave the shed before one train blocks it, and then wait for the other.
+const squeeze = """
+  gap 10
+  section shed 5
+  section a 20 wait
+  section b 60
+  down shed a b
+  book ahead 8:00 b
+  book behind 8:00:20 shed+200
+
+  """
+
+test "an extra train's path and waits are printed" with scenarios {
+  with_tool(() => {
+    expected = """
+      relief: starts 08:00:05, arrives 08:02:10, waits 40 s
+        08:00:05-08:00:10  shed
+        08:00:10-08:01:10  a  waits 40 s
+        08:01:10-08:02:10  b
+
+      """
+    expect run_command("", input: squeeze + "extra relief 8:00 shed b")
+      == CommandResult { stdout: expected }
+  })
+}
+
+test "an extra train holds its track until it's canceled" with scenarios {
+  with_tool(() => {
+    input = "extra x 8:00 b b\nextra y 8:00 b b\ncancel x\nextra z 8:00 b b\n"
+    expected = """
+      x: starts 08:00:00, arrives 08:01:00, no waits
+        08:00:00-08:01:00  b
+      y: starts 08:01:30, arrives 08:02:30, no waits
+        08:01:30-08:02:30  b
+      x: canceled
+      z: starts 08:00:00, arrives 08:01:00, no waits
+        08:00:00-08:01:00  b
+
+      """
+    expect run_on_line(input) == CommandResult { stdout: expected }
+  })
+}
+
+test "a request that can't be met reserves nothing, and the rest go on" with scenarios {
+  with_tool(() => {
+    expect run_on_line("extra x 8:00 c a\nextra x 8:00 a c by 8:01:39\nbook x 8:00 a b c")
+      == CommandResult {
+        exit_code: 1,
+        stdout: "x: no route leads from c to a\nx: no path arrives by 08:01:39\n",
+      }
+  })
+}
+
 test "files are read in order, up to the first mistake" with scenarios {
   with_tool(() => {
     expect run_command("line trains")
@@ -45,6 +98,8 @@ test "each mistake is explained" with scenarios {
   with_tool(() => {
     expect run_command("", input: "section a 1\nbook t 0:00 a")
       == refusal("<stdin>:2: a gap line has to come before the first train")
+    expect run_on_line("book t 8:00 a\nextra t 8:00 c a")
+      == refusal("<stdin>:7: there's already a train named t")
     expect run_on_line("gap 30") == refusal("<stdin>:6: the gap has been given already")
     expect run_on_line("up c x") == refusal("<stdin>:6: there's no section named x")
     expect run_on_line("book t 8:00 b a") == refusal("<stdin>:6: no track leads from b to a")

@@ -1,7 +1,10 @@
 // Carries out the input's lines, one at a time.
 import ./clock { Seconds, Time }
 import ./layout { Heading, Layout, SectionId }
-import ./statement { Call }
+import ./report
+import ./request { Request }
+import ./search
+import ./statement { Call, Extra }
 import ./timetable { Clash, Stay, Stays, Timetable }
 
 pub type PlanError =
@@ -18,13 +21,17 @@ PlanError is Shown {
       :second_gap => "the gap has been given already"
       :not_linked(from, to) => "no track leads from {from} to {to}"
       :clock_runs_out => "the train would run past {clock.format(clock.last_time)}"
-      :clash(section, Clash { wanted, holder, held }) => "{section} at {times_of(wanted)} is too close to {holder}, which is there at {times_of(held)}"
+      :clash(section, Clash { wanted, holder, held }) => "{section} at {report.times_of(wanted)} is too close to {holder}, which is there at {report.times_of(held)}"
     }
   }
 }
 
 // There's no timetable until the gap is known.
-pub type Planner { layout: Layout, timetable: Timetable? }
+pub type Planner {
+  layout: Layout,
+  timetable: Timetable?,
+  pub readonly has_refused_extra: Bool = false,
+}
 
 pub fn Planner.new() -> Planner { Planner { layout: Layout.new(), timetable: none } }
 
@@ -40,6 +47,7 @@ pub fn Planner.run(edit self, line: [u8]) -> Text? {
       @lay_track(sections.reversed(), :up)
     }
     :book(train, start, calls) => @book(train, start, calls)
+    :extra(extra) => return @place(extra)
     :cancel(train) => return @cancel(train)
   }
 
@@ -61,6 +69,30 @@ fn Planner.book(edit self, train: Str, start: Time, calls: [Call]) {
   trains.add(train, booked_stays(@layout, start, calls)) catch Clash(clash) {
     fail PlanError.clash(@layout.sections[clash.wanted.section].name, clash)
   }
+}
+
+fn Planner.place(edit self, extra: Extra) -> Text {
+  edit trains = @timetable else fail PlanError.no_gap
+  trains.check_unused(extra.train)
+  wanted = Request {
+    from: @layout.find(extra.from),
+    to: @layout.find(extra.to),
+    ready: extra.ready,
+    deadline: extra.deadline,
+  }
+
+  refusal = match search.earliest_path(@layout, trains, wanted) {
+    :found(stays) => {
+      text = report.path(@layout, extra.train, stays)
+      trains.add(extra.train, stays) catch Clash(_) { panic("the search only uses free track") }
+      return text
+    }
+    :no_route => "no route leads from {extra.from} to {extra.to}"
+    :too_late => "no path arrives by {clock.format(extra.deadline)}"
+  }
+
+  @has_refused_extra = true
+  "{extra.train}: {refusal}"
 }
 
 fn Planner.cancel(edit self, train: Str) -> Text {
@@ -91,5 +123,3 @@ fn booked_stays(track: Layout, start: Time, calls: [Call]) -> Stays {
 fn is_linked(track: Layout, from: SectionId, to: SectionId) -> Bool {
   track.has_link(from, to, :down) or track.has_link(from, to, :up)
 }
-
-fn times_of(stay: Stay) -> Text { "{clock.format(stay.enters)}-{clock.format(stay.leaves)}" }

@@ -5,6 +5,8 @@ import ./layout { Heading }
 // A booked train stands in a section for `dwell` seconds beyond its running time.
 pub data Call { section: Str, dwell: u32 }
 
+pub data Extra { train: Str, from: Str, to: Str, ready: Time, deadline: Time }
+
 pub type Statement =
   | blank
   | gap(Seconds)
@@ -12,6 +14,7 @@ pub type Statement =
   | one_way(Heading, sections: List<Str>)
   | both_ways(sections: List<Str>)
   | book(train: Str, start: Time, calls: List<Call>)
+  | extra(Extra)
   | cancel(train: Str)
 
 pub type SyntaxError =
@@ -46,6 +49,7 @@ pub table Keyword | operands: Str {
   down            | "SECTION SECTION..."
   both            | "SECTION SECTION..."
   book            | "TRAIN TIME SECTION[+SECONDS]..."
+  extra           | "TRAIN TIME FROM TO [by TIME]"
   cancel          | "TRAIN"
 }
 
@@ -63,6 +67,20 @@ pub fn parse(line: [u8]) -> Statement {
     (:both, [_, _, ..]) => :both_ways(copy words[1..])
     (:book, [train, start, _, ..]) =>
       :book(new_name(train), parse_time(start), words[3..].map(parse_call))
+    (:extra, [train, ready, from, to]) => :extra(Extra {
+      train: new_name(train),
+      from,
+      to,
+      ready: parse_time(ready),
+      deadline: clock.last_time,
+    })
+    (:extra, [train, ready, from, to, "by", deadline]) => :extra(Extra {
+      train: new_name(train),
+      from,
+      to,
+      ready: parse_time(ready),
+      deadline: parse_time(deadline),
+    })
     (:cancel, [train]) => :cancel(train)
     else => fail SyntaxError.bad_shape(keyword)
   }

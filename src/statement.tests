@@ -11,6 +11,9 @@ test "each kind of line is read" {
   expect parse("both a b") == :both_ways(["a", "b"])
   expect parse("book 91 0:01 a b+20")
     == :book("91", 60, [Call { section: "a", dwell: 0 }, Call { section: "b", dwell: 20 }])
+  extra = Extra { train: "r", from: "a", to: "b", ready: 60, deadline: 120 }
+  expect parse("extra r 0:01 a b by 0:02") == :extra(extra)
+  expect parse("extra r 0:01 a b") == :extra(Extra { ..extra, deadline: clock.last_time })
   expect parse("cancel 91") == :cancel("91")
 }
 
@@ -18,7 +21,15 @@ test "a malformed line is refused" {
   expect parse([0xff]) fails :not_utf8
   expect parse("stop a") fails :unknown_keyword("stop")
   expect parse(
-    each("gap", "gap 1 2", "section a 1 halt", "up a", "book t 1:00", "cancel")
+    each(
+      "gap",
+      "gap 1 2",
+      "section a 1 halt",
+      "up a",
+      "book t 1:00",
+      "extra r 1:00 a b by",
+      "cancel",
+    )
   ) fails :bad_shape(_)
   expect parse(each("section a+b 1", "book \u{1b} 1:00 a")) fails :bad_name(_)
   expect parse(each("gap 0", "gap -1", "gap 4294967296", "section a 0")) fails :bad_seconds(_)

@@ -40,6 +40,10 @@ pub fn Timetable.new(gap: Seconds) -> Timetable {
   Timetable { gap, trains: Map(), occupancy: Occupancy.new() }
 }
 
+pub fn Timetable.check_unused(self, name: Str) {
+  if @trains.has(name) { fail TrainError.duplicate(name) }
+}
+
 // Every train, booked or extra, gets its track here.
 pub fn Timetable.add(edit self, name: Str, take stays: Stays) {
   claim if fails { identical(self, old self) }
@@ -48,7 +52,7 @@ pub fn Timetable.add(edit self, name: Str, take stays: Stays) {
     other == name or @trains.get(other) == (old @trains).get(other)
   }
 
-  if @trains.has(name) { fail TrainError.duplicate(name) }
+  @check_unused(name)
 
   // All are checked before any is reserved, since a train needs no gap behind itself.
   for stay in stays {
