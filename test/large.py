@@ -1,0 +1,141 @@
+#!/usr/bin/env python3
+"""Runs $PROGRAM on a busy four-track line, and checks every path that it prints.
+
+Usage: large.py [DAYS]. It leaves its input in large.txt.
+"""
+import bisect
+import os
+import random
+import subprocess
+import sys
+import time
+
+GAP = 60
+STATIONS = 37
+BLOCKS = 4  # The first of each station's sections is its platform.
+HEADWAY = 270
+EXTRAS_A_DAY = 1500
+DAY = 24 * 3600
+TRACKS = [(heading, speed) for heading in ("down", "up") for speed in ("slow", "fast")]
+
+
+def clock(seconds):
+    return f"{seconds // 3600:02}:{seconds // 60 % 60:02}:{seconds % 60:02}"
+
+
+def seconds_of(text):
+    hours, minutes, seconds = map(int, text.split(":"))
+    return hours * 3600 + minutes * 60 + seconds
+
+
+class Railway:
+    def __init__(self, days):
+        self.rng = random.Random(1)
+        self.lines = [f"gap {GAP}"]
+        self.running, self.platforms, self.links, self.tracks = {}, set(), set(), {}
+        self.booked = {}
+        self.events = []
+        self.lay_track()
+        self.book_trains(days)
+        self.request_extras(days)
+
+    def link(self, heading, sections):
+        self.lines.append(f"{heading} {' '.join(sections)}")
+        self.links.update(zip(sections, sections[1:]))
+
+    def lay_track(self):
+        for heading, speed in TRACKS:
+            names = [f"{heading}-{speed}-{i}" for i in range(STATIONS * BLOCKS)]
+            self.tracks[heading, speed] = names
+            for i, name in enumerate(names):
+                self.running[name] = self.rng.randint(20, 40 if speed == "slow" else 30)
+                if i % BLOCKS == 0:
+                    self.platforms.add(name)
+                self.lines.append(f"section {name} {self.running[name]}" + " wait" * (i % BLOCKS == 0))
+            self.link(heading, names)
+        for heading in ("down", "up"):
+            slow, fast = self.tracks[heading, "slow"], self.tracks[heading, "fast"]
+            for i in range(0, len(slow), 3 * BLOCKS):
+                self.link(heading, [slow[i], fast[i + 1]])
+                self.link(heading, [fast[i], slow[i + 1]])
+
+    def book_trains(self, days):
+        for (heading, speed), names in self.tracks.items():
+            stops_every = BLOCKS if speed == "slow" else 4 * BLOCKS
+            dwells = [0 if i % stops_every else 25 for i in range(len(names))]
+            calls = " ".join(f"{name}+{dwell}" if dwell else name for name, dwell in zip(names, dwells))
+            for slot in range(0, days * DAY, HEADWAY):
+                now = slot + self.rng.randint(0, 100)
+                train = f"{heading}-{speed}@{slot}"
+                self.lines.append(f"book {train} {clock(now)} {calls}")
+                self.booked[train] = stays = []
+                for name, dwell in zip(names, dwells):
+                    stays.append((name, now, now + self.running[name] + dwell))
+                    now = stays[-1][2]
+
+    def request_extras(self, days):
+        to_cancel = self.rng.sample(sorted(self.booked), len(self.booked) // 10)
+        for i in range(days * EXTRAS_A_DAY):
+            if i % 10 == 0 and to_cancel:
+                self.events.append(("cancel", to_cancel.pop()))
+                self.lines.append(f"cancel {self.events[-1][1]}")
+            names = self.tracks[self.rng.choice(TRACKS)]
+            start, end = (names[BLOCKS * at] for at in sorted(self.rng.sample(range(STATIONS), 2)))
+            ready = self.rng.randrange(days * DAY)
+            self.events.append(("extra", f"x{i}", start, end, ready))
+            self.lines.append(f"extra x{i} {clock(ready)} {start} {end}")
+
+
+def read_answers(output):
+    answers = []
+    for line in output.splitlines():
+        if line.startswith(" "):
+            times, section = line.split()[:2]
+            answers[-1][1].append((section, *map(seconds_of, times.split("-"))))
+        else:
+            answers.append((line.split(":")[0], []))
+    return answers
+
+
+def check(railway, output):
+    held = {name: [] for name in railway.running}
+    for stays in railway.booked.values():
+        for section, enters, leaves in stays:
+            held[section].append((enters, leaves))
+
+    answers = read_answers(output)
+    assert [train for train, _ in answers] == [event[1] for event in railway.events]
+    for event, (train, stays) in zip(railway.events, answers):
+        if event[0] == "cancel":
+            for section, enters, leaves in railway.booked[train]:
+                held[section].pop(bisect.bisect_left(held[section], (enters, leaves)))
+            continue
+
+        _, _, start, end, ready = event
+        assert stays[0][0] == start and stays[0][1] >= ready and stays[-1][0] == end, train
+        for before, after in zip(stays, stays[1:]):
+            assert (before[0], after[0]) in railway.links and before[2] == after[1], train
+        for section, enters, leaves in stays:
+            wait = leaves - enters - railway.running[section]
+            assert wait == 0 or (wait > 0 and section in railway.platforms), (train, section)
+            others = held[section]
+            at = bisect.bisect_left(others, (enters, leaves))
+            assert at == 0 or others[at - 1][1] + GAP <= enters, (train, section)
+            assert at == len(others) or leaves + GAP <= others[at][0], (train, section)
+            others.insert(at, (enters, leaves))
+
+
+def main():
+    days = int(sys.argv[1]) if len(sys.argv) > 1 else 7
+    railway = Railway(days)
+    with open("large.txt", "w") as file:
+        file.write("\n".join(railway.lines) + "\n")
+
+    started = time.monotonic()
+    run = subprocess.run([os.environ["PROGRAM"], "large.txt"], stdout=subprocess.PIPE, text=True, check=True)
+    elapsed = time.monotonic() - started
+    check(railway, run.stdout)
+    print(f"{len(railway.booked)} booked trains and {days * EXTRAS_A_DAY} extra ones in {elapsed:.2f} s")
+
+
+main()
