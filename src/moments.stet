@@ -34,13 +34,21 @@ pub inline fn spread(seeds: Moments, open: Moments) -> Moments {
   kept | (open & ~(open +% kept))
 }
 
-// Calls visit with the start and end of each unbroken run of moments, earliest first.
-pub inline fn each_run(moments: Moments, visit: fn(Int, Int)) {
-  var remaining = moments
-  while remaining != 0 {
+pub type Bit = Int where 0 <= it <= width
+
+// The start and end of each unbroken run of moments, earliest first.
+pub data Runs { remaining: Moments }
+
+pub inline fn runs(moments: Moments) -> Runs { Runs { remaining: moments } }
+
+pub Runs is Iterator {
+  fn next(edit self) -> (Bit, Bit)? {
+    if @remaining == 0 { return none }
+
     // Adding the lowest bit clears the first run, and sets the bit just past it.
-    carried = remaining +% (remaining & (u64(0) -% remaining))
-    visit(remaining.trailing_zeros(), carried.trailing_zeros())
-    remaining &= carried
+    start = @remaining.trailing_zeros()
+    carried = @remaining +% (@remaining & (u64(0) -% @remaining))
+    @remaining &= carried
+    (start, carried.trailing_zeros())
   }
 }

@@ -1,9 +1,3 @@
-fn runs_of(moments: Moments) -> List<(Int, Int)> {
-  var runs = List<(Int, Int)>()
-  each_run(moments, (start, end) => runs.push((start, end)))
-  runs
-}
-
 test "a range is cut to the word" {
   expect between(1, 4) == 0b1110
   expect between(-100, 2) == 0b11
@@ -19,14 +13,14 @@ test "a seed spreads until a closed moment" {
 }
 
 test "runs may touch either end of the word" {
-  expect runs_of(0).is_empty()
-  expect runs_of(all) == [(0, 64)]
-  expect runs_of(0x8000_0000_0000_000d) == [(0, 1), (2, 4), (63, 64)]
+  expect runs(0).list().is_empty()
+  expect runs(all).list() == [(0, 64)]
+  expect runs(0x8000_0000_0000_000d).list() == [(0, 1), (2, 4), (63, 64)]
 }
 
 test "the runs are apart, and together make up the word" (moments: Moments) {
   var rebuilt: Moments = 0, last_end = -1
-  for (start, end) in runs_of(moments) {
+  for (start, end) in runs(moments) {
     expect last_end < start < end <= width
     rebuilt |= between(start, end)
     last_end = end

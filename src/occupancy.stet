@@ -39,9 +39,9 @@ pub fn Occupancy.free_starts(self, section: u32, first: Int, length: Int) -> Mom
   var free = moments.all
   for slice in span.first_slice()..=span.last_slice() {
     offset = slice * width - first
-    moments.each_run(@reserved_in(section, slice), (start, end) => {
+    for (start, end) in moments.runs(@reserved_in(section, slice)) {
       free &= ~moments.between(offset + start - length + 1, offset + end)
-    })
+    }
 
     if free == 0 { break }
   }

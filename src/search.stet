@@ -158,9 +158,9 @@ fn Search.finish_round(edit self) {
     place = @visited[i]
     reached = replace(edit @nodes[place], Node {}).reached
     offset = @round_start() - @to_go[place] + routes.running_time(@track, place)
-    moments.each_run(reached, (start, end) => {
+    for (start, end) in moments.runs(reached) {
       append_span(edit @departures[place], Span { start: offset + start, end: offset + end })
-    })
+    }
 
     if @track.sections[routes.section_of(place)].may_wait {
       @defer(1, place, reached >> (width - 1))
