@@ -8,7 +8,7 @@
 // they are, while a detour or a wait shifts them up, and maybe into a later round. The first bit to
 // reach the destination is the earliest arrival.
 import ./clock { Time }
-import ./layout { Layout }
+import ./layout { Layout, SectionId }
 import ./moments { Moments, width }
 import ./occupancy { Span }
 import ./request { Request }
@@ -60,7 +60,7 @@ pub fn earliest_path(track: Layout, trains: Timetable, request: Request) -> Outc
   }
 
   (place, arrival) = search.run(origins, request) else return :too_late
-  stays = search.trace_back(place, arrival, request)
+  stays = without_needless_loops(track, trains, search.trace_back(place, arrival, request))
   if not request.allows(track, stays) { panic("the search found a path that breaks the rules") }
   :found(stays)
 }
@@ -223,4 +223,26 @@ fn Search.best_way_in(self, place: Place, leaves: Time, from_origin: [Int]) -> (
 fn Search.last_departures(self, place: Place, time: Int) -> Span? {
   spans = @departures[place]
   spans[..spans.partition_point(span => span.start <= time)].last()
+}
+
+// Keeping each wait short can send a train out and back just to pass the time. Wherever it could
+// have stood still until its return, this has it do so.
+fn without_needless_loops(track: Layout, trains: Timetable, stays: [Stay]) -> Stays {
+  var kept = Stays(), last_visits = Map<SectionId, Size>()
+  for stay in stays {
+    // A visit may have been cut since it was noted.
+    if last_visits.get(stay.section) is some(at) and kept.get(at)?.section == stay.section {
+      standing = Stay { ..stay, enters: kept[at].enters }
+      if trains.has_room(standing) {
+        kept.truncate(at)
+        kept.push(standing)
+        continue
+      }
+    }
+
+    if track.sections[stay.section].may_wait { last_visits[stay.section] = kept.size }
+    kept.push(stay)
+  }
+
+  kept
 }

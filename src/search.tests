@@ -96,6 +96,12 @@ fn check_random_world(seed: Int, longest: Int) {
       })
     }
 
+    for at, visit in stays {
+      if not track.sections[visit.section].may_wait { continue }
+      earlier = stays[..at].last_where(own => own.section == visit.section) else continue
+      expect not trains.has_room(Stay { ..visit, enters: earlier.enters })
+    }
+
     trains.add("extra {i}", stays)
   }
 }
@@ -145,4 +151,26 @@ test "it stops at once if there's no route, or at the end of the clock" {
   late = Request { ..request, from: 0, to: 3, ready: clock.last_time - 30 }
   expect earliest_path(track, Timetable.new(60), late) is :found(_)
   expect earliest_path(track, trains, Request { ..late, ready: late.ready + 1 }) == :too_late
+}
+
+// It has to start early and let a train through the platform, and then has time to spare.
+test "a train waits in a spur instead of shuttling in and out" {
+  var track = Layout.new(), trains = Timetable.new(10)
+  for name in ["start", "platform", "end", "spur"] {
+    track.add_section(name, 10, name == "platform" or name == "spur")
+  }
+
+  for (from, to) in [(u32(0), u32(1)), (1, 2), (1, 3)] { track.add_link(from, to, :down) }
+  track.add_link(3, 1, :up)
+  trains.add("works", [Stay { section: 2, enters: 0, leaves: 500 }])
+  trains.add("behind", [Stay { section: 0, enters: 20, leaves: 900 }])
+  trains.add("through", [Stay { section: 1, enters: 30, leaves: 40 }])
+  expect earliest_path(track, trains, Request { from: 0, to: 2, ready: 0, deadline: 1000 })
+    == :found([
+      Stay { section: 0, enters: 0, leaves: 10 },
+      Stay { section: 1, enters: 10, leaves: 20 },
+      Stay { section: 3, enters: 20, leaves: 500 },
+      Stay { section: 1, enters: 500, leaves: 510 },
+      Stay { section: 2, enters: 510, leaves: 520 },
+    ])
 }

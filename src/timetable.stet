@@ -44,6 +44,10 @@ pub fn Timetable.check_unused(self, name: Str) {
   if @trains.has(name) { fail TrainError.duplicate(name) }
 }
 
+pub fn Timetable.has_room(self, stay: Stay) -> Bool {
+  @occupancy.is_free(stay.section, stay.reservation(@gap))
+}
+
 // Every train, booked or extra, gets its track here.
 pub fn Timetable.add(edit self, name: Str, take stays: Stays) {
   claim if fails { identical(self, old self) }
@@ -56,7 +60,7 @@ pub fn Timetable.add(edit self, name: Str, take stays: Stays) {
 
   // All are checked before any is reserved, since a train needs no gap behind itself.
   for stay in stays {
-    if not @occupancy.is_free(stay.section, stay.reservation(@gap)) { fail @clash_with(stay) }
+    if not @has_room(stay) { fail @clash_with(stay) }
   }
 
   for stay in stays { @occupancy.reserve(stay.section, stay.reservation(@gap)) }
