@@ -1,4 +1,5 @@
 // These tests run the real main on a simulated machine.
+import tasks
 import server/scenarios { CommandResult, run_command, start_command }
 
 // A platform, a stretch of line where no train may wait, and another platform.
@@ -115,5 +116,32 @@ test "a reader that goes away ends the tool with 141" with scenarios {
     process = start_command("line trains")
     process.close_output()
     expect process.wait_for_exit(1m) == 141
+  })
+}
+
+const example_line: [u8] = embed "../example/line.txt"
+const example_booked: [u8] = embed "../example/booked.txt"
+const example_requests: [u8] = embed "../example/requests.txt"
+const example_answers: [u8] = embed "../example/answers.txt"
+
+fn example_input() -> List<u8> { concat([example_line, example_booked, example_requests]) }
+
+test "the example in README.md" with scenarios {
+  with_tool(() => {
+    expect run_command("", input: example_input().utf8_lossy())
+      == CommandResult { exit_code: 1, stdout: example_answers.utf8_lossy() }
+  })
+}
+
+// Changes one byte of the example, or cuts it short there.
+test "damaged input can be refused, but causes no panic or hang" (position: u16, new_byte: u8?) {
+  var input = example_input()
+  index = Int(position) % input.size
+  if new_byte is some(byte) { input[index] = byte } else { input.truncate(index) }
+  tasks.isolated(limits: tasks.Limits { cpu: :total(1s), memory: 1 << 28 }, () => {
+    var state = Planner.new()
+    for text in input.split('\n') {
+      _ = state.run(text) catch _ { return }
+    }
   })
 }

@@ -1,0 +1,19 @@
+relief: no path arrives by 08:10:00
+relief: starts 08:03:50, arrives 08:10:10, waits 5 s
+  08:03:50-08:04:20  Churchgate-2
+  08:04:20-08:05:30  fast-1
+  08:05:30-08:06:40  fast-2
+  08:06:40-08:07:10  Central-2  waits 5 s
+  08:07:10-08:08:25  fast-3
+  08:08:25-08:09:40  fast-4
+  08:09:40-08:10:10  Dadar-2
+relief: canceled
+fast-802: canceled
+relief: starts 08:02:00, arrives 08:08:15, no waits
+  08:02:00-08:02:30  Churchgate-2
+  08:02:30-08:03:40  fast-1
+  08:03:40-08:04:50  fast-2
+  08:04:50-08:05:15  Central-2
+  08:05:15-08:06:30  fast-3
+  08:06:30-08:07:45  fast-4
+  08:07:45-08:08:15  Dadar-2
