@@ -16,3 +16,18 @@
 3. An extra train follows the track, and waits only where waiting is allowed.
 4. Canceling a train frees exactly the moments that it had reserved.
 5. An extra train arrives as early as it can, and is only refused if there's no path for it.
+
+## Other rules
+- A train is a point: it leaves one section in the second that it enters the next.
+- The gap is at least 1 second, or two trains could pass through each other on single track.
+- A train needs no gap behind itself, so it may go straight back into a section that it just left.
+- All extra trains run at the sections' own speeds, and make no stops but their waits.
+- A booked train has to follow the track, but may stop or turn back anywhere.
+- Requests are served one at a time, so an early one may take a path that a later one needed.
+- Of the paths that arrive equally early, direct routes and short waits are favored, section by
+  section from the destination back. That isn't always the latest start or the least waiting.
+- An extra train never runs out and back to a section where it could have kept waiting.
+- A request that finds no path reserves nothing, so there's no train of that name to cancel.
+- Canceling a train frees its name, and doesn't retry or speed up any other.
+- Track may be added between trains. A name is one word, with no `+`, `#` or control character.
+- Times are 32-bit counts of seconds, so the clock ends at 1193046:28:15.
