@@ -1,5 +1,6 @@
 import random
 import ./layout { Heading }
+import ./plain
 import ./timetable { Clash }
 
 // The plain version. It tries each second in turn, and compares the train with the others directly,
@@ -90,7 +91,9 @@ fn check_random_world(seed: Int, longest: Int) {
     }
 
     expect expected == Int(stays[stays.size - 1].leaves)
-    for other in trains.trains.values().join([]) {
+    others = trains.trains.values().join([])
+    expect plain.path(track, others, trains.gap, request) == stays
+    for other in others {
       expect not stays.any(own => {
         own.section == other.section and are_too_close(other, own.enters, own.leaves, trains.gap)
       })

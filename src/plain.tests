@@ -1,0 +1,92 @@
+// Plain versions of the planner's parts, for tests to compare the fast ones with. They work a
+// second at a time, and compare trains with each other directly, without the table.
+import ./layout { Layout }
+import ./request { Request }
+import ./routes { Place }
+import ./timetable { Stay, Stays }
+
+pub fn are_too_close(one: Stay, other: Stay, gap: Int) -> Bool {
+  one.section == other.section
+    and one.enters < other.leaves + gap
+    and other.enters < one.leaves + gap
+}
+
+// The path that the planner has to choose, out of all those that arrive earliest.
+pub fn path(track: Layout, others: [Stay], gap: Int, request: Request) -> Stays? {
+  departures = find_departures(track, others, gap, request)
+  (last_place, arrival) = try departures.keys()
+    .filter(((place, time)) => routes.section_of(place) == request.to and time <= request.deadline)
+    .min_by(((place, time)) => (time, place))
+
+  from_origin = routes.times_from(track, request.from)
+  var stays = Stays(), place = last_place, leaves = arrival
+  while routes.section_of(place) != request.from {
+    section = routes.section_of(place)
+    running_time = routes.running_time(track, place)
+    var ways = List<(Place, Int)>()
+    routes.each_previous(track, place, previous => {
+      var enters = leaves - running_time
+      while departures.has((place, enters + running_time)) {
+        if departures.has((previous, enters)) { ways.push((previous, enters)) }
+        if not track.sections[section].may_wait { break }
+        enters -= 1
+      }
+    })
+
+    (previous, enters) = ways.min_by(((from, time)) => (from_origin[from], -time))
+      else panic("the train came from somewhere")
+    stays.insert(0, Stay { section, enters: u32(enters), leaves: u32(leaves) })
+    (place, leaves) = (previous, enters)
+  }
+
+  start = u32(leaves - routes.running_time(track, place))
+  stays.insert(0, Stay { section: request.from, enters: start, leaves: u32(leaves) })
+  standing_still(track, others, gap, stays)
+}
+
+// Each time at which the train can leave each place, up to its first arrival.
+fn find_departures(track: Layout, others: [Stay], gap: Int, request: Request) -> Set<(Place, Int)> {
+  held = others.group_by(stay => stay.section)
+  var entries = Map<Int, List<Place>>(), departures = Set<(Place, Int)>()
+  var time = Int(request.ready), last_arrival = Int(request.deadline)
+  while time < last_arrival {
+    for place in (entries.swap_remove(time) else []) + routes.places_of(track, request.from) {
+      section = routes.section_of(place)
+      leaves = time + routes.running_time(track, place)
+      if leaves > last_arrival or departures.has((place, leaves)) { continue }
+      own = Stay { section, enters: u32(time), leaves: u32(leaves) }
+      if held.get(section) is some(stays) and stays.any(other => are_too_close(own, other, gap)) {
+        continue
+      }
+
+      departures.add((place, leaves))
+      if section == request.to { last_arrival = leaves }
+      if track.sections[section].may_wait { entries.get_or_insert(time + 1, []).push(place) }
+      routes.each_next(track, place, next => entries.get_or_insert(leaves, []).push(next))
+    }
+
+    time += 1
+  }
+
+  departures
+}
+
+// Cuts out each trip that comes back to a section where the train could have kept waiting.
+fn standing_still(track: Layout, others: [Stay], gap: Int, stays: [Stay]) -> Stays {
+  var kept = Stays(), last_visits = Map<u32, Int>()
+  for stay in stays {
+    if last_visits.get(stay.section) is some(at) and kept.get(at)?.section == stay.section {
+      standing = Stay { ..stay, enters: kept[at].enters }
+      if not others.any(other => are_too_close(standing, other, gap)) {
+        kept.truncate(at)
+        kept.push(standing)
+        continue
+      }
+    }
+
+    if track.sections[stay.section].may_wait { last_visits[stay.section] = kept.size }
+    kept.push(stay)
+  }
+
+  kept
+}
