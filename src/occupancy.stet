@@ -1,10 +1,24 @@
 // Which seconds of each track section are reserved.
 //
-// Time is cut into slices of 64 seconds. A flat hash table with linear probing has a slot for each
-// section and slice in which anything is reserved, and the slot has a bit for each second.
-import ./moments { Moments, width }
+// Time is cut into slices of 4,096 seconds. A flat hash table with linear probing is keyed by
+// section and slice, and gives a mask with a bit for each second of the slice. Eight sections in a
+// row share a slot, since a train that needs one of them usually needs the next. The masks lie in a
+// list beside the slots, so an empty slot is small, and no mask moves when the slots grow.
+//
+// The slices are dealt out among several such tables, the shards, so that each core can fill one.
+import hint
+import ./moments { Moments }
+import ./window { Window, lanes }
 
-const initial_slots = 64
+const slice_bits = 12
+const slice_seconds = 1 << slice_bits
+const mask_words = slice_seconds / 64
+const group_size = 8
+const initial_slots = 16
+
+// An era is four slices in a row, which go to the same shard.
+const era_bits = slice_bits + 2
+const shard_count = 8
 
 // A slice's number has to fit in half of a key.
 pub type Second = Int where 0 <= it < 1 << 37
@@ -12,74 +26,146 @@ pub type Second = Int where 0 <= it < 1 << 37
 // The seconds from start up to, but not including, end.
 pub data Span { start: Second, end: Second } where start < end
 
-// A slot with no moments is empty, whatever its key is.
-type Slot { key: u64 = 0, reserved: Moments = 0 }
+type Mask = [Moments; mask_words]
+
+// A position in Shard.masks. Mask 0 is always blank, and stands for any slice with nothing
+// reserved.
+type MaskId = u32
+
+// A slot is empty if its key is 0.
+type Slot { key: u64 = 0, masks: [MaskId; group_size] = [0; group_size] }
 
 // The number of slots is a power of two, and at least half are empty, so a probe soon ends.
-pub type Occupancy { slots: List<Slot>, used: Size } where slots.size > 0
+type Shard { slots: List<Slot>, used: Size = 0, masks: List<Mask>, spare_masks: List<MaskId> = [] }
+
+pub type Occupancy { shards: [Shard; shard_count] }
 
 pub fn Occupancy.new() -> Occupancy {
-  Occupancy { slots: List.filled(initial_slots, Slot {}), used: 0 }
+  shard = Shard { slots: List.filled(initial_slots, Slot {}), masks: [[0; mask_words]] }
+  Occupancy { shards: [shard; shard_count] }
 }
 
-pub fn Occupancy.is_free(self, section: u32, span: Span) -> Bool {
-  for slice in span.first_slice()..=span.last_slice() {
-    if @reserved_in(section, slice) & span.moments_in(slice) != 0 { return false }
+pub inline fn Occupancy.is_free(self, section: u32, span: Span) -> Bool {
+  var time: Int = span.start
+  while time < span.end {
+    piece = Piece.of(time, span.end)
+    if piece.overlaps(@mask_at(section, time)) { return false }
+    time = piece.end
   }
 
   true
 }
 
-// Checks 64 starting times at once. Moment i of the result is set if the section is free for
-// `length` seconds from `first + i`. Nothing is reserved before time 0.
-pub fn Occupancy.free_starts(self, section: u32, first: Int, length: Int) -> Moments {
-  require first > -width, length > 0
-
-  span = Span { start: max(first, 0), end: first + width - 1 + length }
-  var free = moments.all
-  for slice in span.first_slice()..=span.last_slice() {
-    offset = slice * width - first
-    for (start, end) in moments.runs(@reserved_in(section, slice)) {
-      free &= ~moments.between(offset + start - length + 1, offset + end)
-    }
-
-    if free == 0 { break }
+// Moment i of the result is set if the section is reserved at `first + i`, or `later` seconds after
+// that. Nothing is reserved before time 0.
+pub inline fn Occupancy.reserved_at_either(
+  self,
+  section: u32,
+  first: Int,
+  later: Second,
+) -> Window {
+  offset = first & (slice_seconds - 1)
+  last_offset = offset + later
+  if last_offset >= slice_seconds - window.width {
+    return window.either(@reserved_from(section, first), @reserved_from(section, first + later))
   }
 
-  free
+  mask = @mask_at(section, first)
+  window.either(
+    window.cut_from(mask, offset >> 6, offset & 63),
+    window.cut_from(mask, last_offset >> 6, last_offset & 63),
+  )
 }
 
-pub fn Occupancy.reserve(edit self, section: u32, span: Span) {
-  for slice in span.first_slice()..=span.last_slice() {
-    key = key_of(section, slice)
-    edit slot = @slots[find_slot(@slots, key)]
-    if slot.reserved == 0 { @used += 1 }
-    slot = Slot { key, reserved: slot.reserved | span.moments_in(slice) }
-    if @used > @slots.size / 2 { @grow() }
+// The window may reach into the next slice.
+inline fn Occupancy.reserved_from(self, section: u32, first: Int) -> Window {
+  word = (first & (slice_seconds - 1)) >> 6
+  mask = @mask_at(section, first)
+  if word < mask_words - lanes { return window.cut_from(mask, word, first & 63) }
+
+  next = @mask_at(section, first + slice_seconds)
+  var joined = [Moments(0); 2 * lanes]
+  for k in 0..lanes { joined[k] = mask[mask_words - lanes + k] }
+  for k in 0..lanes { joined[lanes + k] = next[k] }
+  window.cut_from(joined, word - (mask_words - lanes), first & 63)
+}
+
+// Starts to load the section's bits from `first` on, up to `later` seconds after that.
+pub inline fn Occupancy.prefetch(self, section: u32, first: Int, later: Second) {
+  mask = @mask_at(section, first)
+  offset = first & (slice_seconds - 1)
+  mask.prefetch(offset >> 6)
+  mask.prefetch((offset + later) >> 6)
+}
+
+inline fn Occupancy.mask_at(self, section: u32, time: Int) -> read Mask {
+  shard = @shards[shard_of(time)]
+  slot = shard.slots[find_slot(shard.slots, key_of(section, time))]
+  shard.masks[slot.masks[section % group_size]]
+}
+
+pub inline fn Occupancy.reserve(edit self, section: u32, span: Span) {
+  var time: Int = span.start
+  while time < span.end {
+    edit shard = @shards[shard_of(time)]
+    id = shard.mask_to_fill(section, time)
+    piece = Piece.of(time, span.end)
+    piece.add_to(edit shard.masks[id])
+    time = piece.end
   }
 }
 
 // Frees the span's seconds. Some may be free already.
-pub fn Occupancy.release(edit self, section: u32, span: Span) {
-  for slice in span.first_slice()..=span.last_slice() {
-    at = find_slot(@slots, key_of(section, slice))
-    if @slots[at].reserved == 0 { continue }
-    @slots[at].reserved &= ~span.moments_in(slice)
-    if @slots[at].reserved == 0 {
-      @used -= 1
-      close_hole(edit @slots, at)
-    }
+pub inline fn Occupancy.release(edit self, section: u32, span: Span) {
+  var time: Int = span.start
+  while time < span.end {
+    piece = Piece.of(time, span.end)
+    @shards[shard_of(time)].release(section, time, piece)
+    time = piece.end
   }
 }
 
-inline fn Occupancy.reserved_in(self, section: u32, slice: Int) -> Moments {
-  @slots[find_slot(@slots, key_of(section, slice))].reserved
+// Returns the section's mask for the slice that the time is in, and adds one if there's none.
+inline fn Shard.mask_to_fill(edit self, section: u32, time: Int) -> MaskId {
+  id = @slots[find_slot(@slots, key_of(section, time))].masks[section % group_size]
+  if id != 0 { id } else { @add_mask(section, time) }
 }
 
-fn Occupancy.grow(edit self) {
+fn Shard.add_mask(edit self, section: u32, time: Int) -> MaskId {
+  hint.no_inline()
+  id = @spare_masks.pop() else MaskId(@masks.size)
+  if id == @masks.size { @masks.push([0; mask_words]) }
+
+  key = key_of(section, time)
+  edit slot = @slots[find_slot(@slots, key)]
+  if slot.key == 0 { @used += 1 }
+  slot.key = key
+  slot.masks[section % group_size] = id
+  if @used > @slots.size / 2 { @grow() }
+  id
+}
+
+inline fn Shard.release(edit self, section: u32, time: Int, piece: Piece) {
+  at = find_slot(@slots, key_of(section, time))
+  id = @slots[at].masks[section % group_size]
+  if id == 0 { return }
+  piece.remove_from(edit @masks[id])
+
+  // The words near the piece are loaded already, and usually show that the mask is still in use.
+  if piece.has_neighbor(@masks[id]) or @masks[id].any(word => word != 0) { return }
+  @spare_masks.push(id)
+  @slots[at].masks[section % group_size] = 0
+  if @slots[at].masks.all(other => other == 0) {
+    @slots[at].key = 0
+    @used -= 1
+    close_hole(edit @slots, at)
+  }
+}
+
+fn Shard.grow(edit self) {
   var larger = List.filled(2 * @slots.size, Slot {})
   for slot in @slots {
-    if slot.reserved != 0 { larger[find_slot(larger, slot.key)] = slot }
+    if slot.key != 0 { larger[find_slot(larger, slot.key)] = slot }
   }
 
   @slots = larger
@@ -92,7 +178,7 @@ fn close_hole(edit slots: [Slot], emptied: Size) {
 
   mask = slots.size - 1
   var hole = emptied, at = (emptied + 1) & mask
-  while slots[at].reserved != 0 {
+  while slots[at].key != 0 {
     probe_length = (at - home_slot(slots, slots[at].key)) & mask
     if probe_length >= (at - hole) & mask {
       slots.swap(hole, at)
@@ -108,23 +194,53 @@ inline fn find_slot(slots: [Slot], key: u64) -> Size {
   require slots.size > 0
 
   var at = home_slot(slots, key)
-  while slots[at].reserved != 0 and slots[at].key != key { at = (at + 1) & (slots.size - 1) }
+  while slots[at].key != key and slots[at].key != 0 { at = (at + 1) & (slots.size - 1) }
   at
 }
 
-// The factor is 2^64 over the golden ratio, and both halves of the product are used.
+// The factor is 2^64 over the golden ratio, which spreads a run of keys evenly. The top bits of the
+// product choose the slot.
 inline fn home_slot(slots: [Slot], key: u64) -> Size {
-  require slots.size > 0
-
-  factor = u64(0x9e37_79b9_7f4a_7c15)
-  Int(((key *% factor) ^ key.mul_high(factor)) & u64(slots.size - 1))
+  Size((key *% 0x9e37_79b9_7f4a_7c15).mul_high(u64(slots.size)))
 }
 
-inline fn key_of(section: u32, slice: Int) -> u64 { (u64(section) << 32) | u64(u32(slice)) }
+// No key is 0. A time before 0 gets the number of a slice that's past the end of the clock.
+inline fn key_of(section: u32, time: Int) -> u64 {
+  (u64(u32.wrap(time >> slice_bits)) << 32) | u64(section / group_size + 1)
+}
 
-inline fn Span.first_slice(self) -> Int { @start / width }
-inline fn Span.last_slice(self) -> Int { (@end - 1) / width }
+inline fn shard_of(time: Int) -> Int { (time >> era_bits) & (shard_count - 1) }
 
-inline fn Span.moments_in(self, slice: Int) -> Moments {
-  moments.between(@start - slice * width, @end - slice * width)
+type FirstWord = Int where 0 <= it <= mask_words - lanes
+
+// As much of the start of a span as lies in one window of one mask. The rest begins at `end`.
+type Piece { word: FirstWord, moments: Window, end: Int }
+
+inline fn Piece.of(start: Int, end: Int) -> Piece {
+  offset = start & (slice_seconds - 1)
+  word = min(offset >> 6, mask_words - lanes)
+  first = start - offset + 64 * word
+  Piece { word, moments: window.between(start - first, end - first), end: first + window.width }
+}
+
+inline fn Piece.surroundings(self, mask: Mask) -> Window {
+  var words = window.empty
+  for k in 0..lanes { words[k] = mask[@word + k] }
+  words
+}
+
+inline fn Piece.overlaps(self, mask: Mask) -> Bool {
+  not window.is_empty(window.both(@surroundings(mask), @moments))
+}
+
+inline fn Piece.has_neighbor(self, mask: Mask) -> Bool { not window.is_empty(@surroundings(mask)) }
+
+inline fn Piece.add_to(self, edit mask: Mask) {
+  words = window.either(@surroundings(mask), @moments)
+  for k in 0..lanes { mask[@word + k] = words[k] }
+}
+
+inline fn Piece.remove_from(self, edit mask: Mask) {
+  words = window.without(@surroundings(mask), @moments)
+  for k in 0..lanes { mask[@word + k] = words[k] }
 }

@@ -1,8 +1,10 @@
 import random
 
 type Track = u32 where it < 3
-type Length = Int where 1 <= it <= 200
+type Length = Int where 1 <= it <= 400
 data Step { is_release: Bool, section: Track, start: u8, length: Length }
+
+fn Occupancy.used(self) -> Int { @shards.sum(shard => shard.used) }
 
 test "a span holds its first second but not its end" {
   var occupancy = Occupancy.new()
@@ -12,21 +14,23 @@ test "a span holds its first second but not its end" {
   expect occupancy.is_free(8, Span { start: 60, end: 128 })
   expect not occupancy.is_free(7, Span { start: 0, end: 61 })
   expect not occupancy.is_free(7, Span { start: 127, end: 500 })
-  expect occupancy.used == 2
+  expect occupancy.used() == 1
 }
 
 test "the earliest starts and the largest keys work" {
   var occupancy = Occupancy.new()
-  expect occupancy.free_starts(0, -63, 1) == moments.all
+  expect occupancy.reserved_at_either(0, -255, 1) == window.empty
   last = Span { start: (1 << 37) - 2, end: (1 << 37) - 1 }
   occupancy.reserve(u32.max_value(), last)
   expect not occupancy.is_free(u32.max_value(), last) and occupancy.is_free(0, last)
 }
 
 test "it agrees with a set of seconds" (steps: List<Step>, first: u8, length: Length) {
+  // The seconds lie at the clock's start, or across the end of a slice or of an era.
+  base = each(0, slice_seconds - 300, (1 << era_bits) - 100)
   var occupancy = Occupancy.new(), model = Set<(u32, Int)>()
   for step in steps {
-    span = Span { start: step.start, end: step.start + step.length }
+    span = Span { start: base + step.start, end: base + step.start + step.length }
     if step.is_release {
       occupancy.release(step.section, span)
       for second in span.start..span.end { model.swap_remove((step.section, second)) }
@@ -37,16 +41,16 @@ test "it agrees with a set of seconds" (steps: List<Step>, first: u8, length: Le
   }
 
   for section in u32(0)..3 {
-    for second in 0..500 {
+    for second in base..base + 700 {
       expect occupancy.is_free(section, Span { start: second, end: second + 1 })
         == not model.has((section, second))
     }
 
-    starts = occupancy.free_starts(section, Int(first) - 63, length)
-    for i in 0..64 {
-      start = Int(first) - 63 + i
-      is_free = every second in start..start + length { not model.has((section, second)) }
-      expect ((starts >> i) & 1 == 1) == is_free
+    start = base + first - 200
+    reserved = occupancy.reserved_at_either(section, start, length)
+    for i in 0..window.width {
+      expect ((reserved[i / 64] >> (i % 64)) & 1 == 1)
+        == (model.has((section, start + i)) or model.has((section, start + i + length)))
     }
   }
 }
@@ -55,8 +59,8 @@ test "it agrees with a set of seconds" (steps: List<Step>, first: u8, length: Le
 test "no key is lost as the table grows and others are removed" (seed: u32, size: u8) {
   var rng = random.new(seed), occupancy = Occupancy.new()
   var held = List.filled_by(size, i => {
-    start = rng.below(1 << 30) * width
-    (u32(i), Span { start, end: start + 1 })
+    start = rng.below(1 << 36)
+    (u32(group_size * i + rng.below(group_size)), Span { start, end: start + 1 })
   })
 
   for (section, span) in held { occupancy.reserve(section, span) }
@@ -64,9 +68,22 @@ test "no key is lost as the table grows and others are removed" (seed: u32, size
   while held.pop() is some((section, span)) {
     occupancy.release(section, span)
     expect occupancy.is_free(section, span)
-    expect occupancy.used == held.size
+    expect occupancy.used() == held.size
     expect held.all(((other, other_span)) => not occupancy.is_free(other, other_span))
   }
 
-  expect occupancy.slots.all(slot => slot.reserved == 0)
+  for shard in occupancy.shards {
+    expect shard.slots.all(slot => slot.key == 0)
+    expect shard.spare_masks.size == shard.masks.size - 1
+  }
+}
+
+test "a mask that's been emptied is used again, and its slot's other sections are kept" {
+  var occupancy = Occupancy.new()
+  span = Span { start: 10, end: 3000 }
+  for section in u32(0)..2 { occupancy.reserve(section, span) }
+  occupancy.release(0, span)
+  occupancy.reserve(100, Span { start: 0, end: 1 })
+  expect occupancy.is_free(each(0, 100), span) and not occupancy.is_free(1, span)
+  expect occupancy.shards[0].masks.size == 3
 }

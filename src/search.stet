@@ -98,7 +98,9 @@ fn Search.offer(edit self, place: Place, offered: Moments) {
   edit node = @nodes[place]
   if not node.is_visited {
     length = routes.running_time(@track, place) + @trains.gap
-    node.free = @trains.occupancy.free_starts(section, entry_time, length)
+
+    // No reservation of this section is shorter, so any that's in the way covers one end.
+    node.free = ~@trains.occupancy.reserved_at_either(section, entry_time, length - 1)[0]
     node.is_visited = true
     @visited.push(place)
   }

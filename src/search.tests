@@ -65,11 +65,9 @@ fn check_random_world(seed: Int, longest: Int) {
   var trains = Timetable.new(u32(rng.between(1, longest)))
   for i in 0..5 * size {
     enters = u32(rng.below(15 * longest))
-    stay = Stay {
-      section: u32(rng.below(size)),
-      enters,
-      leaves: enters + u32(rng.between(1, 2 * longest)),
-    }
+    section = u32(rng.below(size))
+    length = track.sections[section].running_time + u32(rng.below(longest))
+    stay = Stay { section, enters, leaves: enters + length }
 
     trains.add("booked {i}", [stay]) catch Clash(_) {}
   }

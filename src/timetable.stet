@@ -44,12 +44,12 @@ pub fn Timetable.check_unused(self, name: Str) {
   if @trains.has(name) { fail TrainError.duplicate(name) }
 }
 
-pub fn Timetable.has_room(self, stay: Stay) -> Bool {
+pub inline fn Timetable.has_room(self, stay: Stay) -> Bool {
   @occupancy.is_free(stay.section, stay.reservation(@gap))
 }
 
 // Every train, booked or extra, gets its track here.
-pub fn Timetable.add(edit self, name: Str, take stays: Stays) {
+pub simd fn Timetable.add(edit self, name: Str, take stays: Stays) {
   claim if fails { identical(self, old self) }
   claim if succeeds { @trains.get(name) == old stays }
   claim every other: Text {
@@ -67,7 +67,7 @@ pub fn Timetable.add(edit self, name: Str, take stays: Stays) {
   @trains[name] = stays
 }
 
-pub fn Timetable.cancel(edit self, name: Str) {
+pub simd fn Timetable.cancel(edit self, name: Str) {
   claim fails == not (old @trains).has(name)
   claim not @trains.has(name)
   claim every other: Text {
