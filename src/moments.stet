@@ -33,22 +33,3 @@ pub inline fn spread(seeds: Moments, open: Moments) -> Moments {
   kept = seeds & open
   kept | (open & ~(open +% kept))
 }
-
-pub type Bit = Int where 0 <= it <= width
-
-// The start and end of each unbroken run of moments, earliest first.
-pub data Runs { remaining: Moments }
-
-pub inline fn runs(moments: Moments) -> Runs { Runs { remaining: moments } }
-
-pub Runs is Iterator {
-  fn next(edit self) -> (Bit, Bit)? {
-    if @remaining == 0 { return none }
-
-    // Adding the lowest bit clears the first run, and sets the bit just past it.
-    start = @remaining.trailing_zeros()
-    carried = @remaining +% (@remaining & (u64(0) -% @remaining))
-    @remaining &= carried
-    (start, carried.trailing_zeros())
-  }
-}

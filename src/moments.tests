@@ -11,20 +11,3 @@ test "a seed spreads until a closed moment" {
   expect spread(0b0001_0000, 0b1110_1111) == 0
   expect spread(1, all) == all
 }
-
-test "runs may touch either end of the word" {
-  expect runs(0).list().is_empty()
-  expect runs(all).list() == [(0, 64)]
-  expect runs(0x8000_0000_0000_000d).list() == [(0, 1), (2, 4), (63, 64)]
-}
-
-test "the runs are apart, and together make up the word" (moments: Moments) {
-  var rebuilt: Moments = 0, last_end = -1
-  for (start, end) in runs(moments) {
-    expect last_end < start < end <= width
-    rebuilt |= between(start, end)
-    last_end = end
-  }
-
-  expect rebuilt == moments
-}

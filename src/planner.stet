@@ -1,9 +1,10 @@
 // Carries out the input's lines, one at a time.
+import ./atlas { Atlas }
 import ./clock { Seconds, Time }
 import ./layout { Heading, Layout, SectionId }
 import ./report
 import ./request { Request }
-import ./search
+import ./search { Search }
 import ./statement { Call, Extra }
 import ./timetable { Clash, Stay, Stays, Timetable }
 
@@ -30,17 +31,24 @@ PlanError is Shown {
 pub type Planner {
   layout: Layout,
   timetable: Timetable?,
+  maps: Atlas,
+  search: Search,
   pub readonly has_refused_extra: Bool = false,
 }
 
-pub fn Planner.new() -> Planner { Planner { layout: Layout.new(), timetable: none } }
+pub fn Planner.new() -> Planner {
+  Planner { layout: Layout.new(), timetable: none, maps: Atlas.new(), search: Search.new() }
+}
 
 // Returns the text to print for the line, if there is any.
 pub fn Planner.run(edit self, line: [u8]) -> Text? {
   match statement.parse(line) {
     :blank => {}
     :gap(gap) => @set_gap(gap)
-    :section(name, running_time, may_wait) => @layout.add_section(name, running_time, may_wait)
+    :section(name, running_time, may_wait) => {
+      @layout.add_section(name, running_time, may_wait)
+      @maps = Atlas.new()
+    }
     :one_way(heading, sections) => @lay_track(sections, heading)
     :both_ways(sections) => {
       @lay_track(sections, :down)
@@ -62,6 +70,7 @@ fn Planner.set_gap(edit self, gap: Seconds) {
 fn Planner.lay_track(edit self, names: [Str], heading: Heading) {
   sections = names.map(name => @layout.find(name))
   for i in 1..sections.size { @layout.add_link(sections[i - 1], sections[i], heading) }
+  @maps = Atlas.new()
 }
 
 fn Planner.book(edit self, train: Str, start: Time, calls: [Call]) {
@@ -81,7 +90,8 @@ fn Planner.place(edit self, extra: Extra) -> Text {
     deadline: extra.deadline,
   }
 
-  refusal = match search.earliest_path(@layout, trains, wanted) {
+  @maps.prepare(@layout, [wanted])
+  refusal = match @search.earliest_path(@layout, @maps, trains, wanted) {
     :found(stays) => {
       text = report.path(@layout, extra.train, stays)
       trains.add(extra.train, stays) catch Clash(_) { panic("the search only uses free track") }

@@ -1,230 +1,279 @@
-// Finds the earliest arrival for an extra train, trying 64 arrival times at once.
+// Finds the earliest arrival for an extra train, trying 256 arrival times at once.
 //
 // A train that can't wait just anywhere may need to reach a section later than it could, so the
 // search has to know every second at which the train can be in each place, and not just the first.
 // It keeps those seconds as bits. As in A*, they're ordered by when the train would arrive if
 // nothing else held it up: in a round that starts at time T, bit i of any place means "can leave
-// here on course to arrive at T + i". So a step along the quickest route leaves a word's bits where
-// they are, while a detour or a wait shifts them up, and maybe into a later round. The first bit to
-// reach the destination is the earliest arrival.
+// here on course to arrive at T + i". So a step along the quickest route leaves a window's bits
+// where they are, while a detour or a wait shifts them up, and maybe into a later round. The first
+// bit to reach the destination is the earliest arrival.
+import ./approach { Approach, StepId }
+import ./atlas { Atlas }
 import ./clock { Time }
+import ./history { History }
 import ./layout { Layout, SectionId }
-import ./moments { Moments, width }
-import ./occupancy { Span }
 import ./request { Request }
-import ./routes { Place, unreachable }
+import ./routes
 import ./timetable { Stay, Stays, Timetable }
+import ./window { Window, width }
 
 const calendar_size = 16
 
+// How many steps ahead of the search the table's bits are loaded.
+const lookahead = 12
+
 pub type Outcome = found(Stays) | no_route | too_late
 
-// What the current round knows of a place. `free` is only set once `is_visited` is.
-type Node {
-  is_visited: Bool = false,
-  free: Moments = 0,
-  reached: Moments = 0,
-  unsent: Moments = 0,  // reached, but not yet passed on to the next places
+// Moments at which the train can come to a step, in a round that's yet to come.
+data Deferred { round: Int, step: StepId, moments: Window }
+
+// A search's working memory, which is kept for the next one.
+pub type Search {
+  history: History,
+  offered: List<Window> = [],  // for each step, the moments that this round has yet to try
+  has_offer: List<u64> = [],  // a bit for each step
+  first_offer: Int = 0,  // no step before this one has an offer
+  calendar: [List<Deferred>; calendar_size],  // by round, modulo its size
 }
 
-// Moments at which the train can be in a place, in a round that's yet to come.
-data Deferred { round: Int, place: Place, moments: Moments }
-
-type Search {
-  track: read Layout,
-  trains: read Timetable,
-  to_go: List<Int>,
-  first_arrival: Int,  // when the train would arrive on an empty line
-  round: Int = 0,
-  nodes: List<Node>,
-  visited: List<Place> = [],
-  queue: Deque<Place> = Deque(),
-  calendar: List<List<Deferred>>,  // by round, modulo its size
-  departures: List<List<Span>>,    // for each place, in order, when the train can leave it
+pub fn Search.new() -> Search {
+  Search { history: History.new(), calendar: [List<Deferred>(); calendar_size] }
 }
 
-pub fn earliest_path(track: Layout, trains: Timetable, request: Request) -> Outcome {
+pub fn Search.earliest_path(
+  edit self,
+  track: Layout,
+  maps: Atlas,
+  trains: Timetable,
+  request: Request,
+) -> Outcome {
   claim if result is :found(stays) { request.allows(track, stays) }
 
-  to_go = routes.times_to(track, request.to)
-  origins = routes.places_of(track, request.from).filter(place => to_go[place] != unreachable)
-  quickest = origins.map(place => to_go[place]).min() else return :no_route
-  var search = Search {
-    track,
-    trains,
-    to_go,
-    first_arrival: quickest + request.ready,
-    nodes: List.filled(routes.place_count(track), Node {}),
-    calendar: List.filled(calendar_size, List<Deferred>()),
-    departures: List.filled(routes.place_count(track), List<Span>()),
-  }
+  way = maps.approach(request)
+  var quickest = routes.unreachable
+  way.each_step_of(request.from, id => { quickest = min(quickest, way.steps[id].to_go) })
+  if quickest == routes.unreachable { return :no_route }
 
-  (place, arrival) = search.run(origins, request) else return :too_late
-  stays = without_needless_loops(track, trains, search.trace_back(place, arrival, request))
+  first_arrival = quickest + request.ready
+  (last_step, delay) = @run(way, trains, request, first_arrival) else return :too_late
+  (traced, may_loop) =
+    @trace_back(way, maps.from_origin(request), request.from, last_step, first_arrival, delay)
+  stays = if may_loop { without_needless_loops(track, trains, traced) } else { traced }
   if not request.allows(track, stays) { panic("the search found a path that breaks the rules") }
   :found(stays)
 }
 
-// Returns the place and the time of the earliest arrival, unless that's after the deadline.
-fn Search.run(edit self, origins: [Place], request: Request) -> (Place, Time)? {
-  destinations = routes.places_of(@track, request.to)
-  while @round_start() <= request.deadline {
-    for place in origins {
-      @offer(place, moments.between(@to_go[place] + request.ready - @round_start(), width))
-    }
+// Returns the step and the delay of the earliest arrival, unless that's after the deadline.
+// `first_arrival` is when the train would arrive on an empty line.
+simd fn Search.run(
+  edit self,
+  way: Approach,
+  trains: Timetable,
+  request: Request,
+  first_arrival: Int,
+) -> (StepId, Int)? {
+  @history.restart(way.steps.size)
+  @offered.grow_to(way.steps.size, window.empty)
+  @has_offer.grow_to(way.steps.size.ceil_div(64), 0)
+  for edit entries in @calendar { entries.clear() }
 
-    @offer_deferred()
-    while @queue.pop_front() is some(place) { @pass_on(place) }
+  var round: i32 = 0, round_start = first_arrival
+  while round_start <= request.deadline {
+    @first_offer = way.steps.size
+    way.each_step_of(request.from, id => {
+      @offer(id, window.between(way.steps[id].to_go + request.ready - round_start, width))
+    })
 
-    best = destinations.min_by(place => @nodes[place].reached.trailing_zeros())
-      else panic("a section has a place")
-    delay = @nodes[best].reached.trailing_zeros()
-    arrival = @round_start() + delay
-    @finish_round()
-    if delay < width and arrival <= request.deadline { return (best, Time(arrival)) }
+    @offer_deferred(round)
+    var loaded = 0
+    while @next_offer() is some(id) { @follow(way, trains, id, round, round_start, edit loaded) }
+
+    var best: StepId = 0, delay = Int.max_value()
+    way.each_step_of(request.to, id => {
+      if @history.first_in(id, round) is some(moment) and moment < delay {
+        (best, delay) = (id, moment)
+      }
+    })
+
+    if delay <= request.deadline - first_arrival { return (best, delay) }
+    round += 1
+    round_start += width
   }
 
   none
 }
 
-fn Search.round_start(self) -> Int { @first_arrival + @round * width }
-
-// The train can come to the place at these moments of this round. Keeps those at which it has room
-// to run through, and those that it can wait for.
-fn Search.offer(edit self, place: Place, offered: Moments) {
-  if offered == 0 { return }
-  section = routes.section_of(place)
-  entry_time = @round_start() - @to_go[place]
-  edit node = @nodes[place]
-  if not node.is_visited {
-    length = routes.running_time(@track, place) + @trains.gap
-
-    // No reservation of this section is shorter, so any that's in the way covers one end.
-    node.free = ~@trains.occupancy.reserved_at_either(section, entry_time, length - 1)[0]
-    node.is_visited = true
-    @visited.push(place)
-  }
-
-  // A train can wait for one more second just when it could have entered one second later.
-  usable = if @track.sections[section].may_wait {
-    moments.spread(offered, node.free)
-  } else {
-    offered & node.free
-  }
-
-  fresh = usable & ~node.reached
-  if fresh == 0 { return }
-  if node.unsent == 0 { @queue.push_back(place) }
-  node.reached |= fresh
-  node.unsent |= fresh
+inline fn Search.offer(edit self, id: StepId, moments: Window) {
+  if window.is_empty(moments) { return }
+  @offered[id] = window.either(@offered[id], moments)
+  @has_offer[id / 64] |= u64(1) << (id % 64)
+  @first_offer = min(@first_offer, id)
 }
 
-fn Search.pass_on(edit self, place: Place) {
-  leaving = replace(edit @nodes[place].unsent, 0)
-  left_to_go = @to_go[place] - routes.running_time(@track, place)
-  track = @track
-  routes.each_next(track, place, next => {
-    if @to_go[next] == unreachable { return }
+// Taking steps in order means that each has had all of its offers, unless the track loops.
+inline fn Search.next_offer(edit self) -> Int? {
+  for word in @first_offer >> 6..@has_offer.size {
+    if @has_offer[word] != 0 {
+      @first_offer = 64 * word + @has_offer[word].trailing_zeros()
+      return @first_offer
+    }
+  }
 
-    detour = @to_go[next] - left_to_go
-    (rounds, shift) = (detour / width, detour % width)
-    if rounds == 0 {
-      @offer(next, leaving <<% shift)
+  none
+}
+
+// Runs the train from the step along the quickest route, for as long as it finds new moments.
+// `loaded` is the first step whose bits haven't been asked for.
+inline fn Search.follow(
+  edit self,
+  way: Approach,
+  trains: Timetable,
+  first_id: Int,
+  round: i32,
+  round_start: Int,
+  edit loaded: Int,
+) {
+  var id = first_id, moments = window.empty
+  loaded = max(loaded, id)
+  loop {
+    while loaded < min(id + lookahead, way.steps.size) {
+      ahead = way.steps[loaded]
+      trains.occupancy.prefetch(
+        routes.section_of(ahead.place),
+        round_start - ahead.to_go,
+        width + Int(ahead.running_time) + trains.gap,
+      )
+      loaded += 1
+    }
+
+    step = way.steps[id]
+    moments = window.either(moments, replace(edit @offered[id], window.empty))
+    @has_offer[id >> 6] &= ~(u64(1) << (id & 63))
+
+    // No reservation of a section is shorter than this train's would be, so any that's in the way
+    // covers its first second or its last.
+    blocked = trains.occupancy.reserved_at_either(
+      routes.section_of(step.place),
+      round_start - step.to_go,
+      Int(step.running_time) + trains.gap - 1,
+    )
+
+    moments = window.without(moments, blocked)
+    if window.is_empty(moments) { return }
+    if step.may_wait {
+      // A train can wait for one more second just when it could have entered one second later.
+      moments = window.spread(moments, window.without(window.full, blocked))
+    }
+
+    moments = @history.add(id, round, moments)
+    if window.is_empty(moments) { return }
+    if step.may_wait and window.has_last(moments) {
+      @defer(round + 1, StepId(id), window.between(0, 1))
+    }
+
+    for next in way.other_exits(id) { @send(round, next, way.detour(id, next), moments) }
+    if not step.leads_on { return }
+    id += 1
+  }
+}
+
+inline fn Search.send(edit self, round: Int, to: StepId, detour: Int, moments: Window) {
+  if detour == 0 { return @offer(to, moments) }
+
+  rounds = detour / width
+  (sooner, later) = window.delayed(moments, detour % width)
+  if rounds == 0 { @offer(to, sooner) } else { @defer(round + rounds, to, sooner) }
+  @defer(round + rounds + 1, to, later)
+}
+
+inline fn Search.defer(edit self, round: Int, step: StepId, moments: Window) {
+  if window.is_empty(moments) { return }
+  @calendar[round % calendar_size].push(Deferred { round, step, moments })
+}
+
+inline fn Search.offer_deferred(edit self, round: Int) {
+  day = round % calendar_size
+  var kept = 0
+  for i in 0..@calendar[day].size {
+    entry = @calendar[day][i]
+    if entry.round == round {
+      @offer(entry.step, entry.moments)
     } else {
-      @defer(rounds, next, leaving <<% shift)
-    }
-
-    if shift > 0 { @defer(rounds + 1, next, leaving >> (width - shift)) }
-  })
-}
-
-fn Search.defer(edit self, rounds: Int, place: Place, deferred: Moments) {
-  if deferred == 0 { return }
-  round = @round + rounds
-  @calendar[round % calendar_size].push(Deferred { round, place, moments: deferred })
-}
-
-fn Search.offer_deferred(edit self) {
-  var entries = replace(edit @calendar[@round % calendar_size], [])
-  entries.retain(entry => {
-    if entry.round == @round { @offer(entry.place, entry.moments) }
-    entry.round > @round
-  })
-
-  @calendar[@round % calendar_size] = entries
-}
-
-// Records the round's departures, and lets a train that's still waiting stay on into the next.
-fn Search.finish_round(edit self) {
-  for i in 0..@visited.size {
-    place = @visited[i]
-    reached = replace(edit @nodes[place], Node {}).reached
-    offset = @round_start() - @to_go[place] + routes.running_time(@track, place)
-    for (start, end) in moments.runs(reached) {
-      append_span(edit @departures[place], Span { start: offset + start, end: offset + end })
-    }
-
-    if @track.sections[routes.section_of(place)].may_wait {
-      @defer(1, place, reached >> (width - 1))
+      @calendar[day][kept] = entry
+      kept += 1
     }
   }
 
-  @visited.clear()
-  @round += 1
-}
-
-// Joins spans that touch, so that a whole wait lies in one span.
-fn append_span(edit spans: List<Span>, span: Span) {
-  if spans.last() is some(last) and last.end == span.start {
-    spans[spans.size - 1] = Span { start: last.start, end: span.end }
-  } else {
-    spans.push(span)
-  }
+  @calendar[day].truncate(kept)
 }
 
 // Works back from the arrival to the origin, where the train can always start just when it needs
-// to.
-fn Search.trace_back(self, destination: Place, arrival: Time, request: Request) -> Stays {
-  from_origin = routes.times_from(@track, request.from)
-  var stays = Stays(), place = destination, leaves = arrival
-  while routes.section_of(place) != request.from {
-    (previous, enters) = @best_way_in(place, leaves, from_origin)
-    stays.push(Stay { section: routes.section_of(place), enters, leaves })
-    (place, leaves) = (previous, enters)
-  }
-
-  enters = Time(leaves - routes.running_time(@track, place))
-  stays.push(Stay { section: request.from, enters, leaves })
-  stays.reverse()
-  stays
-}
-
-// Returns where the train came from and when. Of the ways that work, it takes the most direct one
-// from the origin, and then the one with the shortest wait here.
-fn Search.best_way_in(self, place: Place, leaves: Time, from_origin: [Int]) -> (Place, Time) {
-  running_time = routes.running_time(@track, place)
-  latest = leaves - running_time
-  var earliest = latest
-  if @track.sections[routes.section_of(place)].may_wait {
-    wait = @last_departures(place, leaves) else panic("the train can leave at this time")
-    earliest = wait.start - running_time
-  }
-
-  var ways = List<(Place, Time)>()
-  routes.each_previous(@track, place, previous => {
-    if @last_departures(previous, latest) is some(span) and span.end > earliest {
-      ways.push((previous, Time(min(span.end - 1, latest))))
+// to. Also returns whether the path may come to some place twice.
+simd fn Search.trace_back(
+  edit self,
+  way: Approach,
+  from_origin: [Int],
+  origin: SectionId,
+  last_step: StepId,
+  first_arrival: Int,
+  delay: Int,
+) -> (Stays, Bool) {
+  var stays = Stays(), id = last_step, moment = delay, leaves = Time(first_arrival + delay)
+  var may_loop = false
+  stays.reserve(160)
+  loop {
+    step = way.steps[id]
+    section = routes.section_of(step.place)
+    if section == origin {
+      stays.push(Stay { section, enters: leaves - step.running_time, leaves })
+      stays.reverse()
+      return (stays, may_loop)
     }
-  })
 
-  ways.min_by(((previous, enters)) => (from_origin[previous], -Int(enters)))
-    else panic("the search reached this place from another")
+    (previous, entered) = @best_way_in(way, from_origin, id, moment)
+    enters = Time(first_arrival + entered - step.to_go)
+    stays.push(Stay { section, enters, leaves })
+    may_loop = may_loop or previous > id
+    (id, moment, leaves) = (previous, entered - way.detour(previous, id), enters)
+  }
 }
 
-// Returns the last span of departures that starts by the given time.
-fn Search.last_departures(self, place: Place, time: Int) -> Span? {
-  spans = @departures[place]
-  spans[..spans.partition_point(span => span.start <= time)].last()
+// The train is at the step at the given moment. Returns where it came from, and the step's moment
+// when it did. Of the ways that work, it takes the most direct one from the origin, and then the
+// one with the shortest wait here.
+inline fn Search.best_way_in(
+  edit self,
+  way: Approach,
+  from_origin: [Int],
+  id: StepId,
+  moment: Int,
+) -> (StepId, Int) {
+  entries = way.entries_of(id)
+  may_wait = way.steps[id].may_wait
+  if entries.size == 1 and not may_wait { return (entries[0], moment) }
+
+  var earliest = if may_wait { 0 } else { moment }
+  if may_wait and entries.size > 1 {
+    @history.forget_after(id, moment)
+    earliest = @history.run_start(id, moment)
+  }
+
+  var best: StepId = 0, best_entered = -1, least_time = routes.unreachable
+  for previous in entries {
+    detour = way.detour(previous, id)
+    @history.forget_after(previous, moment)
+    entered = detour + (@history.last_up_to(previous, moment - detour) else continue)
+    if entered < earliest { continue }
+    if entries.size == 1 { return (previous, entered) }
+
+    time = from_origin[way.steps[previous].place]
+    if time < least_time or (time == least_time and entered > best_entered) {
+      (best, best_entered, least_time) = (previous, entered, time)
+    }
+  }
+
+  if best_entered < 0 { panic("the search reached this step from another") }
+  (best, best_entered)
 }
 
 // Keeping each wait short can send a train out and back just to pass the time. Wherever it could

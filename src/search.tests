@@ -3,6 +3,17 @@ import ./layout { Heading }
 import ./plain
 import ./timetable { Clash }
 
+fn earliest_path(track: Layout, trains: Timetable, request: Request) -> Outcome {
+  var search = Search.new()
+  search.path_on(track, trains, request)
+}
+
+fn Search.path_on(edit self, track: Layout, trains: Timetable, request: Request) -> Outcome {
+  var maps = Atlas.new()
+  maps.prepare(track, [request])
+  @earliest_path(track, maps, trains, request)
+}
+
 // The plain version. It tries each second in turn, and compares the train with the others directly,
 // without the table.
 fn plain_arrival(track: Layout, trains: Timetable, request: Request) -> Int? {
@@ -72,6 +83,7 @@ fn check_random_world(seed: Int, longest: Int) {
     trains.add("booked {i}", [stay]) catch Clash(_) {}
   }
 
+  var search = Search.new()
   for i in 0..4 {
     ready = u32(rng.below(4 * longest))
     (from, to) = if i < 2 { (0, size - 1) } else { (rng.below(size), rng.below(size)) }
@@ -83,7 +95,7 @@ fn check_random_world(seed: Int, longest: Int) {
     }
 
     expected = plain_arrival(track, trains, request)
-    :found(stays) = earliest_path(track, trains, request) else {
+    :found(stays) = search.path_on(track, trains, request) else {
       expect expected is none
       continue
     }
@@ -107,11 +119,11 @@ fn check_random_world(seed: Int, longest: Int) {
   }
 }
 
-test "it arrives when the plain version does, where sections take less than a slice" (seed: u32) {
+test "it arrives when the plain version does, where sections take less than a round" (seed: u32) {
   check_random_world(seed, longest: 12)
 }
 
-test "it arrives when the plain version does, where sections can take several slices" {
+test "it arrives when the plain version does, where sections can take much of a round" {
   for seed in 0..60 { check_random_world(seed, longest: 150) }
 }
 
@@ -131,7 +143,7 @@ fn two_routes(detour: u32) -> Layout {
 }
 
 test "a detour is timed exactly, even past the end of the calendar" {
-  detour = u32(each(0, 1, 63, 64, 65, 16 * 64 - 1, 16 * 64, 16 * 64 + 1, 5000))
+  detour = u32(each(0, 1, 63, 64, 65, 255, 256, 257, 1023, 1024, 1025, 4095, 4096, 4097, 5000))
   var trains = Timetable.new(5)
   trains.add("works", [Stay { section: 1, enters: 0, leaves: 9000 }])
   request = Request { from: 0, to: 3, ready: 0, deadline: 30 + detour }

@@ -8,6 +8,7 @@ pub const width = 64 * lanes
 pub type Window = [Moments; lanes]
 
 pub const empty: Window = [0; lanes]
+pub const full: Window = [moments.all; lanes]
 
 pub type Position = Int where 0 <= it < width
 
@@ -58,4 +59,58 @@ pub inline fn without(set: Window, removed: Window) -> Window {
   var result = empty
   for k in 0..lanes { result[k] = set[k] & ~removed[k] }
   result
+}
+
+// Spreads each seed forward until it meets a moment that isn't open, as moments.spread does.
+pub inline fn spread(seeds: Window, open: Window) -> Window {
+  var within_words = empty, reach_end: Moments = 0, all_open: Moments = 0
+  for k in 0..lanes { within_words[k] = moments.spread(seeds[k], open[k]) }
+  for k in 0..lanes {
+    reach_end |= if within_words[k] >> 63 != 0 { u64(1) << k } else { 0 }
+  }
+
+  for k in 0..lanes {
+    all_open |= if open[k] == moments.all { u64(1) << k } else { 0 }
+  }
+
+  // The same trick, with a bit for each word, finds the words that a seed runs on into.
+  entered = moments.spread(reach_end, reach_end | all_open) <<% 1
+  var result = empty
+  for k in 0..lanes {
+    result[k] = moments.spread(seeds[k] | ((entered >> k) & 1), open[k])
+  }
+
+  result
+}
+
+// Moves each moment later. Returns those that stay in the window, and those that pass into the
+// next.
+pub inline fn delayed(set: Window, seconds: Position) -> (Window, Window) {
+  var padded = [Moments(0); 4 * lanes]
+  for k in 0..lanes { padded[lanes + k] = set[k] }
+  start = width - seconds
+  (cut_from(padded, start >> 6, start & 63), cut_from(padded, lanes + (start >> 6), start & 63))
+}
+
+pub inline fn has_last(set: Window) -> Bool { set[lanes - 1] >> 63 != 0 }
+
+pub inline fn first(set: Window) -> Int? {
+  for k in 0..lanes {
+    if set[k] != 0 { return 64 * k + set[k].trailing_zeros() }
+  }
+
+  none
+}
+
+// The last moment in the set that's no later than `limit`.
+pub inline fn last_up_to(set: Window, limit: Position) -> Int? {
+  var k = limit >> 6
+  var word = set[k] & (moments.all >> (63 - (limit & 63)))
+  while word == 0 {
+    if k == 0 { return none }
+    k -= 1
+    word = set[k]
+  }
+
+  64 * k + 63 - word.leading_zeros()
 }

@@ -23,3 +23,36 @@ test "sets are combined second by second" (one: Window, other: Window) {
     expect has(without(one, other), i) == (has(one, i) and not has(other, i))
   }
 }
+
+// Long runs matter most, and random words have few.
+fn of_runs(runs: [(u8, u8)]) -> Window {
+  var set = empty
+  for (start, length) in runs.first_items(3) {
+    set = either(set, between(start, Int(start) + length))
+  }
+
+  set
+}
+
+test "a seed spreads from word to word" (seed: u8, other_seed: u8, runs: List<(u8, u8)>) {
+  seeds = of_runs([(seed, 1), (other_seed, 1)])
+  open = each(of_runs(runs), without(full, of_runs(runs)))
+  reached = spread(seeds, open)
+  for i in 0..width {
+    expect has(reached, i) == (has(open, i) and (has(seeds, i) or has(reached, i - 1)))
+  }
+}
+
+test "a delay loses no moment" (set: Window, seconds: u8) {
+  (now, next) = delayed(set, seconds)
+  for i in 0..width {
+    expect has(now, i) == has(set, i - seconds) and has(next, i) == has(set, width + i - seconds)
+  }
+}
+
+test "the first and last moments are found" (runs: List<(u8, u8)>, limit: u8) {
+  set = of_runs(runs)
+  members = List.filled_by(width, i => i).filter(i => has(set, i))
+  expect first(set) == members.min() and has_last(set) == has(set, width - 1)
+  expect last_up_to(set, limit) == members.filter(i => i <= limit).max()
+}
