@@ -9,8 +9,12 @@ pub type Heading = up | down
 // A train takes this link with the given heading. `section` is the one at the link's other end.
 pub data Link { section: SectionId, heading: Heading }
 
+// A name of up to this many bytes can be printed with one copy of a fixed size.
+pub const short_name = 32
+
 pub data Section {
   name: Text,
+  padded_name: [u8; short_name],
   running_time: Seconds,
   may_wait: Bool,
   exits: List<Link> = [],
@@ -36,7 +40,9 @@ pub fn Layout.new() -> Layout { Layout { sections: [], ids: Map() } }
 pub fn Layout.add_section(edit self, name: Str, running_time: Seconds, may_wait: Bool) {
   if @ids.has(name) { fail LayoutError.duplicate(name) }
   @ids[name] = SectionId(@sections.size)
-  @sections.push(Section { name, running_time, may_wait })
+  var padded_name = [u8(0); short_name]
+  if name.size <= short_name { padded_name[..name.size].copy_from(name) }
+  @sections.push(Section { name, padded_name, running_time, may_wait })
 }
 
 pub fn Layout.add_link(edit self, from: SectionId, to: SectionId, heading: Heading) {

@@ -5,6 +5,7 @@ import cli
 import io
 import system
 import ./planner { Planner }
+import ./report { Printout }
 
 const extra_refused: u8 = 1
 const bad_input: u8 = 2
@@ -18,11 +19,12 @@ data Mistake { message: Text }
 
 fn run_file(edit state: Planner, file: cli.File?) {
   source = if file is some(named) { named.text() } else { "<stdin>" }
-  var line_number = 0
+  var line_number = 0, out = Printout.new()
   io.reader_or_stdin(file?.path()).each_line(line => {
     line_number += 1
-    answer = state.run(line) catch e { fail Mistake { message: "{source}:{line_number}: {e}" } }
-    if answer is some(text) { Console.print(text) }
+    state.run(line, edit out) catch e { fail Mistake { message: "{source}:{line_number}: {e}" } }
+    Stdout.write(out.bytes())
+    out.clear()
   })
 }
 

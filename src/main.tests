@@ -139,9 +139,9 @@ test "damaged input can be refused, but causes no panic or hang" (position: u16,
   index = Int(position) % input.size
   if new_byte is some(byte) { input[index] = byte } else { input.truncate(index) }
   tasks.isolated(limits: tasks.Limits { cpu: :total(1s), memory: 1 << 28 }, () => {
-    var state = Planner.new()
+    var state = Planner.new(), out = Printout.new()
     for text in input.split('\n') {
-      _ = state.run(text) catch _ { return }
+      state.run(text, edit out) catch _ { return }
     }
   })
 }

@@ -1,5 +1,6 @@
 // Plain versions of the planner's parts, for tests to compare the fast ones with. They work a
 // second at a time, and compare trains with each other directly, without the table.
+import ./clock
 import ./layout { Layout }
 import ./request { Request }
 import ./routes { Place }
@@ -89,4 +90,19 @@ fn standing_still(track: Layout, others: [Stay], gap: Int, stays: [Stay]) -> Sta
   }
 
   kept
+}
+
+pub fn path_text(track: Layout, train: Str, stays: [Stay]) -> Text {
+  (start, arrival) = (stays[0].enters, stays[stays.size - 1].leaves)
+  total_wait = stays.sum(stay => request.wait_in(track, stay))
+  waits = if total_wait == 0 { "no waits" } else { "waits {total_wait} s" }
+  var text = "{train}: starts {clock.format(start)}, arrives {clock.format(arrival)}, {waits}\n"
+  for stay in stays {
+    text.add("  {clock.format(stay.enters)}-{clock.format(stay.leaves)}")
+    text.add("  {track.sections[stay.section].name}")
+    wait = request.wait_in(track, stay)
+    text.add(if wait > 0 { "  waits {wait} s\n" } else { "\n" })
+  }
+
+  text
 }

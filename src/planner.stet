@@ -2,7 +2,7 @@
 import ./atlas { Atlas }
 import ./clock { Seconds, Time }
 import ./layout { Heading, Layout, SectionId }
-import ./report
+import ./report { Printout }
 import ./request { Request }
 import ./search { Search }
 import ./statement { Call, Extra }
@@ -40,8 +40,7 @@ pub fn Planner.new() -> Planner {
   Planner { layout: Layout.new(), timetable: none, maps: Atlas.new(), search: Search.new() }
 }
 
-// Returns the text to print for the line, if there is any.
-pub fn Planner.run(edit self, line: [u8]) -> Text? {
+pub fn Planner.run(edit self, line: [u8], edit out: Printout) {
   match statement.parse(line) {
     :blank => {}
     :gap(gap) => @set_gap(gap)
@@ -55,11 +54,9 @@ pub fn Planner.run(edit self, line: [u8]) -> Text? {
       @lay_track(sections.reversed(), :up)
     }
     :book(train, start, calls) => @book(train, start, calls)
-    :extra(extra) => return @place(extra)
-    :cancel(train) => return @cancel(train)
+    :extra(extra) => @place(extra, edit out)
+    :cancel(train) => @cancel(train, edit out)
   }
-
-  none
 }
 
 fn Planner.set_gap(edit self, gap: Seconds) {
@@ -80,7 +77,7 @@ fn Planner.book(edit self, train: Str, start: Time, calls: [Call]) {
   }
 }
 
-fn Planner.place(edit self, extra: Extra) -> Text {
+fn Planner.place(edit self, extra: Extra, edit out: Printout) {
   edit trains = @timetable else fail PlanError.no_gap
   trains.check_unused(extra.train)
   wanted = Request {
@@ -93,22 +90,22 @@ fn Planner.place(edit self, extra: Extra) -> Text {
   @maps.prepare(@layout, [wanted])
   refusal = match @search.earliest_path(@layout, @maps, trains, wanted) {
     :found(stays) => {
-      text = report.path(@layout, extra.train, stays)
+      out.add_path(@layout, extra.train, stays)
       trains.add(extra.train, stays) catch Clash(_) { panic("the search only uses free track") }
-      return text
+      return
     }
     :no_route => "no route leads from {extra.from} to {extra.to}"
     :too_late => "no path arrives by {clock.format(extra.deadline)}"
   }
 
   @has_refused_extra = true
-  "{extra.train}: {refusal}"
+  out.add("{extra.train}: {refusal}\n")
 }
 
-fn Planner.cancel(edit self, train: Str) -> Text {
+fn Planner.cancel(edit self, train: Str, edit out: Printout) {
   edit trains = @timetable else fail PlanError.no_gap
   trains.cancel(train)
-  "{train}: canceled"
+  out.add("{train}: canceled\n")
 }
 
 // A booked train has to follow the track, but it may stand or turn back anywhere.

@@ -1,0 +1,16 @@
+import ./plain
+
+test "a path is printed as the plain version prints it" (start: Time, waits: List<u16>) {
+  var track = Layout.new(), stays = List<Stay>()
+  for size in [1, short_name, short_name + 1, 300] { track.add_section("n".repeat(size), 7, true) }
+
+  var enters = each(start / 2, start % 4000, 99 * 3600 + 3590)
+  for i, wait in [u32(each(0, 9_999_999, 10_000_000))] + waits.first_items(50).map(n => u32(n)) {
+    stays.push(Stay { section: u32(i % 4), enters, leaves: enters + 7 + wait })
+    enters += 7 + wait
+  }
+
+  var out = Printout.new()
+  out.add_path(track, "t", stays)
+  expect out.bytes().utf8_lossy() == plain.path_text(track, "t", stays)
+}
