@@ -1,10 +1,10 @@
 // Plain versions of the planner's parts, for tests to compare the fast ones with. They work a
 // second at a time, and compare trains with each other directly, without the table.
 import ./clock
+import ./journey { Stay, Stays }
 import ./layout { Layout }
 import ./request { Request }
 import ./routes { Place }
-import ./timetable { Stay, Stays }
 
 pub fn are_too_close(one: Stay, other: Stay, gap: Int) -> Bool {
   one.section == other.section

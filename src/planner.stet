@@ -1,12 +1,13 @@
 // Carries out the input's lines, one at a time.
 import ./atlas { Atlas }
 import ./clock { Seconds, Time }
+import ./journey { Journey, Stay, Stays }
 import ./layout { Heading, Layout, SectionId }
 import ./report { Printout }
 import ./request { Request }
 import ./search { Search }
 import ./statement { Call, Extra }
-import ./timetable { Clash, Stay, Stays, Timetable }
+import ./timetable { Clash, Timetable }
 
 pub type PlanError =
   | no_gap
@@ -72,7 +73,7 @@ fn Planner.lay_track(edit self, names: [Str], heading: Heading) {
 
 fn Planner.book(edit self, train: Str, start: Time, calls: [Call]) {
   edit trains = @timetable else fail PlanError.no_gap
-  trains.add(train, booked_stays(@layout, start, calls)) catch Clash(clash) {
+  trains.add(train, Journey.of(booked_stays(@layout, start, calls))) catch Clash(clash) {
     fail PlanError.clash(@layout.sections[clash.wanted.section].name, clash)
   }
 }
@@ -91,7 +92,10 @@ fn Planner.place(edit self, extra: Extra, edit out: Printout) {
   refusal = match @search.earliest_path(@layout, @maps, trains, wanted) {
     :found(stays) => {
       out.add_path(@layout, extra.train, stays)
-      trains.add(extra.train, stays) catch Clash(_) { panic("the search only uses free track") }
+      trains.add(extra.train, Journey.of(stays)) catch Clash(_) {
+        panic("the search only uses free track")
+      }
+
       return
     }
     :no_route => "no route leads from {extra.from} to {extra.to}"

@@ -1,8 +1,8 @@
 // How paths are printed.
 import ./clock { Time }
+import ./journey { Stay }
 import ./layout { Layout, short_name }
 import ./request
-import ./timetable { Stay }
 
 // The most that a stay's line writes to, unless its section has a long name.
 const line_room = 64 + short_name

@@ -1,8 +1,8 @@
 // A request for an extra train, and the rules that its path has to follow. This shares no code with
 // the search, whose answers it checks.
 import ./clock { Time }
+import ./journey { Stay }
 import ./layout { Heading, Layout, SectionId }
-import ./timetable { Stay }
 
 // The train may enter `from` at `ready` or later, and has to be through `to` by the deadline.
 pub data Request { from: SectionId, to: SectionId, ready: Time, deadline: Time }

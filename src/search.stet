@@ -11,10 +11,11 @@ import ./approach { Approach, StepId }
 import ./atlas { Atlas }
 import ./clock { Time }
 import ./history { History }
+import ./journey { Stay, Stays }
 import ./layout { Layout, SectionId }
 import ./request { Request }
 import ./routes
-import ./timetable { Stay, Stays, Timetable }
+import ./timetable { Timetable }
 import ./window { Window, width }
 
 const calendar_size = 16

@@ -1,4 +1,5 @@
 import random
+import ./journey { Journey }
 import ./layout { Heading }
 import ./plain
 import ./timetable { Clash }
@@ -17,7 +18,7 @@ fn Search.path_on(edit self, track: Layout, trains: Timetable, request: Request)
 // The plain version. It tries each second in turn, and compares the train with the others directly,
 // without the table.
 fn plain_arrival(track: Layout, trains: Timetable, request: Request) -> Int? {
-  others = trains.trains.values().join([])
+  others = trains.trains.values().flat_map(other => other.stays())
   var entries = Set<(u32, Heading, Int)>(), standing = Set<(u32, Int)>(), best: Int? = none
   for time in Int(request.ready)..=request.deadline {
     if best is some(arrival) and arrival <= time { break }
@@ -80,7 +81,7 @@ fn check_random_world(seed: Int, longest: Int) {
     length = track.sections[section].running_time + u32(rng.below(longest))
     stay = Stay { section, enters, leaves: enters + length }
 
-    trains.add("booked {i}", [stay]) catch Clash(_) {}
+    trains.add("booked {i}", Journey.of([stay])) catch Clash(_) {}
   }
 
   var search = Search.new()
@@ -101,7 +102,7 @@ fn check_random_world(seed: Int, longest: Int) {
     }
 
     expect expected == Int(stays[stays.size - 1].leaves)
-    others = trains.trains.values().join([])
+    others = trains.trains.values().flat_map(other => other.stays())
     expect plain.path(track, others, trains.gap, request) == stays
     for other in others {
       expect not stays.any(own => {
@@ -115,7 +116,7 @@ fn check_random_world(seed: Int, longest: Int) {
       expect not trains.has_room(Stay { ..visit, enters: earlier.enters })
     }
 
-    trains.add("extra {i}", stays)
+    trains.add("extra {i}", Journey.of(stays))
   }
 }
 
@@ -145,7 +146,7 @@ fn two_routes(detour: u32) -> Layout {
 test "a detour is timed exactly, even past the end of the calendar" {
   detour = u32(each(0, 1, 63, 64, 65, 255, 256, 257, 1023, 1024, 1025, 4095, 4096, 4097, 5000))
   var trains = Timetable.new(5)
-  trains.add("works", [Stay { section: 1, enters: 0, leaves: 9000 }])
+  trains.add("works", Journey.of([Stay { section: 1, enters: 0, leaves: 9000 }]))
   request = Request { from: 0, to: 3, ready: 0, deadline: 30 + detour }
   expect earliest_path(two_routes(detour), trains, request) == :found([
     Stay { section: 0, enters: 0, leaves: 10 },
@@ -175,9 +176,9 @@ test "a train waits in a spur instead of shuttling in and out" {
 
   for (from, to) in [(u32(0), u32(1)), (1, 2), (1, 3)] { track.add_link(from, to, :down) }
   track.add_link(3, 1, :up)
-  trains.add("works", [Stay { section: 2, enters: 0, leaves: 500 }])
-  trains.add("behind", [Stay { section: 0, enters: 20, leaves: 900 }])
-  trains.add("through", [Stay { section: 1, enters: 30, leaves: 40 }])
+  trains.add("works", Journey.of([Stay { section: 2, enters: 0, leaves: 500 }]))
+  trains.add("behind", Journey.of([Stay { section: 0, enters: 20, leaves: 900 }]))
+  trains.add("through", Journey.of([Stay { section: 1, enters: 30, leaves: 40 }]))
   expect earliest_path(track, trains, Request { from: 0, to: 2, ready: 0, deadline: 1000 })
     == :found([
       Stay { section: 0, enters: 0, leaves: 10 },

@@ -1,28 +1,32 @@
+import ./clock { Time }
+import ./journey { Stays }
+import ./layout { SectionId }
+
 fn stay(section: SectionId, enters: Time, leaves: Time) -> Stay { Stay { section, enters, leaves } }
 
 test "a train may come exactly a gap before or after another, but no closer" {
   var timetable = Timetable.new(30)
-  timetable.add("a", [stay(0, 100, 200)])
-  expect timetable.add("b", [stay(0, 229, 300)]) fails Clash { holder: "a", .. }
-  expect timetable.add("b", [stay(0, 10, 71)]) fails Clash { holder: "a", .. }
-  timetable.add("b", [stay(0, 230, 300)])
-  timetable.add("c", [stay(0, 10, 70)])
+  timetable.add("a", Journey.of([stay(0, 100, 200)]))
+  expect timetable.add("b", Journey.of([stay(0, 229, 300)])) fails Clash { holder: "a", .. }
+  expect timetable.add("b", Journey.of([stay(0, 10, 71)])) fails Clash { holder: "a", .. }
+  timetable.add("b", Journey.of([stay(0, 230, 300)]))
+  timetable.add("c", Journey.of([stay(0, 10, 70)]))
 }
 
 test "a train needs no gap behind itself" {
   var timetable = Timetable.new(60)
-  timetable.add("shuttle", [stay(0, 0, 10), stay(1, 10, 20), stay(0, 20, 30)])
+  timetable.add("shuttle", Journey.of([stay(0, 0, 10), stay(1, 10, 20), stay(0, 20, 30)]))
   timetable.cancel("shuttle")
   expect timetable.occupancy.is_free(each(0, 1), Span { start: 0, end: 1000 })
 }
 
 test "a name is in use until its train is canceled" {
   var timetable = Timetable.new(1)
-  timetable.add("a", [stay(0, 0, 1)])
-  expect timetable.add("a", [stay(1, 0, 1)]) fails TrainError.duplicate("a")
+  timetable.add("a", Journey.of([stay(0, 0, 1)]))
+  expect timetable.add("a", Journey.of([stay(1, 0, 1)])) fails TrainError.duplicate("a")
   timetable.cancel("a")
   expect timetable.cancel("a") fails TrainError.unknown("a")
-  timetable.add("a", [stay(0, 0, 1)])
+  timetable.add("a", Journey.of([stay(0, 0, 1)]))
 }
 
 type Name = a | b | c | d
@@ -54,12 +58,12 @@ test "just the trains that keep the gap are accepted, and just their seconds are
         })
 
         if model.has(train.name) {
-          expect timetable.add(train.name, stays) fails TrainError.duplicate(_)
+          expect timetable.add(train.name, Journey.of(stays)) fails TrainError.duplicate(_)
         } else if fits {
-          timetable.add(train.name, stays)
+          timetable.add(train.name, Journey.of(stays))
           model[train.name] = stays
         } else {
-          expect timetable.add(train.name, stays) fails Clash { .. }
+          expect timetable.add(train.name, Journey.of(stays)) fails Clash { .. }
         }
       }
       :cancel(train) => if model.swap_remove(train.name) is not none {
@@ -68,7 +72,8 @@ test "just the trains that keep the gap are accepted, and just their seconds are
     }
   }
 
-  expect timetable.trains == model
+  expect Map.of_pairs(timetable.trains.map((name, journey) => (copy name, journey.stays())))
+    == model
   all_stays = model.values().join([])
   for section in u32(0)..3 {
     for second in 0..400 {
