@@ -1,14 +1,20 @@
 // track-planner [FILE]...
 //
-// Passes each line of the files, or of standard input, to the planner, and prints its answers.
+// Passes the lines of the files, or of standard input, to the planner, and prints its answers.
 import cli
+import cores
 import io
 import system
 import ./planner { Planner }
 import ./report { Printout }
+import ./script { Joiner, Piece, Script }
 
 const extra_refused: u8 = 1
 const bad_input: u8 = 2
+
+// A large file is read on all cores, in pieces that fit in a core's cache.
+const piece_bytes = 1 << 18
+const pieces_at_once = 64
 
 // Fits extra trains into a timetable. Reads the files in order, or else standard input.
 data Options { files: List<cli.File> }
@@ -17,15 +23,57 @@ Options is cli.Cli { files as "FILE" }
 
 data Mistake { message: Text }
 
+// A file that's being read.
+type Source { name: Text, joiner: Joiner, lines_done: Int = 0 }
+
 fn run_file(edit state: Planner, file: cli.File?) {
-  source = if file is some(named) { named.text() } else { "<stdin>" }
-  var line_number = 0, out = Printout.new()
-  io.reader_or_stdin(file?.path()).each_line(line => {
-    line_number += 1
-    state.run(line, edit out) catch e { fail Mistake { message: "{source}:{line_number}: {e}" } }
+  name = if file is some(named) { named.text() } else { "<stdin>" }
+  var source = Source { name, joiner: Joiner.new() }
+  opened: io.File? = if file is some(named) { io.open(named.path()) } else { io.open_stdin() }
+  match opened {
+    some(input) if is_large(input) => source.run_large_file(edit state, input)
+    some(input) => source.run_stream(edit state, input.reader())
+    none => source.run_stream(edit state, io.stdin())
+  }
+
+  source.run(edit state, source.joiner.finish())
+}
+
+fn is_large(file: io.File) -> Bool {
+  details = file.stat()
+  details.kind is :file and details.size > piece_bytes
+}
+
+// Each line is answered before the next read, so that another program can hold a conversation.
+fn Source.run_stream(edit self, edit state: Planner, take input: io.Reader) {
+  while input.next() is some(bytes) { @run(edit state, @joiner.join([Piece.of(bytes)])) }
+}
+
+fn Source.run_large_file(edit self, edit state: Planner, file: io.File) {
+  size = file.size()
+  starts = List.filled_by(size.ceil_div(piece_bytes), i => i * piece_bytes)
+  for some_starts in starts.chunks(pieces_at_once) {
+    lines = @joiner.join(cores.map(some_starts, start => {
+      Piece.of(file.read_exact(start, min(piece_bytes, size - start)) else fail file.error(:busy))
+    }))
+
+    @run(edit state, lines)
+  }
+}
+
+fn Source.run(edit self, edit state: Planner, lines: Script) {
+  var out = Printout.new(), at = 0
+  while at < lines.lines.size {
+    state.run_some(lines, edit at, edit out) catch e {
+      Stdout.write(out.bytes())
+      fail Mistake { message: "{@name}:{@lines_done + at + 1}: {e}" }
+    }
+
     Stdout.write(out.bytes())
     out.clear()
-  })
+  }
+
+  @lines_done += lines.lines.size
 }
 
 fn run(options: Options) -> u8 {

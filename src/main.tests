@@ -111,6 +111,18 @@ test "each mistake is explained" with scenarios {
   })
 }
 
+test "a large file's lines are counted across its pieces" with scenarios {
+  with_tool(() => {
+    comment = "#" + "-".repeat(piece_bytes / 3) + "\n"
+    scenarios.write_file(
+      "large",
+      line + "book t 8:00 a\n" + comment.repeat(7) + "cancel t\ncancel t",
+    )
+    expect run_command("large")
+      == CommandResult { ..refusal("large:15: there's no train named t"), stdout: "t: canceled\n" }
+  })
+}
+
 test "a reader that goes away ends the tool with 141" with scenarios {
   with_tool(() => {
     process = start_command("line trains")
@@ -139,9 +151,10 @@ test "damaged input can be refused, but causes no panic or hang" (position: u16,
   index = Int(position) % input.size
   if new_byte is some(byte) { input[index] = byte } else { input.truncate(index) }
   tasks.isolated(limits: tasks.Limits { cpu: :total(1s), memory: 1 << 28 }, () => {
-    var state = Planner.new(), out = Printout.new()
-    for text in input.split('\n') {
-      state.run(text, edit out) catch _ { return }
+    var state = Planner.new(), joiner = Joiner.new(), out = Printout.new(), at = 0
+    lines = joiner.join([Piece.of(input), Piece.of("\n")])
+    while at < lines.lines.size {
+      state.run_some(lines, edit at, edit out) catch _ { return }
     }
   })
 }

@@ -1,10 +1,12 @@
-// Carries out the input's lines, one at a time.
+// Carries out the input's lines, with the result of doing so one at a time.
 import ./atlas { Atlas }
+import ./calls
 import ./clock { Seconds, Time }
 import ./journey { Journey, Stay, Stays }
 import ./layout { Heading, Layout, SectionId }
 import ./report { Printout }
 import ./request { Request }
+import ./script { Booking, Script }
 import ./search { Search }
 import ./statement { Call, Extra }
 import ./timetable { Clash, Timetable }
@@ -41,7 +43,28 @@ pub fn Planner.new() -> Planner {
   Planner { layout: Layout.new(), timetable: none, maps: Atlas.new(), search: Search.new() }
 }
 
-pub fn Planner.run(edit self, line: [u8], edit out: Printout) {
+// Carries out one or more lines, from line `at` on, and moves `at` past them. If one has a mistake,
+// `at` stops there.
+pub fn Planner.run_some(edit self, script: Script, edit at: Int, edit out: Printout) {
+  match script.lines[at] {
+    :blank => {}
+    :booking(booking) => @book_one(script, booking, edit out)
+    :order(line) | :other(line) => @run(script.bytes(line), edit out)
+  }
+
+  at += 1
+}
+
+fn Planner.book_one(edit self, script: Script, booking: Booking, edit out: Printout) {
+  pattern = calls.journey_of(@layout, script.bytes(booking.calls))
+  if pattern?.starting_at(booking.start) is some(journey) {
+    @book(script.train_of(booking), journey)
+  } else {
+    @run(script.line_of(booking), edit out)
+  }
+}
+
+fn Planner.run(edit self, line: [u8], edit out: Printout) {
   match statement.parse(line) {
     :blank => {}
     :gap(gap) => @set_gap(gap)
@@ -54,7 +77,10 @@ pub fn Planner.run(edit self, line: [u8], edit out: Printout) {
       @lay_track(sections, :down)
       @lay_track(sections.reversed(), :up)
     }
-    :book(train, start, calls) => @book(train, start, calls)
+    :book(train, start, stops) => {
+      if @timetable is none { fail PlanError.no_gap }
+      @book(train, Journey.of(booked_stays(@layout, start, stops)))
+    }
     :extra(extra) => @place(extra, edit out)
     :cancel(train) => @cancel(train, edit out)
   }
@@ -71,9 +97,9 @@ fn Planner.lay_track(edit self, names: [Str], heading: Heading) {
   @maps = Atlas.new()
 }
 
-fn Planner.book(edit self, train: Str, start: Time, calls: [Call]) {
+fn Planner.book(edit self, train: Str, take journey: Journey) {
   edit trains = @timetable else fail PlanError.no_gap
-  trains.add(train, Journey.of(booked_stays(@layout, start, calls))) catch Clash(clash) {
+  trains.add(train, journey) catch Clash(clash) {
     fail PlanError.clash(@layout.sections[clash.wanted.section].name, clash)
   }
 }
@@ -113,10 +139,10 @@ fn Planner.cancel(edit self, train: Str, edit out: Printout) {
 }
 
 // A booked train has to follow the track, but it may stand or turn back anywhere.
-fn booked_stays(track: Layout, start: Time, calls: [Call]) -> Stays {
+fn booked_stays(track: Layout, start: Time, stops: [Call]) -> Stays {
   var stays = Stays(), enters = start
-  stays.reserve(calls.size)
-  for call in calls {
+  stays.reserve(stops.size)
+  for call in stops {
     section = track.find(call.section)
     if stays.last() is some(last) and not is_linked(track, last.section, section) {
       fail PlanError.not_linked(track.sections[last.section].name, call.section)

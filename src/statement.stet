@@ -108,3 +108,24 @@ fn parse_seconds(word: Str) -> Seconds {
 fn parse_u32(digits: Str) -> u32? { u32.of(try digits.parse_digits(10)) }
 
 fn parse_time(word: Str) -> Time { clock.parse(word) else fail SyntaxError.bad_time(word) }
+
+// Reads as far as a booking's time, and returns the rest of the line, with its calls. Returns none
+// if the line is anything else, or has a mistake or a comment that soon.
+pub fn parse_booking_head(line: [u8]) -> (Str, Time, [u8])? {
+  (keyword, after_keyword) = cut_word(line)
+  if keyword != "book" { return none }
+  (name, after_name) = cut_word(after_keyword)
+  (time, calls) = cut_word(after_name)
+  if name.has('#') { return none }
+  train = new_name(try name.utf8()) catch _ { return none }
+  (train, try clock.parse(try time.utf8()), calls)
+}
+
+pub const whitespace = ascii_set(" \t\n\r\u{c}")
+
+// Returns the first word, which is empty if there's none, and all that follows it.
+pub inline fn cut_word(text: [u8]) -> ([u8], [u8]) {
+  rest = text.trim_start()
+  end = rest.find_in_or_end(whitespace)
+  (rest[..end], rest[end..])
+}
