@@ -47,7 +47,7 @@ pub fn Journey.starting_at(self, start: Time) -> Journey? {
   Journey { start, end: try Time.of(Int(start) + @end - @start), packed: @packed }
 }
 
-pub inline fn Journey.each_stay(self, visit: fn(Stay)) {
+pub inline fn Journey.each_stay<E>(self, visit: fn(Stay) fails E) fails E {
   packed = @packed.value[..]
   var at = 0, section = -1, time = @start
   while at < packed.size {

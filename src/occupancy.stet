@@ -36,13 +36,26 @@ type MaskId = u32
 type Slot { key: u64 = 0, masks: [MaskId; group_size] = [0; group_size] }
 
 // The number of slots is a power of two, and at least half are empty, so a probe soon ends.
-type Shard { slots: List<Slot>, used: Size = 0, masks: List<Mask>, spare_masks: List<MaskId> = [] }
+pub type Shard {
+  number: Int,
+  slots: List<Slot>,
+  used: Size = 0,
+  masks: List<Mask>,
+  spare_masks: List<MaskId> = [],
+}
 
 pub type Occupancy { shards: [Shard; shard_count] }
 
 pub fn Occupancy.new() -> Occupancy {
-  shard = Shard { slots: List.filled(initial_slots, Slot {}), masks: [[0; mask_words]] }
-  Occupancy { shards: [shard; shard_count] }
+  shard = Shard { number: 0, slots: List.filled(initial_slots, Slot {}), masks: [[0; mask_words]] }
+  var shards = [shard; shard_count]
+  for number in 0..shard_count { shards[number].number = number }
+  Occupancy { shards }
+}
+
+// Edits the shards on all cores.
+pub inline fn Occupancy.edit_shards<E>(edit self, change: pure fn(edit Shard) fails E) fails E {
+  @shards.parallel_each((_, edit shard) => change(edit shard))
 }
 
 pub inline fn Occupancy.is_free(self, section: u32, span: Span) -> Bool {
@@ -123,6 +136,40 @@ pub inline fn Occupancy.release(edit self, section: u32, span: Span) {
     @shards[shard_of(time)].release(section, time, piece)
     time = piece.end
   }
+}
+
+// Whether any of the span's seconds belong to this shard.
+pub inline fn Shard.covers(self, span: Span) -> Bool {
+  first_era = span.start >> era_bits
+  (@number - first_era) & (shard_count - 1) <= ((span.end - 1) >> era_bits) - first_era
+}
+
+// Reserves this shard's part of the span, once for each of the delays. Returns whether all of those
+// seconds were free.
+pub inline fn Shard.reserve_repeated(edit self, section: u32, span: Span, delays: [u32]) -> Bool {
+  var slice = -1, id: MaskId = 0, clashes = window.empty
+  for delay in delays {
+    var time: Int = span.start + delay
+    end = span.end + delay
+    while time < end {
+      if time >> slice_bits != slice {
+        if shard_of(time) != @number {
+          time = next_era(time)
+          continue
+        }
+
+        (slice, id) = (time >> slice_bits, @mask_to_fill(section, time))
+      }
+
+      piece = Piece.of(time, end)
+      edit mask = @masks[id]
+      clashes = window.either(clashes, window.both(piece.surroundings(mask), piece.moments))
+      piece.add_to(edit mask)
+      time = piece.end
+    }
+  }
+
+  window.is_empty(clashes)
 }
 
 // Returns the section's mask for the slice that the time is in, and adds one if there's none.
@@ -210,6 +257,8 @@ inline fn key_of(section: u32, time: Int) -> u64 {
 }
 
 inline fn shard_of(time: Int) -> Int { (time >> era_bits) & (shard_count - 1) }
+
+inline fn next_era(time: Int) -> Int { ((time >> era_bits) + 1) << era_bits }
 
 type FirstWord = Int where 0 <= it <= mask_words - lanes
 

@@ -1,4 +1,5 @@
 // Carries out the input's lines, with the result of doing so one at a time.
+import parallel
 import ./atlas { Atlas }
 import ./calls
 import ./clock { Seconds, Time }
@@ -6,10 +7,13 @@ import ./journey { Journey, Stay, Stays }
 import ./layout { Heading, Layout, SectionId }
 import ./report { Printout }
 import ./request { Request }
-import ./script { Booking, Script }
+import ./script { Booking, Extent, Line, Script }
 import ./search { Search }
 import ./statement { Call, Extra }
-import ./timetable { Clash, Timetable }
+import ./timetable { Clash, Repeat, Timetable }
+
+// A shorter run of bookings isn't worth sharing among cores.
+const few_bookings = 8
 
 pub type PlanError =
   | no_gap
@@ -48,11 +52,43 @@ pub fn Planner.new() -> Planner {
 pub fn Planner.run_some(edit self, script: Script, edit at: Int, edit out: Printout) {
   match script.lines[at] {
     :blank => {}
-    :booking(booking) => @book_one(script, booking, edit out)
+    :booking(_) => return @book_run(script, edit at, edit out)
     :order(line) | :other(line) => @run(script.bytes(line), edit out)
   }
 
   at += 1
+}
+
+// Books the trains up to the next line that's something else.
+fn Planner.book_run(edit self, script: Script, edit at: Int, edit out: Printout) {
+  var end = at
+  while script.lines.get(end) is some(:blank | :booking(_)) { end += 1 }
+
+  // Booking in bulk also takes some time for each section.
+  is_long = end - at >= max(few_bookings, @layout.sections.size / 64)
+  if is_long and @book_in_bulk(script, script.lines[at..end]) { at = end }
+  while at < end {
+    if script.lines[at] is :booking(booking) { @book_one(script, booking, edit out) }
+    at += 1
+  }
+}
+
+// Returns false, and books nothing, if any of the lines has a mistake.
+fn Planner.book_in_bulk(edit self, script: Script, lines: [Line]) -> Bool {
+  edit trains = @timetable else return false
+  var pattern_ids = Map<Size, Size>(), texts = List<Extent>(), repeats = List<Repeat>()
+  for line in lines {
+    :booking(booking) = line else continue
+    pattern = pattern_ids.get_or_insert(booking.calls.start, texts.size)
+    if pattern == texts.size { texts.push(booking.calls) }
+    repeats.push(Repeat { name: script.train_of(booking), pattern, start: booking.start })
+  }
+
+  track = @layout
+  patterns = parallel
+    .map(texts, text => calls.journey_of(track, script.bytes(text)))
+    .filter_map(found => found)
+  patterns.size == texts.size and trains.add_all(patterns, repeats, track.sections.size)
 }
 
 fn Planner.book_one(edit self, script: Script, booking: Booking, edit out: Printout) {

@@ -3,9 +3,10 @@
 // A train reserves each section from when it enters until the gap has passed after it leaves. So
 // two trains are a gap apart exactly when their reservations don't overlap. Each reserved second
 // then has one owner, which is why canceling a train can just clear its bits.
-import ./clock { Seconds }
+import parallel
+import ./clock { Seconds, Time }
 import ./journey { Journey, Stay }
-import ./occupancy { Occupancy, Span }
+import ./occupancy { Occupancy, Shard, Span }
 
 pub type TrainError = duplicate(Text) | unknown(Text)
 
@@ -20,6 +21,12 @@ TrainError is Shown {
 
 // The stay that was wanted comes within the gap of one that another train holds.
 pub data Clash { wanted: Stay, holder: Text, held: Stay }
+
+// A train that makes one of a list of journeys, at its own time.
+pub data Repeat { name: Str, pattern: Size, start: Time }
+
+// Some train's reservation overlaps another's.
+type Overlap {}
 
 pub type Timetable {
   pub readonly gap: Seconds,
@@ -62,6 +69,113 @@ pub simd fn Timetable.add(edit self, name: Str, take journey: Journey) {
 
   for stay in stays { @occupancy.reserve(stay.section, reservation(stay, @gap)) }
   @trains[name] = journey
+}
+
+// Adds the trains on all cores, and returns true, if `add` would take each of them in turn.
+// Otherwise it adds none. Each pattern starts at time 0, and has its stays in order.
+pub fn Timetable.add_all(
+  edit self,
+  patterns: [Journey],
+  repeats: [Repeat],
+  section_count: Size,
+) -> Bool {
+  claim every name, journey in old @trains { @trains.get(name) == journey }
+  claim result or identical(@trains, old @trains)
+
+  var starts = List.filled(patterns.size, List<Time>())
+  for repeat in repeats { starts[repeat.pattern].push(repeat.start) }
+
+  (known, gap) = (@trains, @gap)
+  edit occupancy = @occupancy
+  (named, is_clear) = parallel.both_complete(
+    () => new_trains(known, patterns, repeats),
+    () => {
+      occupancy.edit_shards(
+        (edit shard) => fill_shard(edit shard, patterns, starts, gap, section_count)
+      ) catch Overlap(_) {
+        return false
+      }
+
+      true
+    },
+  )
+
+  if is_clear and take named is some(added) {
+    @enter(added)
+    return true
+  }
+
+  // This is only done before a mistake is reported, so it needn't be quick.
+  @occupancy = occupancy_of(@trains, @gap)
+  false
+}
+
+// Returns none if a name is in use, or a train would run past the end of the clock.
+fn new_trains(
+  known: Map<Text, Journey>,
+  patterns: [Journey],
+  repeats: [Repeat],
+) -> Map<Text, Journey>? {
+  var added = Map<Text, Journey>()
+  added.reserve(repeats.size)
+  for repeat in repeats {
+    if known.has(repeat.name) { return none }
+    added[repeat.name] = try patterns[repeat.pattern].starting_at(repeat.start)
+  }
+
+  if added.size == repeats.size { added } else { none }
+}
+
+fn Timetable.enter(edit self, take added: Map<Text, Journey>) {
+  claim every name, journey in old @trains { @trains.get(name) == journey }
+
+  if @trains.is_empty() {
+    @trains = added
+    return
+  }
+
+  for name, journey in added { _ = @trains.get_or_insert(name, journey) }
+}
+
+// Goes along each pattern once, and reserves each section for all of its trains, so that the table
+// is written in order.
+simd fn fill_shard(
+  edit shard: Shard,
+  patterns: [Journey],
+  starts: [List<Time>],
+  gap: Seconds,
+  section_count: Size,
+) {
+  // A train needs no gap behind itself, so its reservation starts no sooner than its last one of
+  // that section ended. Each pattern's times count on from the last one's, so this is never
+  // cleared.
+  var held_until = List.filled(section_count, 0), elapsed = 0, own_starts = List<Time>()
+  for i, pattern in patterns {
+    length = Int(pattern.end) + gap
+    own_starts.clear()
+    for start in starts[i] {
+      if shard.covers(Span { start, end: start + length }) { own_starts.push(start) }
+    }
+
+    if own_starts.is_empty() { continue }
+    pattern.each_stay(stay => {
+      whole = reservation(stay, gap)
+      span = Span { start: max(whole.start, held_until[stay.section] - elapsed), end: whole.end }
+      held_until[stay.section] = elapsed + whole.end
+      if not shard.reserve_repeated(stay.section, span, own_starts) { fail Overlap {} }
+    })
+
+    elapsed += length
+  }
+}
+
+fn occupancy_of(trains: Map<Text, Journey>, gap: Seconds) -> Occupancy {
+  var occupancy = Occupancy.new()
+  for _, journey in trains {
+    for stay in journey.stays() { occupancy.reserve(stay.section, reservation(stay, gap)) }
+  }
+
+  occupancy
 }
 
 pub simd fn Timetable.cancel(edit self, name: Str) {

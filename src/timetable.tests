@@ -1,3 +1,4 @@
+import random
 import ./clock { Time }
 import ./journey { Stays }
 import ./layout { SectionId }
@@ -83,6 +84,49 @@ test "just the trains that keep the gap are accepted, and just their seconds are
 
       expect timetable.occupancy.is_free(section, Span { start: second, end: second + 1 })
         == not is_held
+    }
+  }
+}
+
+// Trains may come straight back into a section, and they run across slices and eras.
+test "adding trains in bulk is the same as adding them in turn" (seed: u32) {
+  var rng = random.new(seed)
+  gap = u32(rng.between(1, 90))
+  patterns = List.filled_by(3, _ => {
+    var time: Time = 0
+    Journey.of(List.filled_by(rng.between(1, 5), _ => {
+      enters = time
+      time += u32(rng.between(1, if rng.chance(0.1) { 20_000 } else { 60 }))
+      stay(u32(rng.below(10)), enters, time)
+    }))
+  })
+
+  var bulk = Timetable.new(gap), in_turn = Timetable.new(gap)
+  for _ in 0..6 {
+    names = List.filled_by(3, _ => "{rng.below(100)}")
+    repeats = names.map(name => {
+      Repeat {
+        name,
+        pattern: rng.below(3),
+        start: u32(rng.between(1, 9) * 16_384 - rng.below(400)),
+      }
+    })
+
+    var tried = copy in_turn, fits = true
+    for repeat in repeats {
+      journey = patterns[repeat.pattern].starting_at(repeat.start) else panic("it's early")
+      tried.add(repeat.name, journey) catch _ { fits = false }
+    }
+
+    if fits { in_turn = tried }
+    expect bulk.add_all(patterns, repeats, 10) == fits
+    expect bulk.trains.entry_list() == in_turn.trains.entry_list()
+  }
+
+  for section in u32(0)..10 {
+    for start in 0..200_000 by 256 {
+      expect bulk.occupancy.reserved_at_either(section, start, 0)
+        == in_turn.occupancy.reserved_at_either(section, start, 0)
     }
   }
 }
