@@ -6,7 +6,7 @@ import cores
 import io
 import system
 import ./planner { Planner }
-import ./report { Printout }
+import ./report { Printouts }
 import ./script { Joiner, Piece, Script }
 
 const extra_refused: u8 = 1
@@ -24,11 +24,11 @@ Options is cli.Cli { files as "FILE" }
 data Mistake { message: Text }
 
 // A file that's being read.
-type Source { name: Text, joiner: Joiner, lines_done: Int = 0 }
+type Source { name: Text, joiner: Joiner, buffers: List<Printouts>, lines_done: Int = 0 }
 
 fn run_file(edit state: Planner, file: cli.File?) {
   name = if file is some(named) { named.text() } else { "<stdin>" }
-  var source = Source { name, joiner: Joiner.new() }
+  var source = Source { name, joiner: Joiner.new(), buffers: List.filled(2, Printouts.new()) }
   opened: io.File? = if file is some(named) { io.open(named.path()) } else { io.open_stdin() }
   match opened {
     some(input) if is_large(input) => source.run_large_file(edit state, input)
@@ -61,16 +61,30 @@ fn Source.run_large_file(edit self, edit state: Planner, file: io.File) {
   }
 }
 
+// Each batch's answers are written while the next batch is worked on.
 fn Source.run(edit self, edit state: Planner, lines: Script) {
-  var out = Printout.new(), at = 0
-  while at < lines.lines.size {
-    state.run_some(lines, edit at, edit out) catch e {
-      Stdout.write(out.bytes())
-      fail Mistake { message: "{@name}:{@lines_done + at + 1}: {e}" }
-    }
+  var at = 0, mistake: Text? = none
+  _ = @buffers.pipeline(
+    Int.max_value(),
+    (_, edit out) => {
+      if at == lines.lines.size or mistake is not none { return false }
+      while at < lines.lines.size and out.filled().is_empty() {
+        state.run_some(lines, edit at, edit out) catch e {
+          mistake = "{e}"
+          break
+        }
+      }
 
-    Stdout.write(out.bytes())
-    out.clear()
+      true
+    },
+    (_, edit out) => {
+      for page in out.filled() { Stdout.write(page.bytes()) }
+      out.clear()
+    },
+  )
+
+  if mistake is some(message) {
+    fail Mistake { message: "{@name}:{@lines_done + at + 1}: {message}" }
   }
 
   @lines_done += lines.lines.size

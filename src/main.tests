@@ -151,7 +151,7 @@ test "damaged input can be refused, but causes no panic or hang" (position: u16,
   index = Int(position) % input.size
   if new_byte is some(byte) { input[index] = byte } else { input.truncate(index) }
   tasks.isolated(limits: tasks.Limits { cpu: :total(1s), memory: 1 << 28 }, () => {
-    var state = Planner.new(), joiner = Joiner.new(), out = Printout.new(), at = 0
+    var state = Planner.new(), joiner = Joiner.new(), out = Printouts.new(), at = 0
     lines = joiner.join([Piece.of(input), Piece.of("\n")])
     while at < lines.lines.size {
       state.run_some(lines, edit at, edit out) catch _ { return }

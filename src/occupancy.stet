@@ -35,6 +35,9 @@ type MaskId = u32
 // A slot is empty if its key is 0.
 type Slot { key: u64 = 0, masks: [MaskId; group_size] = [0; group_size] }
 
+// The piece of a span that begins at `start`.
+type Part { mask: MaskId, start: Int, end: Int }
+
 // The number of slots is a power of two, and at least half are empty, so a probe soon ends.
 pub type Shard {
   number: Int,
@@ -42,6 +45,7 @@ pub type Shard {
   used: Size = 0,
   masks: List<Mask>,
   spare_masks: List<MaskId> = [],
+  noted: List<Part> = [],
 }
 
 pub type Occupancy { shards: [Shard; shard_count] }
@@ -112,9 +116,11 @@ pub inline fn Occupancy.prefetch(self, section: u32, first: Int, later: Second) 
 }
 
 inline fn Occupancy.mask_at(self, section: u32, time: Int) -> read Mask {
-  shard = @shards[shard_of(time)]
-  slot = shard.slots[find_slot(shard.slots, key_of(section, time))]
-  shard.masks[slot.masks[section % group_size]]
+  @shards[shard_of(time)].mask_at(section, time)
+}
+
+inline fn Shard.mask_at(self, section: u32, time: Int) -> read Mask {
+  @masks[@slots[find_slot(@slots, key_of(section, time))].masks[section % group_size]]
 }
 
 pub inline fn Occupancy.reserve(edit self, section: u32, span: Span) {
@@ -128,13 +134,11 @@ pub inline fn Occupancy.reserve(edit self, section: u32, span: Span) {
   }
 }
 
-// Frees the span's seconds. Some may be free already.
-pub inline fn Occupancy.release(edit self, section: u32, span: Span) {
-  var time: Int = span.start
-  while time < span.end {
-    piece = Piece.of(time, span.end)
-    @shards[shard_of(time)].release(section, time, piece)
-    time = piece.end
+// Visits the shards that have any of the span's seconds.
+pub inline fn Occupancy.each_shard_of<E>(edit self, span: Span, change: fn(edit Shard) fails E)
+    fails E {
+  for edit shard in @shards {
+    if shard.covers(span) { change(edit shard) }
   }
 }
 
@@ -172,6 +176,48 @@ pub inline fn Shard.reserve_repeated(edit self, section: u32, span: Span, delays
   window.is_empty(clashes)
 }
 
+// Notes this shard's part of the span for reserve_noted, and starts to load its bits. Noting all of
+// a train's spans first lets those loads overlap.
+pub inline fn Shard.note(edit self, section: u32, span: Span) {
+  each_own_part(@number, span, (time, end) => {
+    id = @mask_to_fill(section, time)
+    word = first_word(time)
+    @masks[id].prefetch(word)
+    @masks[id].prefetch(word + lanes - 1)
+    @noted.push(Part { mask: id, start: time, end })
+  })
+}
+
+// Reserves the spans that were noted, and returns whether all of them were free. They may overlap
+// each other.
+pub inline fn Shard.reserve_noted(edit self) -> Bool {
+  is_free = not @noted.any(part => Piece.of(part.start, part.end).overlaps(@masks[part.mask]))
+  for part in @noted {
+    Piece.of(part.start, part.end).add_to(edit @masks[part.mask])
+  }
+
+  @noted.clear()
+  is_free
+}
+
+// Starts to load the bits at the start of the span, if they're in this shard.
+pub inline fn Shard.prefetch(self, section: u32, time: Int) {
+  if shard_of(time) == @number { @mask_at(section, time).prefetch(first_word(time)) }
+}
+
+// Gives the start of each piece of the span that's in the shard, along with the span's end.
+inline fn each_own_part(shard_number: Int, span: Span, visit: fn(Int, Int)) {
+  var time: Int = span.start
+  while time < span.end {
+    if shard_of(time) == shard_number {
+      visit(time, span.end)
+      time = piece_end(time)
+    } else {
+      time = next_era(time)
+    }
+  }
+}
+
 // Returns the section's mask for the slice that the time is in, and adds one if there's none.
 inline fn Shard.mask_to_fill(edit self, section: u32, time: Int) -> MaskId {
   id = @slots[find_slot(@slots, key_of(section, time))].masks[section % group_size]
@@ -192,7 +238,12 @@ fn Shard.add_mask(edit self, section: u32, time: Int) -> MaskId {
   id
 }
 
-inline fn Shard.release(edit self, section: u32, time: Int, piece: Piece) {
+// Frees this shard's part of the span. Some of it may be free already.
+pub inline fn Shard.release(edit self, section: u32, span: Span) {
+  each_own_part(@number, span, (time, end) => @release_piece(section, time, Piece.of(time, end)))
+}
+
+inline fn Shard.release_piece(edit self, section: u32, time: Int, piece: Piece) {
   at = find_slot(@slots, key_of(section, time))
   id = @slots[at].masks[section % group_size]
   if id == 0 { return }
@@ -266,10 +317,20 @@ type FirstWord = Int where 0 <= it <= mask_words - lanes
 type Piece { word: FirstWord, moments: Window, end: Int }
 
 inline fn Piece.of(start: Int, end: Int) -> Piece {
-  offset = start & (slice_seconds - 1)
-  word = min(offset >> 6, mask_words - lanes)
-  first = start - offset + 64 * word
-  Piece { word, moments: window.between(start - first, end - first), end: first + window.width }
+  first = piece_end(start) - window.width
+  Piece {
+    word: first_word(start),
+    moments: window.between(start - first, end - first),
+    end: piece_end(start),
+  }
+}
+
+inline fn first_word(start: Int) -> FirstWord {
+  min((start & (slice_seconds - 1)) >> 6, mask_words - lanes)
+}
+
+inline fn piece_end(start: Int) -> Int {
+  (start & -slice_seconds) + 64 * first_word(start) + window.width
 }
 
 inline fn Piece.surroundings(self, mask: Mask) -> Window {

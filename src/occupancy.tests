@@ -6,6 +6,10 @@ data Step { is_release: Bool, section: Track, start: u8, length: Length }
 
 fn Occupancy.used(self) -> Int { @shards.sum(shard => shard.used) }
 
+fn Occupancy.release(edit self, section: u32, span: Span) {
+  @each_shard_of(span, (edit shard) => shard.release(section, span))
+}
+
 test "a span holds its first second but not its end" {
   var occupancy = Occupancy.new()
   occupancy.reserve(7, Span { start: 60, end: 128 })

@@ -1,16 +1,15 @@
 // Carries out the input's lines, with the result of doing so one at a time.
 import parallel
-import ./atlas { Atlas }
 import ./calls
 import ./clock { Seconds, Time }
 import ./journey { Journey, Stay, Stays }
 import ./layout { Heading, Layout, SectionId }
-import ./report { Printout }
+import ./orders { Desk, Order }
+import ./report { Printouts }
 import ./request { Request }
 import ./script { Booking, Extent, Line, Script }
-import ./search { Search }
 import ./statement { Call, Extra }
-import ./timetable { Clash, Repeat, Timetable }
+import ./timetable { Clash, Repeat, Timetable, TrainError }
 
 // A shorter run of bookings isn't worth sharing among cores.
 const few_bookings = 8
@@ -38,29 +37,29 @@ PlanError is Shown {
 pub type Planner {
   layout: Layout,
   timetable: Timetable?,
-  maps: Atlas,
-  search: Search,
+  desk: Desk,
   pub readonly has_refused_extra: Bool = false,
 }
 
 pub fn Planner.new() -> Planner {
-  Planner { layout: Layout.new(), timetable: none, maps: Atlas.new(), search: Search.new() }
+  Planner { layout: Layout.new(), timetable: none, desk: Desk.new() }
 }
 
 // Carries out one or more lines, from line `at` on, and moves `at` past them. If one has a mistake,
 // `at` stops there.
-pub fn Planner.run_some(edit self, script: Script, edit at: Int, edit out: Printout) {
+pub fn Planner.run_some(edit self, script: Script, edit at: Int, edit out: Printouts) {
   match script.lines[at] {
     :blank => {}
-    :booking(_) => return @book_run(script, edit at, edit out)
-    :order(line) | :other(line) => @run(script.bytes(line), edit out)
+    :booking(_) => return @book_run(script, edit at)
+    :order(_) => return @serve_batch(script, edit at, edit out)
+    :other(line) => @run(script.bytes(line))
   }
 
   at += 1
 }
 
 // Books the trains up to the next line that's something else.
-fn Planner.book_run(edit self, script: Script, edit at: Int, edit out: Printout) {
+fn Planner.book_run(edit self, script: Script, edit at: Int) {
   var end = at
   while script.lines.get(end) is some(:blank | :booking(_)) { end += 1 }
 
@@ -68,7 +67,7 @@ fn Planner.book_run(edit self, script: Script, edit at: Int, edit out: Printout)
   is_long = end - at >= max(few_bookings, @layout.sections.size / 64)
   if is_long and @book_in_bulk(script, script.lines[at..end]) { at = end }
   while at < end {
-    if script.lines[at] is :booking(booking) { @book_one(script, booking, edit out) }
+    if script.lines[at] is :booking(booking) { @book_one(script, booking) }
     at += 1
   }
 }
@@ -91,22 +90,23 @@ fn Planner.book_in_bulk(edit self, script: Script, lines: [Line]) -> Bool {
   patterns.size == texts.size and trains.add_all(patterns, repeats, track.sections.size)
 }
 
-fn Planner.book_one(edit self, script: Script, booking: Booking, edit out: Printout) {
+fn Planner.book_one(edit self, script: Script, booking: Booking) {
   pattern = calls.journey_of(@layout, script.bytes(booking.calls))
   if pattern?.starting_at(booking.start) is some(journey) {
     @book(script.train_of(booking), journey)
   } else {
-    @run(script.line_of(booking), edit out)
+    @run(script.line_of(booking))
   }
 }
 
-fn Planner.run(edit self, line: [u8], edit out: Printout) {
+// Carries out a line by itself. An order only comes here to have its mistake explained.
+fn Planner.run(edit self, line: [u8]) {
   match statement.parse(line) {
     :blank => {}
     :gap(gap) => @set_gap(gap)
     :section(name, running_time, may_wait) => {
       @layout.add_section(name, running_time, may_wait)
-      @maps = Atlas.new()
+      @desk = Desk.new()
     }
     :one_way(heading, sections) => @lay_track(sections, heading)
     :both_ways(sections) => {
@@ -117,8 +117,16 @@ fn Planner.run(edit self, line: [u8], edit out: Printout) {
       if @timetable is none { fail PlanError.no_gap }
       @book(train, Journey.of(booked_stays(@layout, start, stops)))
     }
-    :extra(extra) => @place(extra, edit out)
-    :cancel(train) => @cancel(train, edit out)
+    :extra(extra) => {
+      trains = @timetable else fail PlanError.no_gap
+      trains.check_unused(extra.train)
+      _ = request_of(@layout, extra)
+      panic("a batch only stops at a mistake")
+    }
+    :cancel(train) => {
+      if @timetable is none { fail PlanError.no_gap }
+      fail TrainError.unknown(train)
+    }
   }
 }
 
@@ -130,7 +138,7 @@ fn Planner.set_gap(edit self, gap: Seconds) {
 fn Planner.lay_track(edit self, names: [Str], heading: Heading) {
   sections = names.map(name => @layout.find(name))
   for i in 1..sections.size { @layout.add_link(sections[i - 1], sections[i], heading) }
-  @maps = Atlas.new()
+  @desk = Desk.new()
 }
 
 fn Planner.book(edit self, train: Str, take journey: Journey) {
@@ -140,38 +148,55 @@ fn Planner.book(edit self, train: Str, take journey: Journey) {
   }
 }
 
-fn Planner.place(edit self, extra: Extra, edit out: Printout) {
-  edit trains = @timetable else fail PlanError.no_gap
-  trains.check_unused(extra.train)
-  wanted = Request {
-    from: @layout.find(extra.from),
-    to: @layout.find(extra.to),
+// Carries out orders, up to the next line that's something else or the end of a batch.
+fn Planner.serve_batch(edit self, script: Script, edit at: Int, edit out: Printouts) {
+  var texts = List<Extent>(), positions = List<Int>()
+  for i in at..script.lines.size {
+    if texts.size == orders.batch_size(@layout) { break }
+    if script.lines[i] is :blank { continue }
+    :order(text) = script.lines[i] else break
+    texts.push(text)
+    positions.push(i)
+  }
+
+  track = @layout
+  var batch = List<Order>()
+  for order in parallel.map(texts, text => order_of(track, script.bytes(text))) {
+    batch.push(order else break)
+  }
+
+  var done = 0
+  if edit @timetable is some(trains) {
+    progress = @desk.carry_out(track, edit trains, batch, edit out)
+    done = progress.done
+    if progress.has_refusal { @has_refused_extra = true }
+  }
+
+  if done < texts.size {
+    at = positions[done]
+    @run(script.bytes(texts[done]))
+  }
+
+  at = positions[done - 1] + 1
+}
+
+// Returns none if the line has a mistake.
+fn order_of(track: Layout, line: [u8]) -> Order? {
+  parsed = statement.parse(line) catch _ { return none }
+  match parsed {
+    :extra(extra) => :place(extra, request_of(track, extra) catch _ { return none })
+    :cancel(train) => :cancel(train)
+    else => none
+  }
+}
+
+fn request_of(track: Layout, extra: Extra) -> Request {
+  Request {
+    from: track.find(extra.from),
+    to: track.find(extra.to),
     ready: extra.ready,
     deadline: extra.deadline,
   }
-
-  @maps.prepare(@layout, [wanted])
-  refusal = match @search.earliest_path(@layout, @maps, trains, wanted) {
-    :found(stays) => {
-      out.add_path(@layout, extra.train, stays)
-      trains.add(extra.train, Journey.of(stays)) catch Clash(_) {
-        panic("the search only uses free track")
-      }
-
-      return
-    }
-    :no_route => "no route leads from {extra.from} to {extra.to}"
-    :too_late => "no path arrives by {clock.format(extra.deadline)}"
-  }
-
-  @has_refused_extra = true
-  out.add("{extra.train}: {refusal}\n")
-}
-
-fn Planner.cancel(edit self, train: Str, edit out: Printout) {
-  edit trains = @timetable else fail PlanError.no_gap
-  trains.cancel(train)
-  out.add("{train}: canceled\n")
 }
 
 // A booked train has to follow the track, but it may stand or turn back anywhere.

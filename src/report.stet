@@ -13,9 +13,25 @@ const sixtieths: List<u64> = List.filled_by(60, n => ":{n.zero_pad(2)}".bytes.lo
 // Text that's waiting to be written. Lines are stored a word at a time, into the room past its end.
 pub type Printout { buffer: List<u8> = [], size: Size = 0 }
 
-pub fn Printout.new() -> Printout { Printout {} }
+// Printouts in order, so that several cores can each fill one. Their memory is used again.
+pub type Printouts { pages: List<Printout> = [], used: Size = 0 }
+
+pub fn Printouts.new() -> Printouts { Printouts {} }
+pub fn Printouts.filled(self) -> [Printout] { @pages[..@used] }
+
+pub fn Printouts.clear(edit self) {
+  for edit page in @pages[..@used] { page.size = 0 }
+  @used = 0
+}
+
+pub fn Printouts.add_pages(edit self, count: Size) {
+  @used += count
+  @pages.grow_to(@used, Printout {})
+}
+
+pub fn Printouts.last_pages(self, count: Size) -> edit [Printout] { @pages[@used - count..@used] }
+
 pub fn Printout.bytes(self) -> [u8] { @buffer[..@size] }
-pub fn Printout.clear(edit self) { @size = 0 }
 
 pub inline fn Printout.add(edit self, text: [u8]) {
   @make_room(text.size)

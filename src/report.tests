@@ -10,7 +10,7 @@ test "a path is printed as the plain version prints it" (start: Time, waits: Lis
     enters += 7 + wait
   }
 
-  var out = Printout.new()
+  var out = Printout {}
   out.add_path(track, "t", stays)
   expect out.bytes().utf8_lossy() == plain.path_text(track, "t", stays)
 }

@@ -36,8 +36,8 @@ pub fn Script.line_of(self, booking: Booking) -> List<u8> {
 
 // `patterns` has the latest different lists of calls.
 fn Script.add_line(edit self, line: [u8], edit patterns: List<Extent>) {
-  keyword = line.words().first() else return @lines.push(:blank)
-  if keyword.starts_with("#") { return @lines.push(:blank) }
+  keyword = statement.cut_word(line).0.cut('#').0
+  if keyword.is_empty() { return @lines.push(:blank) }
   if keyword == "extra" or keyword == "cancel" { return @lines.push(:order(@keep(line))) }
   (train, start, calls) =
     statement.parse_booking_head(line) else return @lines.push(:other(@keep(line)))

@@ -11,7 +11,7 @@ import ./approach { Approach, StepId }
 import ./atlas { Atlas }
 import ./clock { Time }
 import ./history { History }
-import ./journey { Stay, Stays }
+import ./journey { Journey, Stay, Stays }
 import ./layout { Layout, SectionId }
 import ./request { Request }
 import ./routes
@@ -297,4 +297,20 @@ fn without_needless_loops(track: Layout, trains: Timetable, stays: [Stay]) -> St
   }
 
   kept
+}
+
+// Whether the journey holds any track at a time when the request's train could be there, on its way
+// to arriving by the given time. If not, adding or canceling it can't change the search's answer.
+pub fn depends_on(maps: Atlas, request: Request, arrival: Int, other: Journey, gap: Int) -> Bool {
+  (way, from_origin) = (maps.approach(request), maps.from_origin(request))
+  var is_in_reach = false
+  other.each_stay(stay => way.each_step_of(stay.section, id => {
+    step = way.steps[id]
+    if from_origin[step.place] == routes.unreachable { return }
+    first_entry = from_origin[step.place] - step.running_time + request.ready
+    last_exit = arrival - step.to_go + step.running_time
+    if first_entry < stay.leaves + gap and stay.enters < last_exit + gap { is_in_reach = true }
+  }))
+
+  is_in_reach
 }

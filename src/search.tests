@@ -1,5 +1,4 @@
 import random
-import ./journey { Journey }
 import ./layout { Heading }
 import ./plain
 import ./timetable { Clash }

@@ -8,6 +8,9 @@ import ./clock { Seconds, Time }
 import ./journey { Journey, Stay }
 import ./occupancy { Occupancy, Shard, Span }
 
+// Fewer changes aren't worth sharing among cores.
+const few_changes = 16
+
 pub type TrainError = duplicate(Text) | unknown(Text)
 
 TrainError is Shown {
@@ -28,10 +31,15 @@ pub data Repeat { name: Str, pattern: Size, start: Time }
 // Some train's reservation overlaps another's.
 type Overlap {}
 
+// A train that's been added or canceled, and whether the table shows that yet.
+type Change { journey: Journey, is_cancellation: Bool, is_made: Bool = false }
+
+// The table lags behind the list of trains until the changes are settled.
 pub type Timetable {
   pub readonly gap: Seconds,
   pub readonly trains: Map<Text, Journey>,
   pub readonly occupancy: Occupancy,
+  changes: List<Change> = [],
 }
   // No train ever moves. It can only be canceled.
   claim every method {
@@ -50,8 +58,8 @@ pub inline fn Timetable.has_room(self, stay: Stay) -> Bool {
   @occupancy.is_free(stay.section, reservation(stay, @gap))
 }
 
-// Every train, booked or extra, gets its track here.
 pub simd fn Timetable.add(edit self, name: Str, take journey: Journey) {
+  require @changes.is_empty()
   claim if fails { identical(self, old self) }
   claim if succeeds { @trains.get(name) == old journey }
   claim every other: Text {
@@ -79,6 +87,7 @@ pub fn Timetable.add_all(
   repeats: [Repeat],
   section_count: Size,
 ) -> Bool {
+  require @changes.is_empty()
   claim every name, journey in old @trains { @trains.get(name) == journey }
   claim result or identical(@trains, old @trains)
 
@@ -178,7 +187,20 @@ fn occupancy_of(trains: Map<Text, Journey>, gap: Seconds) -> Occupancy {
   occupancy
 }
 
-pub simd fn Timetable.cancel(edit self, name: Str) {
+// Adds a train whose track is known to be free. Settling it panics if that's wrong.
+pub fn Timetable.add_unchecked(edit self, name: Str, take journey: Journey) {
+  require not @trains.has(name)
+  claim @trains.get(name) == old journey
+  claim every other: Text {
+    other == name or @trains.get(other) == (old @trains).get(other)
+  }
+
+  @changes.push(Change { journey, is_cancellation: false })
+  @trains[name] = journey
+}
+
+// The train's track is freed when this is settled.
+pub fn Timetable.cancel(edit self, name: Str) {
   claim fails == not (old @trains).has(name)
   claim not @trains.has(name)
   claim every other: Text {
@@ -186,7 +208,59 @@ pub simd fn Timetable.cancel(edit self, name: Str) {
   }
 
   journey = @trains.swap_remove(name) else fail TrainError.unknown(name)
-  for stay in journey.stays() { @occupancy.release(stay.section, reservation(stay, @gap)) }
+  @changes.push(Change { journey, is_cancellation: true })
+}
+
+// Whether any train passes the test that's been added or canceled since the last `settle`, and that
+// reserves track between the two times.
+pub inline fn Timetable.any_change(self, start: Int, end: Int, test: fn(Journey) -> Bool) -> Bool {
+  @changes.any(change => change.is_between(start, end, @gap) and test(change.journey))
+}
+
+// Brings the whole table up to date, on all cores if there's enough to do.
+pub fn Timetable.settle(edit self) {
+  if @changes.size < few_changes {
+    @settle_between(0, Int.max_value())
+  } else {
+    (changes, gap) = (@changes[..], @gap)
+    @occupancy.edit_shards((edit shard) => {
+      for change in changes {
+        if not change.is_made and shard.covers(change.span(gap)) { change.make(edit shard, gap) }
+      }
+    })
+  }
+
+  @changes.clear()
+}
+
+// Brings the table up to date between the two times. A change that's left for later shares no
+// second with one that's made now, since a search settles all the changes in the time that it
+// reads.
+pub fn Timetable.settle_between(edit self, start: Int, end: Int) {
+  for edit change in @changes {
+    if change.is_between(start, end, @gap) and not change.is_made {
+      @occupancy.each_shard_of(change.span(@gap), (edit shard) => change.make(edit shard, @gap))
+      change.is_made = true
+    }
+  }
+}
+
+inline fn Change.span(self, gap: Seconds) -> Span {
+  Span { start: @journey.start, end: Int(@journey.end) + gap }
+}
+
+inline fn Change.is_between(self, start: Int, end: Int, gap: Seconds) -> Bool {
+  (@journey.start < end) & (start < Int(@journey.end) + gap)
+}
+
+simd fn Change.make(self, edit shard: Shard, gap: Seconds) {
+  if @is_cancellation {
+    @journey.each_stay(stay => shard.prefetch(stay.section, stay.enters))
+    @journey.each_stay(stay => shard.release(stay.section, reservation(stay, gap)))
+  } else {
+    @journey.each_stay(stay => shard.note(stay.section, reservation(stay, gap)))
+    if not shard.reserve_noted() { panic("the search only uses free track") }
+  }
 }
 
 // The table doesn't say who reserved a second, so this looks through every train.

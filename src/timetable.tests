@@ -18,6 +18,7 @@ test "a train needs no gap behind itself" {
   var timetable = Timetable.new(60)
   timetable.add("shuttle", Journey.of([stay(0, 0, 10), stay(1, 10, 20), stay(0, 20, 30)]))
   timetable.cancel("shuttle")
+  timetable.settle()
   expect timetable.occupancy.is_free(each(0, 1), Span { start: 0, end: 1000 })
 }
 
@@ -26,6 +27,7 @@ test "a name is in use until its train is canceled" {
   timetable.add("a", Journey.of([stay(0, 0, 1)]))
   expect timetable.add("a", Journey.of([stay(1, 0, 1)])) fails TrainError.duplicate("a")
   timetable.cancel("a")
+  timetable.settle()
   expect timetable.cancel("a") fails TrainError.unknown("a")
   timetable.add("a", Journey.of([stay(0, 0, 1)]))
 }
@@ -69,6 +71,7 @@ test "just the trains that keep the gap are accepted, and just their seconds are
       }
       :cancel(train) => if model.swap_remove(train.name) is not none {
         timetable.cancel(train.name)
+        timetable.settle()
       }
     }
   }

@@ -1,0 +1,183 @@
+// Carries out a batch of requests and cancellations on all cores, with the result of doing so in
+// order.
+//
+// Every request is first searched for against the table as it stood before the batch. Trains in
+// other hours have no effect on each other, so that guess is usually right. One pass in order then
+// keeps each guess unless an earlier line has changed track that its search could have used, and
+// searches again if so. Last, the table is brought up to date and the answers are printed.
+import ./atlas { Atlas }
+import ./clock
+import ./journey { Journey }
+import ./layout { Layout }
+import ./report { Printout, Printouts }
+import ./request { Request }
+import ./search { Search }
+import ./statement { Extra }
+import ./timetable { Timetable }
+
+// A larger batch has more wrong guesses, and a smaller one keeps cores waiting for each other.
+const max_batch = 256
+
+const searches_per_job = 8
+const answers_per_printout = 64
+
+// How many batches go without guesses after most were wrong, as when requests come in time order.
+const pause_after_bad_guesses = 15
+
+pub type Order = place(Extra, Request) | cancel(train: Str)
+
+type Answer = found(Journey) | no_route | too_late | canceled
+
+// One core's share of the guesses.
+type Job { search: Search, guesses: List<Answer?> = [] }
+
+// It has to be replaced when the layout changes.
+pub type Desk { maps: Atlas, jobs: List<Job> = [], batches_to_pause: Int = 0 }
+
+pub fn Desk.new() -> Desk { Desk { maps: Atlas.new() } }
+
+pub fn batch_size(track: Layout) -> Size { min(max_batch, atlas.capacity(track)) }
+
+// `done` counts the orders that were carried out. It stops before one that names the wrong train.
+pub data Progress { done: Size, has_refusal: Bool }
+
+pub fn Desk.carry_out(
+  edit self,
+  track: Layout,
+  edit trains: Timetable,
+  orders: [Order],
+  edit out: Printouts,
+) -> Progress {
+  @maps.prepare(track, orders.filter_map(order => if order is :place(_, wanted) {
+    wanted
+  } else {
+    none
+  }))
+
+  @guess(track, trains, orders)
+  answers = @confirm(track, edit trains, orders)
+
+  // This checks that each path is free, so it comes before any is printed.
+  trains.settle()
+  page_count = answers.size.ceil_div(answers_per_printout)
+  out.add_pages(page_count)
+  out.last_pages(page_count).parallel_each((k, edit page) => {
+    for i in k * answers_per_printout..min((k + 1) * answers_per_printout, answers.size) {
+      print(edit page, track, orders[i], answers[i])
+    }
+  })
+
+  Progress {
+    done: answers.size,
+    has_refusal: answers.any(answer => answer is :no_route | :too_late),
+  }
+}
+
+fn Desk.guess(edit self, track: Layout, trains: Timetable, orders: [Order]) {
+  job_count = orders.size.ceil_div(searches_per_job)
+  while @jobs.size < job_count { @jobs.push(Job { search: Search.new() }) }
+  is_paused = @batches_to_pause > 0
+  if is_paused { @batches_to_pause -= 1 }
+
+  maps = @maps
+  @jobs[..job_count].parallel_each((k, edit job) => {
+    job.guesses.clear()
+    for order in orders.chunk_up_to(k, searches_per_job) {
+      job.guesses.push(match order {
+        :place(_, wanted) if not is_paused =>
+          answer_to(edit job.search, track, maps, trains, wanted)
+        else => none
+      })
+    }
+  })
+}
+
+// Returns the answers, as far as the first order that names the wrong train.
+fn Desk.confirm(edit self, track: Layout, edit trains: Timetable, orders: [Order]) -> List<Answer> {
+  var answers = List<Answer>(), wrong_guesses = 0
+  answers.reserve(orders.size)
+  for i, order in orders {
+    match order {
+      :cancel(train) => {
+        trains.cancel(train) catch _ { break }
+        answers.push(:canceled)
+      }
+      :place(extra, wanted) => {
+        trains.check_unused(extra.train) catch _ { break }
+        answer = match take @jobs[i / searches_per_job].guesses[i % searches_per_job].take() {
+          some(guess) if @still_holds(trains, wanted, guess) => guess
+          some(guess) => {
+            wrong_guesses += 1
+            @search_again(
+              track,
+              edit trains,
+              wanted,
+              last_arrival(wanted, guess) + trains.gap + 3600,
+            )
+          }
+          none => @search_again(track, edit trains, wanted, Int.max_value())
+        }
+
+        if answer is :found(journey) { trains.add_unchecked(extra.train, journey) }
+        answers.push(answer)
+      }
+    }
+  }
+
+  if 2 * wrong_guesses > orders.size { @batches_to_pause = pause_after_bad_guesses }
+  answers
+}
+
+inline fn Desk.still_holds(self, trains: Timetable, wanted: Request, guess: Answer) -> Bool {
+  if guess is :no_route { return true }
+  arrival = last_arrival(wanted, guess)
+  not trains.any_change(wanted.ready, arrival + trains.gap, changed => {
+    search.depends_on(@maps, wanted, arrival, changed, trains.gap)
+  })
+}
+
+// A search only reads the table from the request's time until the gap after its last arrival. So
+// just the changes before the horizon are made first, unless the search turns out to go past it.
+fn Desk.search_again(
+  edit self,
+  track: Layout,
+  edit trains: Timetable,
+  wanted: Request,
+  horizon: Int,
+) -> Answer {
+  trains.settle_between(wanted.ready, horizon)
+  answer = answer_to(edit @jobs[0].search, track, @maps, trains, wanted)
+  if last_arrival(wanted, answer) + trains.gap <= horizon { return answer }
+  @search_again(track, edit trains, wanted, Int.max_value())
+}
+
+// The latest arrival that the search had to consider.
+fn last_arrival(wanted: Request, answer: Answer) -> Int {
+  if answer is :found(journey) { journey.end } else { wanted.deadline }
+}
+
+fn answer_to(
+  edit searcher: Search,
+  track: Layout,
+  maps: Atlas,
+  trains: Timetable,
+  wanted: Request,
+) -> Answer {
+  match searcher.earliest_path(track, maps, trains, wanted) {
+    :found(stays) => :found(Journey.of(stays))
+    :no_route => :no_route
+    :too_late => :too_late
+  }
+}
+
+fn print(edit page: Printout, track: Layout, order: Order, answer: Answer) {
+  match order {
+    :cancel(train) => page.add("{train}: canceled\n")
+    :place(extra, _) => match answer {
+      :found(journey) => page.add_path(track, extra.train, journey.stays())
+      :no_route => page.add("{extra.train}: no route leads from {extra.from} to {extra.to}\n")
+      :too_late => page.add("{extra.train}: no path arrives by {clock.format(extra.deadline)}\n")
+      :canceled => panic("only a cancellation has this answer")
+    }
+  }
+}

@@ -1,0 +1,120 @@
+import random
+import ./plain
+import ./script { Joiner, Piece }
+
+// What was printed, and the number of the line that had a mistake, if any did.
+data Outcome { printed: Text, bad_line: Int? }
+
+fn run_all(text: Str, piece_size: Int) -> Outcome {
+  var state = Planner.new()
+  var joiner = Joiner.new()
+  var out = Printouts.new()
+  var at = 0
+  var bad_line: Int? = none
+  lines = joiner.join(text.bytes.chunks(piece_size).map(bytes => Piece.of(bytes)))
+  while at < lines.lines.size and bad_line is none {
+    state.run_some(lines, edit at, edit out) catch _ { bad_line = at + 1 }
+  }
+
+  Outcome { printed: out.filled().map(page => page.bytes().utf8_lossy()).join(""), bad_line }
+}
+
+// The plain version, which takes a line at a time and has no table.
+type PlainPlanner {
+  track: Layout,
+  gap: Int = 0,
+  trains: Map<Text, Stays> = Map(),
+  printed: Text = "",
+}
+
+fn PlainPlanner.run(edit self, line: Str) {
+  others = @trains.values().flatten()
+  match statement.parse(line) {
+    :gap(gap) => @gap = gap
+    :section(name, running_time, may_wait) => @track.add_section(name, running_time, may_wait)
+    :one_way(heading, [from, to]) => @track.add_link(@track.find(from), @track.find(to), heading)
+    :book(train, start, stops) => {
+      stays = booked_stays(@track, start, stops)
+      if @trains.has(train)
+          or stays.any(own => others.any(other => plain.are_too_close(own, other, @gap))) {
+        fail TrainError.duplicate(train)
+      }
+
+      @trains[train] = stays
+    }
+    :extra(extra) => {
+      if @trains.has(extra.train) { fail TrainError.duplicate(extra.train) }
+      if plain.path(@track, others, @gap, request_of(@track, extra)) is some(stays) {
+        @printed.add(plain.path_text(@track, extra.train, stays))
+        @trains[extra.train] = stays
+      } else {
+        @printed.add("{extra.train}: no path arrives by {clock.format(extra.deadline)}\n")
+      }
+    }
+    :cancel(train) => {
+      if @trains.swap_remove(train) is none { fail TrainError.unknown(train) }
+      @printed.add("{train}: canceled\n")
+    }
+    else => panic("the generator writes no other line")
+  }
+}
+
+// Trains come in a few rushes, each at the end of a slice or an era, so that some lines of a batch
+// affect each other and some don't. Requests go down the line, so each has a route.
+fn random_line(edit rng: random.Rng, is_booking: Bool, name: Str, model: PlainPlanner) -> Text {
+  size = model.track.sections.size
+  time = u32(rng.between(1, 4) * 8192 - rng.below(150))
+  from = rng.below(size)
+  to = rng.between(from, size - 1)
+  if is_booking {
+    stops = List.filled_by(to - from + 1, i => if i == 1 { "s{from + i}+9" } else { "s{from + i}" })
+    return "book {name} {clock.format(time)} {stops.join(" ")}"
+  }
+
+  if rng.chance(0.02) and from != to { return "up s{to} s{from}" }
+  if rng.chance(0.25) and rng.choice(model.trains.keys()) is some(train) { return "cancel {train}" }
+  "extra {name} {clock.format(time)} s{from} s{to} by {clock.format(time + u32(rng.below(200)))}"
+}
+
+test "batches give the answers of a plain planner that takes a line at a time" (seed: u32) {
+  var rng = random.new(seed), model = PlainPlanner { track: Layout.new() }
+  var lines: List<Text> = ["gap {rng.between(1, 20)}"]
+  for i in 0..5 {
+    lines.push("section s{i} {rng.between(3, 15)}{if rng.chance(0.5) { " wait" } else { "" }}")
+  }
+
+  for i in 1..5 { lines.push("down s{i - 1} s{i}") }
+  lines.push("down s0 s{rng.between(2, 4)}")
+  for line in lines { model.run(line) }
+
+  // Now and then a name is used twice or a clash is left in, and the run has to stop there.
+  var bad_line: Int? = none
+  for i in 0..70 {
+    name = if rng.chance(0.005) { "t0" } else { "t{i}" }
+    line = random_line(edit rng, is_booking: i < 25 or rng.chance(0.03), name, model)
+    if bad_line is none {
+      model.run(line) catch _ {
+        if rng.chance(0.95) { continue }
+        bad_line = lines.size + 1
+      }
+    }
+
+    lines.push(line)
+  }
+
+  expect run_all(lines.join("\n") + "\n", rng.between(20, 2000))
+    == Outcome { printed: model.printed, bad_line }
+}
+
+// Each guess but the first is wrong, so the second batch goes without any.
+test "requests that all want the same track are served in turn" {
+  count = 300
+  requests = List.filled_by(count, i => "extra x{i} 0:00 a a\n")
+  answers = List.filled_by(count, i => {
+    (start, end) = (clock.format(u32(100 * i)), clock.format(u32(100 * i + 40)))
+    "x{i}: starts {start}, arrives {end}, no waits\n  {start}-{end}  a\n"
+  })
+
+  expect run_all("gap 60\nsection a 40\n" + requests.join(""), 1000)
+    == Outcome { printed: answers.join(""), bad_line: none }
+}
