@@ -11,9 +11,13 @@ const no_step: StepId = u32.max_value()
 pub data Step {
   place: Place,
   running_time: u32,
-  to_go: Int,  // the least time from entering it to leaving the destination
+  to_go: Size,  // the least time from entering it to leaving the destination
   may_wait: Bool,
   leads_on: Bool,  // whether a quickest route goes from here to the very next step
+
+  // It has one way in and one way out, and the time that a train leaves it follows from the next
+  // step's. So a search needn't keep any record of it.
+  is_passed_through: Bool = false,
 
   // Its links end where the next step's begin.
   first_exit: u32,
@@ -63,6 +67,18 @@ pub fn Approach.new(track: Layout, destination: SectionId) -> Approach {
   }
 
   steps.push(Step { ..steps[0], first_exit: u32(exits.size), first_entry: u32(entries.size) })
+  for id in 1..places.size - 1 {
+    (before, step, after) = (steps[id - 1], steps[id], steps[id + 1])
+    steps[id].is_passed_through = routes.section_of(step.place) != destination
+      and before.leads_on
+      and step.leads_on
+      and not step.may_wait
+      and not after.may_wait
+      and after.first_exit == step.first_exit
+      and after.first_entry == step.first_entry + 1
+      and steps[id + 2].first_entry == after.first_entry + 1
+  }
+
   Approach { steps, exits, entries, step_ids }
 }
 

@@ -50,6 +50,7 @@ fn Source.run_stream(edit self, edit state: Planner, take input: io.Reader) {
 }
 
 fn Source.run_large_file(edit self, edit state: Planner, file: io.File) {
+  cores.use_huge_pages()
   size = file.size()
   starts = List.filled_by(size.ceil_div(piece_bytes), i => i * piece_bytes)
   for some_starts in starts.chunks(pieces_at_once) {

@@ -1,6 +1,6 @@
 // Which seconds of each track section are reserved.
 //
-// Time is cut into slices of 4,096 seconds. A flat hash table with linear probing is keyed by
+// Time is cut into slices of 8,192 seconds. A flat hash table with linear probing is keyed by
 // section and slice, and gives a mask with a bit for each second of the slice. Eight sections in a
 // row share a slot, since a train that needs one of them usually needs the next. The masks lie in a
 // list beside the slots, so an empty slot is small, and no mask moves when the slots grow.
@@ -10,14 +10,15 @@ import hint
 import ./moments { Moments }
 import ./window { Window, lanes }
 
-const slice_bits = 12
+const slice_bits = 13
 const slice_seconds = 1 << slice_bits
 const mask_words = slice_seconds / 64
-const group_size = 8
+const line_words = 8
+pub const group_size = 8
 const initial_slots = 16
 
-// An era is four slices in a row, which go to the same shard.
-const era_bits = slice_bits + 2
+// An era is two slices in a row, which go to the same shard.
+const era_bits = slice_bits + 1
 const shard_count = 8
 
 // A slice's number has to fit in half of a key.
@@ -87,7 +88,9 @@ pub inline fn Occupancy.reserved_at_either(
     return window.either(@reserved_from(section, first), @reserved_from(section, first + later))
   }
 
+  // A search's next round will want what follows.
   mask = @mask_at(section, first)
+  mask.prefetch((last_offset >> 6) + line_words)
   window.either(
     window.cut_from(mask, offset >> 6, offset & 63),
     window.cut_from(mask, last_offset >> 6, last_offset & 63),
@@ -107,12 +110,25 @@ inline fn Occupancy.reserved_from(self, section: u32, first: Int) -> Window {
   window.cut_from(joined, word - (mask_words - lanes), first & 63)
 }
 
-// Starts to load the section's bits from `first` on, up to `later` seconds after that.
-pub inline fn Occupancy.prefetch(self, section: u32, first: Int, later: Second) {
+// Starts to load the slot that leads to the section's bits for that time.
+pub inline fn Occupancy.prefetch_slot(self, section: u32, time: Int) {
+  @shards[shard_of(time)].prefetch_slot(section, time)
+}
+
+pub inline fn Shard.prefetch_slot(self, section: u32, time: Int) {
+  @slots.prefetch(home_slot(@slots, key_of(section, time)))
+}
+
+// Starts to load the section's bits for the two cache lines from `first` on.
+pub inline fn Occupancy.prefetch(self, section: u32, first: Int) {
   mask = @mask_at(section, first)
-  offset = first & (slice_seconds - 1)
-  mask.prefetch(offset >> 6)
-  mask.prefetch((offset + later) >> 6)
+  word = (first & (slice_seconds - 1)) >> 6
+  mask.prefetch(word)
+  if word + line_words < mask_words {
+    mask.prefetch(word + line_words)
+  } else {
+    @mask_at(section, first + slice_seconds).prefetch(0)
+  }
 }
 
 inline fn Occupancy.mask_at(self, section: u32, time: Int) -> read Mask {
@@ -250,7 +266,10 @@ inline fn Shard.release_piece(edit self, section: u32, time: Int, piece: Piece) 
   piece.remove_from(edit @masks[id])
 
   // The words near the piece are loaded already, and usually show that the mask is still in use.
-  if piece.has_neighbor(@masks[id]) or @masks[id].any(word => word != 0) { return }
+  for k in 0..mask_words {
+    if @masks[id][(piece.word + k) % mask_words] != 0 { return }
+  }
+
   @spare_masks.push(id)
   @slots[at].masks[section % group_size] = 0
   if @slots[at].masks.all(other => other == 0) {
@@ -342,8 +361,6 @@ inline fn Piece.surroundings(self, mask: Mask) -> Window {
 inline fn Piece.overlaps(self, mask: Mask) -> Bool {
   not window.is_empty(window.both(@surroundings(mask), @moments))
 }
-
-inline fn Piece.has_neighbor(self, mask: Mask) -> Bool { not window.is_empty(@surroundings(mask)) }
 
 inline fn Piece.add_to(self, edit mask: Mask) {
   words = window.either(@surroundings(mask), @moments)

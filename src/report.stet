@@ -61,6 +61,7 @@ pub simd fn Printout.add_path(edit self, track: Layout, train: Str, stays: [Stay
     enters = enters.moved_to(stay.enters)
     leaves = enters.moved_to(stay.leaves)
     @make_room(line_room)
+    @buffer.prefetch(@size + 1024)
     edit line = @buffer[@size..@size + line_room]
     line.store_le32(0, 0x20_20_0a)  // a newline and two spaces
     dash = enters.store(edit line, 3)

@@ -7,12 +7,13 @@
 // here on course to arrive at T + i". So a step along the quickest route leaves a window's bits
 // where they are, while a detour or a wait shifts them up, and maybe into a later round. The first
 // bit to reach the destination is the earliest arrival.
-import ./approach { Approach, StepId }
+import ./approach { Approach, Step, StepId }
 import ./atlas { Atlas }
 import ./clock { Time }
 import ./history { History }
 import ./journey { Journey, Stay, Stays }
 import ./layout { Layout, SectionId }
+import ./occupancy
 import ./request { Request }
 import ./routes
 import ./timetable { Timetable }
@@ -22,6 +23,9 @@ const calendar_size = 16
 
 // How many steps ahead of the search the table's bits are loaded.
 const lookahead = 12
+
+// For how many steps the table's slots are loaded as a search begins.
+const slot_lookahead = 300
 
 pub type Outcome = found(Stays) | no_route | too_late
 
@@ -78,7 +82,14 @@ simd fn Search.run(
   @has_offer.grow_to(way.steps.size.ceil_div(64), 0)
   for edit entries in @calendar { entries.clear() }
 
-  var round: i32 = 0, round_start = first_arrival
+  way.each_step_of(request.from, first_id => {
+    for id in first_id..min(first_id + slot_lookahead, way.steps.size) by occupancy.group_size / 2 {
+      step = way.steps[id]
+      trains.occupancy.prefetch_slot(routes.section_of(step.place), first_arrival - step.to_go)
+    }
+  })
+
+  var round: i32 = 0, round_start = first_arrival, loaded = 0
   while round_start <= request.deadline {
     @first_offer = way.steps.size
     way.each_step_of(request.from, id => {
@@ -86,7 +97,6 @@ simd fn Search.run(
     })
 
     @offer_deferred(round)
-    var loaded = 0
     while @next_offer() is some(id) { @follow(way, trains, id, round, round_start, edit loaded) }
 
     var best: StepId = 0, delay = Int.max_value()
@@ -131,35 +141,27 @@ inline fn Search.follow(
   trains: Timetable,
   first_id: Int,
   round: i32,
-  round_start: Int,
+  round_start: Size,
   edit loaded: Int,
 ) {
-  var id = first_id, moments = window.empty
+  steps = way.steps[..]
+  var id = first_id, moments = @take_offer(first_id)
   loaded = max(loaded, id)
   loop {
-    while loaded < min(id + lookahead, way.steps.size) {
-      ahead = way.steps[loaded]
-      trains.occupancy.prefetch(
-        routes.section_of(ahead.place),
-        round_start - ahead.to_go,
-        width + Int(ahead.running_time) + trains.gap,
-      )
+    while loaded < min(id + lookahead, steps.size) {
+      ahead = steps[loaded]
+      trains.occupancy.prefetch(routes.section_of(ahead.place), round_start - ahead.to_go)
       loaded += 1
     }
 
-    step = way.steps[id]
-    moments = window.either(moments, replace(edit @offered[id], window.empty))
-    @has_offer[id >> 6] &= ~(u64(1) << (id & 63))
+    while steps[id].is_passed_through {
+      moments = window.without(moments, blocked_in(trains, steps[id], round_start))
+      id += 1
+    }
 
-    // No reservation of a section is shorter than this train's would be, so any that's in the way
-    // covers its first second or its last.
-    blocked = trains.occupancy.reserved_at_either(
-      routes.section_of(step.place),
-      round_start - step.to_go,
-      Int(step.running_time) + trains.gap - 1,
-    )
-
-    moments = window.without(moments, blocked)
+    step = steps[id]
+    blocked = blocked_in(trains, step, round_start)
+    moments = window.without(window.either(moments, @take_offer(id)), blocked)
     if window.is_empty(moments) { return }
     if step.may_wait {
       // A train can wait for one more second just when it could have entered one second later.
@@ -176,6 +178,22 @@ inline fn Search.follow(
     if not step.leads_on { return }
     id += 1
   }
+}
+
+inline fn Search.take_offer(edit self, id: Size) -> Window {
+  @has_offer[id >> 6] &= ~(u64(1) << (id & 63))
+  replace(edit @offered[id], window.empty)
+}
+
+// The moments of the round at which the train has no room to run through the step. No reservation
+// of a section is shorter than this train's would be, so any that's in the way covers its first
+// second or its last.
+inline fn blocked_in(trains: Timetable, step: Step, round_start: Size) -> Window {
+  trains.occupancy.reserved_at_either(
+    routes.section_of(step.place),
+    round_start - step.to_go,
+    Int(step.running_time) + trains.gap - 1,
+  )
 }
 
 inline fn Search.send(edit self, round: Int, to: StepId, detour: Int, moments: Window) {

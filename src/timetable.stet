@@ -95,11 +95,11 @@ pub fn Timetable.add_all(
   for repeat in repeats { starts[repeat.pattern].push(repeat.start) }
 
   (known, gap) = (@trains, @gap)
-  edit occupancy = @occupancy
+  edit table_to_fill = @occupancy
   (named, is_clear) = parallel.both_complete(
     () => new_trains(known, patterns, repeats),
     () => {
-      occupancy.edit_shards(
+      table_to_fill.edit_shards(
         (edit shard) => fill_shard(edit shard, patterns, starts, gap, section_count)
       ) catch Overlap(_) {
         return false
@@ -254,6 +254,13 @@ inline fn Change.is_between(self, start: Int, end: Int, gap: Seconds) -> Bool {
 }
 
 simd fn Change.make(self, edit shard: Shard, gap: Seconds) {
+  var loaded_group = -1
+  @journey.each_stay(stay => {
+    group = stay.section / occupancy.group_size
+    if group != loaded_group { shard.prefetch_slot(stay.section, stay.enters) }
+    loaded_group = group
+  })
+
   if @is_cancellation {
     @journey.each_stay(stay => shard.prefetch(stay.section, stay.enters))
     @journey.each_stay(stay => shard.release(stay.section, reservation(stay, gap)))

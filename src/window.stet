@@ -12,17 +12,16 @@ pub const full: Window = [moments.all; lanes]
 
 pub type Position = Int where 0 <= it < width
 
+// Item i has the moments from i on.
+const onward: List<Window> = List.filled_by(width + 1, start => {
+  var result = empty
+  for k in 0..lanes { result[k] = moments.between(start - 64 * k, 64) }
+  result
+})
+
 // The moments from `start` up to, but not including, `end`. Either may be outside the window.
 pub inline fn between(start: Int, end: Int) -> Window {
-  (from, to) = (start.clamp(0, width), end.clamp(0, width))
-  var result = empty
-  for k in 0..lanes { result[k] = onward(from - 64 * k) & ~onward(to - 64 * k) }
-  result
-}
-
-inline fn onward(start: Int) -> Moments {
-  shift = u64(max(start, 0))
-  if shift < 64 { moments.all <<% Int(shift) } else { 0 }
+  without(onward[start.clamp(0, width)], onward[end.clamp(0, width)])
 }
 
 // The window that starts `shift` seconds into word `at` of a longer set.
