@@ -8,6 +8,7 @@
 // The slices are dealt out among several such tables, the shards, so that each core can fill one.
 import hint
 import ./moments { Moments }
+import ./padding { Padding, blank_padding }
 import ./window { Window, lanes }
 
 const slice_bits = 13
@@ -47,6 +48,7 @@ pub type Shard {
   masks: List<Mask>,
   spare_masks: List<MaskId> = [],
   noted: List<Part> = [],
+  padding: Padding = blank_padding,
 }
 
 pub type Occupancy { shards: [Shard; shard_count] }

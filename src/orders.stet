@@ -9,6 +9,7 @@ import ./atlas { Atlas }
 import ./clock
 import ./journey { Journey }
 import ./layout { Layout }
+import ./padding { Padding, blank_padding }
 import ./report { Printout, Printouts }
 import ./request { Request }
 import ./search { Search }
@@ -29,7 +30,7 @@ pub type Order = place(Extra, Request) | cancel(train: Str)
 type Answer = found(Journey) | no_route | too_late | canceled
 
 // One core's share of the guesses.
-type Job { search: Search, guesses: List<Answer?> = [] }
+type Job { search: Search, guesses: List<Answer?> = [], padding: Padding = blank_padding }
 
 // It has to be replaced when the layout changes.
 pub type Desk { maps: Atlas, jobs: List<Job> = [], batches_to_pause: Int = 0 }
@@ -62,9 +63,13 @@ pub fn Desk.carry_out(
   page_count = answers.size.ceil_div(answers_per_printout)
   out.add_pages(page_count)
   out.last_pages(page_count).parallel_each((k, edit page) => {
+    // Pages lie side by side, so cores that wrote to them in place would fight over a cache line.
+    var own = replace(edit page, Printout.new())
     for i in k * answers_per_printout..min((k + 1) * answers_per_printout, answers.size) {
-      print(edit page, track, orders[i], answers[i])
+      print(edit own, track, orders[i], answers[i])
     }
+
+    page = own
   })
 
   Progress {

@@ -31,6 +31,7 @@ pub fn Printouts.add_pages(edit self, count: Size) {
 
 pub fn Printouts.last_pages(self, count: Size) -> edit [Printout] { @pages[@used - count..@used] }
 
+pub fn Printout.new() -> Printout { Printout {} }
 pub fn Printout.bytes(self) -> [u8] { @buffer[..@size] }
 
 pub inline fn Printout.add(edit self, text: [u8]) {
