@@ -1,9 +1,11 @@
 #!/usr/bin/env python3
-"""Runs $PROGRAM on a busy four-track line, and checks every path that it prints.
+"""Runs $PROGRAM on a busy four-track line, and checks what it prints.
 
-Usage: large.py [DAYS]. It leaves its input in large.txt.
+Usage: large.py [DAYS]. It checks every path for that many days, and leaves its input in large.txt.
+With no DAYS it does so for a week, and then compares a month's output with its known digest.
 """
 import bisect
+import hashlib
 import os
 import random
 import subprocess
@@ -16,6 +18,7 @@ BLOCKS = 4  # The first of each station's sections is its platform.
 HEADWAY = 270
 EXTRAS_A_DAY = 1500
 DAY = 24 * 3600
+MONTH_DIGEST = "44387e3aca2dd25376bc309029ab86164acdd9a197cf9f098ae27ede3325ad1f"
 TRACKS = [(heading, speed) for heading in ("down", "up") for speed in ("slow", "fast")]
 
 
@@ -125,17 +128,24 @@ def check(railway, output):
             others.insert(at, (enters, leaves))
 
 
-def main():
-    days = int(sys.argv[1]) if len(sys.argv) > 1 else 7
+def run(days):
     railway = Railway(days)
     with open("large.txt", "w") as file:
         file.write("\n".join(railway.lines) + "\n")
 
     started = time.monotonic()
-    run = subprocess.run([os.environ["PROGRAM"], "large.txt"], stdout=subprocess.PIPE, text=True, check=True)
+    output = subprocess.run([os.environ["PROGRAM"], "large.txt"], stdout=subprocess.PIPE, check=True).stdout
     elapsed = time.monotonic() - started
-    check(railway, run.stdout)
     print(f"{len(railway.booked)} booked trains and {days * EXTRAS_A_DAY} extra ones in {elapsed:.2f} s")
+    return railway, output
+
+
+def main():
+    railway, output = run(int(sys.argv[1]) if len(sys.argv) > 1 else 7)
+    check(railway, output.decode())
+    if len(sys.argv) == 1:
+        # The digest is from the planner that took one line at a time, on one core.
+        assert hashlib.sha256(run(30)[1]).hexdigest() == MONTH_DIGEST
 
 
 main()
