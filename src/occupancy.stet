@@ -6,7 +6,6 @@
 // list beside the slots, so an empty slot is small, and no mask moves when the slots grow.
 //
 // The slices are dealt out among several such tables, the shards, so that each core can fill one.
-import hint
 import ./moments { Moments }
 import ./padding { Padding, blank_padding }
 import ./window { Window, lanes }
@@ -37,9 +36,6 @@ type MaskId = u32
 // A slot is empty if its key is 0.
 type Slot { key: u64 = 0, masks: [MaskId; group_size] = [0; group_size] }
 
-// The piece of a span that begins at `start`.
-type Part { mask: MaskId, start: Int, end: Int }
-
 // The number of slots is a power of two, and at least half are empty, so a probe soon ends.
 pub type Shard {
   number: Int,
@@ -47,7 +43,7 @@ pub type Shard {
   used: Size = 0,
   masks: List<Mask>,
   spare_masks: List<MaskId> = [],
-  noted: List<Part> = [],
+  noted: List<(MaskId, Piece)> = [],
   padding: Padding = blank_padding,
 }
 
@@ -69,7 +65,7 @@ pub inline fn Occupancy.is_free(self, section: u32, span: Span) -> Bool {
   var time: Int = span.start
   while time < span.end {
     piece = Piece.of(time, span.end)
-    if piece.overlaps(@mask_at(section, time)) { return false }
+    if not window.is_empty(piece.taken_in(@mask_at(section, time))) { return false }
     time = piece.end
   }
 
@@ -185,7 +181,7 @@ pub inline fn Shard.reserve_repeated(edit self, section: u32, span: Span, delays
 
       piece = Piece.of(time, end)
       edit mask = @masks[id]
-      clashes = window.either(clashes, window.both(piece.surroundings(mask), piece.moments))
+      clashes = window.either(clashes, piece.taken_in(mask))
       piece.add_to(edit mask)
       time = piece.end
     }
@@ -197,39 +193,41 @@ pub inline fn Shard.reserve_repeated(edit self, section: u32, span: Span, delays
 // Notes this shard's part of the span for reserve_noted, and starts to load its bits. Noting all of
 // a train's spans first lets those loads overlap.
 pub inline fn Shard.note(edit self, section: u32, span: Span) {
-  each_own_part(@number, span, (time, end) => {
+  each_own_piece(@number, span, (time, piece) => {
     id = @mask_to_fill(section, time)
-    word = first_word(time)
-    @masks[id].prefetch(word)
-    @masks[id].prefetch(word + lanes - 1)
-    @noted.push(Part { mask: id, start: time, end })
+    @masks[id].prefetch(piece.word)
+    @masks[id].prefetch(piece.word + lanes - 1)
+    @noted.push((id, piece))
   })
 }
 
 // Reserves the spans that were noted, and returns whether all of them were free. They may overlap
 // each other.
 pub inline fn Shard.reserve_noted(edit self) -> Bool {
-  is_free = not @noted.any(part => Piece.of(part.start, part.end).overlaps(@masks[part.mask]))
-  for part in @noted {
-    Piece.of(part.start, part.end).add_to(edit @masks[part.mask])
-  }
-
+  var clashes = window.empty
+  for (id, piece) in @noted { clashes = window.either(clashes, piece.taken_in(@masks[id])) }
+  for (id, piece) in @noted { piece.add_to(edit @masks[id]) }
   @noted.clear()
-  is_free
+  window.is_empty(clashes)
 }
 
-// Starts to load the bits at the start of the span, if they're in this shard.
-pub inline fn Shard.prefetch(self, section: u32, time: Int) {
-  if shard_of(time) == @number { @mask_at(section, time).prefetch(first_word(time)) }
+// Starts to load the bits that `release` will need.
+pub inline fn Shard.prefetch(self, section: u32, span: Span) {
+  each_own_piece(@number, span, (time, piece) => {
+    mask = @mask_at(section, time)
+    mask.prefetch(piece.word)
+    mask.prefetch(piece.word + line_words)
+  })
 }
 
-// Gives the start of each piece of the span that's in the shard, along with the span's end.
-inline fn each_own_part(shard_number: Int, span: Span, visit: fn(Int, Int)) {
+// Visits each piece of the span that's in the shard, along with its start.
+inline fn each_own_piece(shard_number: Int, span: Span, visit: fn(Int, Piece)) {
   var time: Int = span.start
   while time < span.end {
     if shard_of(time) == shard_number {
-      visit(time, span.end)
-      time = piece_end(time)
+      piece = Piece.of(time, span.end)
+      visit(time, piece)
+      time = piece.end
     } else {
       time = next_era(time)
     }
@@ -243,7 +241,6 @@ inline fn Shard.mask_to_fill(edit self, section: u32, time: Int) -> MaskId {
 }
 
 fn Shard.add_mask(edit self, section: u32, time: Int) -> MaskId {
-  hint.no_inline()
   id = @spare_masks.pop() else MaskId(@masks.size)
   if id == @masks.size { @masks.push([0; mask_words]) }
 
@@ -258,7 +255,7 @@ fn Shard.add_mask(edit self, section: u32, time: Int) -> MaskId {
 
 // Frees this shard's part of the span. Some of it may be free already.
 pub inline fn Shard.release(edit self, section: u32, span: Span) {
-  each_own_part(@number, span, (time, end) => @release_piece(section, time, Piece.of(time, end)))
+  each_own_piece(@number, span, (time, piece) => @release_piece(section, time, piece))
 }
 
 inline fn Shard.release_piece(edit self, section: u32, time: Int, piece: Piece) {
@@ -338,20 +335,14 @@ type FirstWord = Int where 0 <= it <= mask_words - lanes
 type Piece { word: FirstWord, moments: Window, end: Int }
 
 inline fn Piece.of(start: Int, end: Int) -> Piece {
-  first = piece_end(start) - window.width
+  offset = start & (slice_seconds - 1)
+  word = min(offset >> 6, mask_words - lanes)
+  skipped = offset - 64 * word
   Piece {
-    word: first_word(start),
-    moments: window.between(start - first, end - first),
-    end: piece_end(start),
+    word,
+    moments: window.within(skipped, min(skipped + end - start, window.width)),
+    end: start - skipped + window.width,
   }
-}
-
-inline fn first_word(start: Int) -> FirstWord {
-  min((start & (slice_seconds - 1)) >> 6, mask_words - lanes)
-}
-
-inline fn piece_end(start: Int) -> Int {
-  (start & -slice_seconds) + 64 * first_word(start) + window.width
 }
 
 inline fn Piece.surroundings(self, mask: Mask) -> Window {
@@ -360,9 +351,7 @@ inline fn Piece.surroundings(self, mask: Mask) -> Window {
   words
 }
 
-inline fn Piece.overlaps(self, mask: Mask) -> Bool {
-  not window.is_empty(window.both(@surroundings(mask), @moments))
-}
+inline fn Piece.taken_in(self, mask: Mask) -> Window { window.both(@surroundings(mask), @moments) }
 
 inline fn Piece.add_to(self, edit mask: Mask) {
   words = window.either(@surroundings(mask), @moments)

@@ -7,6 +7,10 @@ import ./request
 // The most that a stay's line writes to, unless its section has a long name.
 const line_room = 64 + short_name
 
+// A buffer was last read by the core that wrote it out. Zeroing a stretch takes it back from that
+// core much faster than small stores do.
+const zeroed_at_once = 8192
+
 // ":00" to ":59", with the first character in the lowest byte.
 const sixtieths: List<u64> = List.filled_by(60, n => ":{n.zero_pad(2)}".bytes.load_le64_padded())
 
@@ -20,7 +24,11 @@ pub fn Printouts.new() -> Printouts { Printouts {} }
 pub fn Printouts.filled(self) -> [Printout] { @pages[..@used] }
 
 pub fn Printouts.clear(edit self) {
-  for edit page in @pages[..@used] { page.size = 0 }
+  for edit page in @pages[..@used] {
+    page.buffer.clear()
+    page.size = 0
+  }
+
   @used = 0
 }
 
@@ -41,7 +49,7 @@ pub inline fn Printout.add(edit self, text: [u8]) {
 }
 
 inline fn Printout.make_room(edit self, room: Size) {
-  if @buffer.size - @size < room { @buffer.grow_to(@size + @size / 4 + room, 0) }
+  if @buffer.size - @size < room { @buffer.grow_by(room + zeroed_at_once, 0) }
 }
 
 // Adds a summary, and then a line for each section.
@@ -62,7 +70,6 @@ pub simd fn Printout.add_path(edit self, track: Layout, train: Str, stays: [Stay
     enters = enters.moved_to(stay.enters)
     leaves = enters.moved_to(stay.leaves)
     @make_room(line_room)
-    @buffer.prefetch(@size + 1024)
     edit line = @buffer[@size..@size + line_room]
     line.store_le32(0, 0x20_20_0a)  // a newline and two spaces
     dash = enters.store(edit line, 3)

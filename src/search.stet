@@ -21,8 +21,8 @@ import ./window { Window, width }
 
 const calendar_size = 16
 
-// How many steps ahead of the search the table's bits are loaded.
-const lookahead = 12
+// The table's bits are loaded at least this many steps ahead of the search.
+const lookahead = 8
 
 // For how many steps the table's slots are loaded as a search begins.
 const slot_lookahead = 300
@@ -148,10 +148,12 @@ inline fn Search.follow(
   var id = first_id, moments = @take_offer(first_id)
   loaded = max(loaded, id)
   loop {
-    while loaded < min(id + lookahead, steps.size) {
-      ahead = steps[loaded]
-      trains.occupancy.prefetch(routes.section_of(ahead.place), round_start - ahead.to_go)
-      loaded += 1
+    if loaded < min(id + lookahead, steps.size) {
+      for ahead in steps[loaded..].first_items(2 * lookahead) {
+        trains.occupancy.prefetch(routes.section_of(ahead.place), round_start - ahead.to_go)
+      }
+
+      loaded += 2 * lookahead
     }
 
     while steps[id].is_passed_through {
@@ -322,13 +324,16 @@ fn without_needless_loops(track: Layout, trains: Timetable, stays: [Stay]) -> St
 pub fn depends_on(maps: Atlas, request: Request, arrival: Int, other: Journey, gap: Int) -> Bool {
   (way, from_origin) = (maps.approach(request), maps.from_origin(request))
   var is_in_reach = false
-  other.each_stay(stay => way.each_step_of(stay.section, id => {
-    step = way.steps[id]
-    if from_origin[step.place] == routes.unreachable { return }
-    first_entry = from_origin[step.place] - step.running_time + request.ready
-    last_exit = arrival - step.to_go + step.running_time
-    if first_entry < stay.leaves + gap and stay.enters < last_exit + gap { is_in_reach = true }
-  }))
+  other.each_stay(stay => {
+    if stay.leaves + gap <= request.ready or stay.enters >= arrival + gap { return }
+    way.each_step_of(stay.section, id => {
+      step = way.steps[id]
+      if from_origin[step.place] == routes.unreachable { return }
+      first_entry = from_origin[step.place] - step.running_time + request.ready
+      last_exit = arrival - step.to_go + step.running_time
+      if first_entry < stay.leaves + gap and stay.enters < last_exit + gap { is_in_reach = true }
+    })
+  })
 
   is_in_reach
 }

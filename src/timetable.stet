@@ -262,7 +262,7 @@ simd fn Change.make(self, edit shard: Shard, gap: Seconds) {
   })
 
   if @is_cancellation {
-    @journey.each_stay(stay => shard.prefetch(stay.section, stay.enters))
+    @journey.each_stay(stay => shard.prefetch(stay.section, reservation(stay, gap)))
     @journey.each_stay(stay => shard.release(stay.section, reservation(stay, gap)))
   } else {
     @journey.each_stay(stay => shard.note(stay.section, reservation(stay, gap)))

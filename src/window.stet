@@ -21,8 +21,11 @@ const onward: List<Window> = List.filled_by(width + 1, start => {
 
 // The moments from `start` up to, but not including, `end`. Either may be outside the window.
 pub inline fn between(start: Int, end: Int) -> Window {
-  without(onward[start.clamp(0, width)], onward[end.clamp(0, width)])
+  within(start.clamp(0, width), end.clamp(0, width))
 }
+
+// The same, where both are from 0 to the window's width.
+pub inline fn within(start: Int, end: Int) -> Window { without(onward[start], onward[end]) }
 
 // The window that starts `shift` seconds into word `at` of a longer set.
 pub inline fn cut_from(words: [Moments], at: Int, shift: Int) -> Window {
