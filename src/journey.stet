@@ -82,3 +82,19 @@ pub fn Journey.stays(self) -> Stays {
   @each_stay(stay => stays.push(stay))
   stays
 }
+
+// Whether the two trains are ever in one section less than the gap apart. The stays of each have to
+// be in order.
+pub fn Journey.comes_within(self, gap: Int, other: Journey) -> Bool {
+  others = other.stays()
+  var first = 0
+  for own in @stays() {
+    while first < others.size and others[first].leaves + gap <= own.enters { first += 1 }
+    for near in others[first..] {
+      if near.enters >= own.leaves + gap { break }
+      if near.section == own.section { return true }
+    }
+  }
+
+  false
+}

@@ -27,7 +27,8 @@ const pause_after_bad_guesses = 15
 
 pub type Order = place(Extra, Request) | cancel(train: Str)
 
-type Answer = found(Journey) | no_route | too_late | canceled
+// `had_loop` is whether the search's first path for it may have come to some place twice.
+type Answer = found(Journey, had_loop: Bool) | no_route | too_late | canceled
 
 // One core's share of the guesses.
 type Job { search: Search, guesses: List<Answer?> = [], padding: Padding = blank_padding }
@@ -63,13 +64,9 @@ pub fn Desk.carry_out(
   page_count = answers.size.ceil_div(answers_per_printout)
   out.add_pages(page_count)
   out.last_pages(page_count).parallel_each((k, edit page) => {
-    // Pages lie side by side, so cores that wrote to them in place would fight over a cache line.
-    var own = replace(edit page, Printout.new())
     for i in k * answers_per_printout..min((k + 1) * answers_per_printout, answers.size) {
-      print(edit own, track, orders[i], answers[i])
+      print(edit page, track, orders[i], answers[i])
     }
-
-    page = own
   })
 
   Progress {
@@ -123,7 +120,7 @@ fn Desk.confirm(edit self, track: Layout, edit trains: Timetable, orders: [Order
           none => @search_again(track, edit trains, wanted, Int.max_value())
         }
 
-        if answer is :found(journey) { trains.add_unchecked(extra.train, journey) }
+        if answer is :found(journey, _) { trains.add_unchecked(extra.train, journey) }
         answers.push(answer)
       }
     }
@@ -136,8 +133,15 @@ fn Desk.confirm(edit self, track: Layout, edit trains: Timetable, orders: [Order
 inline fn Desk.still_holds(self, trains: Timetable, wanted: Request, guess: Answer) -> Bool {
   if guess is :no_route { return true }
   arrival = last_arrival(wanted, guess)
-  not trains.any_change(wanted.ready, arrival + trains.gap, changed => {
-    search.depends_on(@maps, wanted, arrival, changed, trains.gap)
+  not trains.any_change(wanted.ready, arrival + trains.gap, (changed, is_cancellation) => {
+    if not search.depends_on(@maps, wanted, arrival, changed, trains.gap) { return false }
+    if is_cancellation { return true }
+
+    // A new train only takes choices away, so the best path is still the best if it's still free.
+    match guess {
+      :found(journey, had_loop) => had_loop or journey.comes_within(trains.gap, changed)
+      else => false
+    }
   })
 }
 
@@ -158,7 +162,7 @@ fn Desk.search_again(
 
 // The latest arrival that the search had to consider.
 fn last_arrival(wanted: Request, answer: Answer) -> Int {
-  if answer is :found(journey) { journey.end } else { wanted.deadline }
+  if answer is :found(journey, _) { journey.end } else { wanted.deadline }
 }
 
 fn answer_to(
@@ -169,7 +173,7 @@ fn answer_to(
   wanted: Request,
 ) -> Answer {
   match searcher.earliest_path(track, maps, trains, wanted) {
-    :found(stays) => :found(Journey.of(stays))
+    :found(stays) => :found(Journey.of(stays), searcher.had_loop)
     :no_route => :no_route
     :too_late => :too_late
   }
@@ -179,7 +183,7 @@ fn print(edit page: Printout, track: Layout, order: Order, answer: Answer) {
   match order {
     :cancel(train) => page.add("{train}: canceled\n")
     :place(extra, _) => match answer {
-      :found(journey) => page.add_path(track, extra.train, journey.stays())
+      :found(journey, _) => page.add_path(track, extra.train, journey.stays())
       :no_route => page.add("{extra.train}: no route leads from {extra.from} to {extra.to}\n")
       :too_late => page.add("{extra.train}: no path arrives by {clock.format(extra.deadline)}\n")
       :canceled => panic("only a cancellation has this answer")

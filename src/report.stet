@@ -2,6 +2,7 @@
 import ./clock { Time }
 import ./journey { Stay }
 import ./layout { Layout, short_name }
+import ./padding { Padding, blank_padding }
 import ./request
 
 // The most that a stay's line writes to, unless its section has a long name.
@@ -15,7 +16,7 @@ const zeroed_at_once = 8192
 const sixtieths: List<u64> = List.filled_by(60, n => ":{n.zero_pad(2)}".bytes.load_le64_padded())
 
 // Text that's waiting to be written. Lines are stored a word at a time, into the room past its end.
-pub type Printout { buffer: List<u8> = [], size: Size = 0 }
+pub type Printout { buffer: List<u8> = [], size: Size = 0, padding: Padding = blank_padding }
 
 // Printouts in order, so that several cores can each fill one. Their memory is used again.
 pub type Printouts { pages: List<Printout> = [], used: Size = 0 }
@@ -39,7 +40,6 @@ pub fn Printouts.add_pages(edit self, count: Size) {
 
 pub fn Printouts.last_pages(self, count: Size) -> edit [Printout] { @pages[@used - count..@used] }
 
-pub fn Printout.new() -> Printout { Printout {} }
 pub fn Printout.bytes(self) -> [u8] { @buffer[..@size] }
 
 pub inline fn Printout.add(edit self, text: [u8]) {

@@ -34,6 +34,7 @@ data Deferred { round: Int, step: StepId, moments: Window }
 
 // A search's working memory, which is kept for the next one.
 pub type Search {
+  pub readonly had_loop: Bool = false,  // whether the last path had to be checked for loops
   history: History,
   offered: List<Window> = [],  // for each step, the moments that this round has yet to try
   has_offer: List<u64> = [],  // a bit for each step
@@ -63,6 +64,7 @@ pub fn Search.earliest_path(
   (last_step, delay) = @run(way, trains, request, first_arrival) else return :too_late
   (traced, may_loop) =
     @trace_back(way, maps.from_origin(request), request.from, last_step, first_arrival, delay)
+  @had_loop = may_loop
   stays = if may_loop { without_needless_loops(track, trains, traced) } else { traced }
   if not request.allows(track, stays) { panic("the search found a path that breaks the rules") }
   :found(stays)

@@ -212,9 +212,16 @@ pub fn Timetable.cancel(edit self, name: Str) {
 }
 
 // Whether any train passes the test that's been added or canceled since the last `settle`, and that
-// reserves track between the two times.
-pub inline fn Timetable.any_change(self, start: Int, end: Int, test: fn(Journey) -> Bool) -> Bool {
-  @changes.any(change => change.is_between(start, end, @gap) and test(change.journey))
+// reserves track between the two times. The test is also told whether it was canceled.
+pub inline fn Timetable.any_change(
+  self,
+  start: Int,
+  end: Int,
+  test: fn(Journey, Bool) -> Bool,
+) -> Bool {
+  @changes.any(
+    change => change.is_between(start, end, @gap) and test(change.journey, change.is_cancellation)
+  )
 }
 
 // Brings the whole table up to date, on all cores if there's enough to do.
