@@ -6,8 +6,8 @@ import ./layout { Layout, SectionId }
 import ./request { Request }
 import ./routes
 
-// When its tables cover this many places in all, it starts afresh. That's about 50 MB.
-const max_places = 1 << 21
+// When its tables cover this many places in all, it starts afresh. That's about 25 MB.
+const max_places = 1 << 20
 
 pub type Atlas { approaches: Map<SectionId, Approach>, from_origins: Map<SectionId, List<Int>> }
 

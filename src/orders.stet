@@ -5,6 +5,7 @@
 // other hours have no effect on each other, so that guess is usually right. One pass in order then
 // keeps each guess unless an earlier line has changed track that its search could have used, and
 // searches again if so. Last, the table is brought up to date and the answers are printed.
+import parallel
 import ./atlas { Atlas }
 import ./clock
 import ./journey { Journey }
@@ -59,15 +60,16 @@ pub fn Desk.carry_out(
   @guess(track, trains, orders)
   answers = @confirm(track, edit trains, orders)
 
-  // This checks that each path is free, so it comes before any is printed.
-  trains.settle()
-  page_count = answers.size.ceil_div(answers_per_printout)
-  out.add_pages(page_count)
-  out.last_pages(page_count).parallel_each((k, edit page) => {
-    for i in k * answers_per_printout..min((k + 1) * answers_per_printout, answers.size) {
-      print(edit page, track, orders[i], answers[i])
-    }
-  })
+  // Settling checks that each path is free, and the printouts aren't written until it's done.
+  if answers.size <= answers_per_printout {
+    trains.settle()
+    print_all(edit out, track, orders, answers)
+  } else {
+    _ = parallel.both_complete(
+      () => trains.settle(),
+      () => print_all(edit out, track, orders, answers),
+    )
+  }
 
   Progress {
     done: answers.size,
@@ -177,6 +179,16 @@ fn answer_to(
     :no_route => :no_route
     :too_late => :too_late
   }
+}
+
+fn print_all(edit out: Printouts, track: Layout, orders: [Order], answers: [Answer]) {
+  page_count = answers.size.ceil_div(answers_per_printout)
+  out.add_pages(page_count)
+  out.last_pages(page_count).parallel_each((k, edit page) => {
+    for i in k * answers_per_printout..min((k + 1) * answers_per_printout, answers.size) {
+      print(edit page, track, orders[i], answers[i])
+    }
+  })
 }
 
 fn print(edit page: Printout, track: Layout, order: Order, answer: Answer) {
