@@ -7,7 +7,7 @@
 // searches again if so. Last, the table is brought up to date and the answers are printed.
 import parallel
 import ./atlas { Atlas }
-import ./clock
+import ./clock { Time }
 import ./journey { Journey }
 import ./layout { Layout }
 import ./padding { Padding, blank_padding }
@@ -25,6 +25,13 @@ const answers_per_printout = 64
 
 // How many batches go without guesses after most were wrong, as when requests come in time order.
 const pause_after_bad_guesses = 15
+
+// The table that a guess sees may have a long closure that's since been canceled. So a guess gives
+// up this many seconds after the request's time, and the request is searched for in its turn.
+const longest_guess: Int = 24 * 3600
+
+// How much later than its wrong guess a train is first assumed to arrive.
+const second_try = 3600
 
 pub type Order = place(Extra, Request) | cancel(train: Str)
 
@@ -89,7 +96,7 @@ fn Desk.guess(edit self, track: Layout, trains: Timetable, orders: [Order]) {
     for order in orders.chunk_up_to(k, searches_per_job) {
       job.guesses.push(match order {
         :place(_, wanted) if not is_paused =>
-          answer_to(edit job.search, track, maps, trains, wanted)
+          answer_by(edit job.search, track, maps, trains, wanted, Int(wanted.ready) + longest_guess)
         else => none
       })
     }
@@ -112,14 +119,9 @@ fn Desk.confirm(edit self, track: Layout, edit trains: Timetable, orders: [Order
           some(guess) if @still_holds(trains, wanted, guess) => guess
           some(guess) => {
             wrong_guesses += 1
-            @search_again(
-              track,
-              edit trains,
-              wanted,
-              last_arrival(wanted, guess) + trains.gap + 3600,
-            )
+            @search_again(track, edit trains, wanted, last_arrival(wanted, guess) + second_try)
           }
-          none => @search_again(track, edit trains, wanted, Int.max_value())
+          none => @search_again(track, edit trains, wanted, wanted.deadline)
         }
 
         if answer is :found(journey, _) { trains.add_unchecked(extra.train, journey) }
@@ -148,18 +150,17 @@ inline fn Desk.still_holds(self, trains: Timetable, wanted: Request, guess: Answ
 }
 
 // A search only reads the table from the request's time until the gap after its last arrival. So
-// just the changes before the horizon are made first, unless the search turns out to go past it.
+// just the changes in that time are made first, as long as the train arrives by the limit.
 fn Desk.search_again(
   edit self,
   track: Layout,
   edit trains: Timetable,
   wanted: Request,
-  horizon: Int,
+  limit: Int,
 ) -> Answer {
-  trains.settle_between(wanted.ready, horizon)
-  answer = answer_to(edit @jobs[0].search, track, @maps, trains, wanted)
-  if last_arrival(wanted, answer) + trains.gap <= horizon { return answer }
-  @search_again(track, edit trains, wanted, Int.max_value())
+  trains.settle_between(wanted.ready, limit + trains.gap)
+  answer_by(edit @jobs[0].search, track, @maps, trains, wanted, limit)
+    else @search_again(track, edit trains, wanted, wanted.deadline)
 }
 
 // The latest arrival that the search had to consider.
@@ -167,17 +168,20 @@ fn last_arrival(wanted: Request, answer: Answer) -> Int {
   if answer is :found(journey, _) { journey.end } else { wanted.deadline }
 }
 
-fn answer_to(
+// Returns none if the answer depends on arrivals after the limit.
+fn answer_by(
   edit searcher: Search,
   track: Layout,
   maps: Atlas,
   trains: Timetable,
   wanted: Request,
-) -> Answer {
-  match searcher.earliest_path(track, maps, trains, wanted) {
+  limit: Int,
+) -> Answer? {
+  limited = Request { ..wanted, deadline: Time(min(limit, wanted.deadline)) }
+  match searcher.earliest_path(track, maps, trains, limited) {
     :found(stays) => :found(Journey.of(stays), searcher.had_loop)
     :no_route => :no_route
-    :too_late => :too_late
+    :too_late => if limit < wanted.deadline { none } else { :too_late }
   }
 }
 

@@ -118,3 +118,10 @@ test "requests that all want the same track are served in turn" {
   expect run_all("gap 60\nsection a 40\n" + requests.join(""), 1000)
     == Outcome { printed: answers.join(""), bad_line: none }
 }
+
+test "a request sees a long closure, unless it's just been canceled" {
+  closed = "gap 60\nsection a 40\nbook works 0:00 a+359900\n"
+  expect run_all(closed + "extra x 0:00 a a\n", 1000).printed.starts_with("x: starts 100:00:00,")
+  expect run_all(closed + "cancel works\nextra x 0:00 a a\n", 1000).printed
+    .starts_with("works: canceled\nx: starts 00:00:00,")
+}
