@@ -8,10 +8,6 @@ import ./request
 // The most that a stay's line writes to, unless its section has a long name.
 const line_room = 64 + short_name
 
-// A buffer was last read by the core that wrote it out. Zeroing a stretch takes it back from that
-// core much faster than small stores do.
-const zeroed_at_once = 8192
-
 // ":00" to ":59", with the first character in the lowest byte.
 const sixtieths: List<u64> = List.filled_by(60, n => ":{n.zero_pad(2)}".bytes.load_le64_padded())
 
@@ -25,10 +21,7 @@ pub fn Printouts.new() -> Printouts { Printouts {} }
 pub fn Printouts.filled(self) -> [Printout] { @pages[..@used] }
 
 pub fn Printouts.clear(edit self) {
-  for edit page in @pages[..@used] {
-    page.buffer.clear()
-    page.size = 0
-  }
+  for edit page in @pages[..@used] { page.size = 0 }
 
   @used = 0
 }
@@ -49,7 +42,7 @@ pub inline fn Printout.add(edit self, text: [u8]) {
 }
 
 inline fn Printout.make_room(edit self, room: Size) {
-  if @buffer.size - @size < room { @buffer.grow_by(room + zeroed_at_once, 0) }
+  if @buffer.size - @size < room { @buffer.grow_to(@size + @size / 4 + room, 0) }
 }
 
 // Adds a summary, and then a line for each section.
