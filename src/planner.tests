@@ -125,3 +125,48 @@ test "a request sees a long closure, unless it's just been canceled" {
   expect run_all(closed + "cancel works\nextra x 0:00 a a\n", 1000).printed
     .starts_with("works: canceled\nx: starts 00:00:00,")
 }
+
+// The closure is too long for a guess, so the late train is searched for up to its deadline. The
+// other train enters in the last second of the gap that would follow.
+test "a request sees a change that begins within the gap after its deadline" {
+  closed = "gap 60\nsection a 40\nbook works 0:00 a+359900\n"
+  late = "extra late 0:00 a a by 100:00:40\n"
+  expect run_all(closed + "book other 100:01:39 a\ncancel other\n" + late, 1000).printed
+    .contains("late: starts 100:00:00,")
+  expect run_all(closed + "extra other 100:01:39 a a\n" + late, 1000).printed
+    .ends_with("late: no path arrives by 100:00:40\n")
+}
+
+// Without the shunter, the search has the relief train start at once and pass the time by running
+// in and out of the spur, and then cuts those trips out. The shunter is only in the way of the
+// trips.
+test "a guess is dropped if a new train is in the way of a loop that was cut from it" {
+  input = """
+    gap 10
+    section start 10
+    section quick 10
+    section slow 60
+    section spur 10 wait
+    section platform 10 wait
+    section end 10
+    down start quick spur platform end
+    down start slow platform spur
+    book works 0:00 quick+900
+    book ahead 0:00 end+180
+
+    """
+  (shunter, relief) = ("extra shunter 0:01:20 spur spur\n", "extra relief 0:00 start end\n")
+  expect run_all(input + relief, 1000).printed.starts_with("relief: starts 00:00:00,")
+
+  // A line that isn't an order ends the batch.
+  expect run_all(input + shunter + each("", "section unused 1\n") + relief, 1000).printed
+    .contains("relief: starts 00:00:20, arrives 00:03:30, waits 100 s\n")
+}
+
+test "a request may name a section that was added after earlier requests" {
+  before = "gap 60\nsection a 40\nextra x 0:00 a a\nsection b 40\n"
+  expect run_all(before + "extra y 0:00 b a\n", 1000).printed
+    .ends_with("y: no route leads from b to a\n")
+  expect run_all(before + "extra y 0:00 b a\ndown b a\nextra y 0:00 b a\n", 1000).printed
+    .contains("y: starts 00:01:00, arrives 00:02:20,")
+}

@@ -1,4 +1,6 @@
 import random
+import sim
+import tasks
 import ./clock { Time }
 import ./journey { Stays }
 import ./layout { SectionId }
@@ -131,5 +133,34 @@ test "adding trains in bulk is the same as adding them in turn" (seed: u32) {
       expect bulk.occupancy.reserved_at_either(section, start, 0)
         == in_turn.occupancy.reserved_at_either(section, start, 0)
     }
+  }
+}
+
+// Adds a train without looking at its track, after as many others as are given.
+fn settle_after_adding(wanted: Stay, others: Int) {
+  var timetable = Timetable.new(30)
+  timetable.add("booked", Journey.of([stay(0, 16_400, 16_500)]))
+  for i in 1..=others {
+    timetable.add_unchecked("{i}", Journey.of([stay(u32(i), 0, 10)]))
+  }
+
+  timetable.add_unchecked("extra", Journey.of([wanted]))
+  timetable.settle()
+}
+
+// Many changes are settled on all cores. The early train starts in one shard, and clashes in the
+// next.
+test "settling stops the program if a train was added within the gap of another" {
+  others = each(0, few_changes)
+  (clear, close) = each(
+    (stay(0, 16_300, 16_370), stay(0, 16_300, 16_371)),
+    (stay(0, 16_530, 16_600), stay(0, 16_529, 16_600)),
+  )
+
+  settle_after_adding(clear, others)
+  sim.allow_panics(1)
+  expect tasks.isolated(() => settle_after_adding(close, others)) fails tasks.StopReport {
+    reason: :panic,
+    ..,
   }
 }
