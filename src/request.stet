@@ -2,30 +2,58 @@
 // the search, whose answers it checks.
 import ./clock { Time }
 import ./journey { Stay }
-import ./layout { Heading, Layout, SectionId }
+import ./layout { Heading, Layout, Link, SectionId }
 
 // The train may enter `from` at `ready` or later, and has to be through `to` by the deadline.
 pub data Request { from: SectionId, to: SectionId, ready: Time, deadline: Time }
 
+// The path has the ends and times that were asked for.
+pub spec fn Request.is_served_by(self, stays: [Stay]) -> Bool {
+  stays.size > 0
+    and stays[0].section == @from
+    and stays[0].enters >= @ready
+    and stays[stays.size - 1].section == @to
+    and stays[stays.size - 1].leaves <= @deadline
+}
+
+// The train never runs too fast, stands where it may not, or is off the line between two stays.
+pub spec fn is_well_timed(track: Layout, stays: [Stay]) -> Bool {
+  (every i in 1..stays.size { stays[i].enters == stays[i - 1].leaves }) and every stay in stays {
+    track.sections.get(stay.section) is some(section)
+      and stay.leaves >= stay.enters + section.running_time
+      and (section.may_wait or stay.leaves == stay.enters + section.running_time)
+  }
+}
+
+// Track with that heading leads through all the stays from `first` to `last`.
+spec fn is_one_way(track: Layout, stays: [Stay], first: Int, last: Int, heading: Heading) -> Bool {
+  0 <= first and last < stays.size and every i in first..last {
+    track.sections.get(stays[i].section) is some(section)
+      and section.exits.has(Link { section: stays[i + 1].section, heading })
+  }
+}
+
+// The last stay before stay `at` in which the train may turn back, or else the first of all.
+spec fn last_turn(track: Layout, stays: [Stay], at: Int) -> Int {
+  claim 0 <= result and (result == 0 or result < at)
+
+  if at <= 1 { return 0 }
+  may_turn = stays.get(at - 1) is some(stay) and track.sections.get(stay.section)?.may_wait == true
+  if may_turn { at - 1 } else { last_turn(track, stays, at - 1) }
+}
+
+// The train comes to each stay along track that has had one heading since it could last turn back.
+pub spec fn is_on_track(track: Layout, stays: [Stay]) -> Bool {
+  every i in 1..stays.size {
+    is_one_way(track, stays, last_turn(track, stays, i), i, :up)
+      or is_one_way(track, stays, last_turn(track, stays, i), i, :down)
+  }
+}
+
 // Whether the path is one that the train could run if there were no other trains.
 pub fn Request.allows(self, track: Layout, stays: [Stay]) -> Bool {
-  // The train never stands where it may not, runs too fast, or is off the line between two stays.
-  claim if result {
-    every stay in stays {
-      track.sections[stay.section].may_wait
-        or stay.leaves == stay.enters + track.sections[stay.section].running_time
-    }
-  }
-
-  claim if result {
-    every stay in stays {
-      stay.leaves >= stay.enters + track.sections[stay.section].running_time
-    }
-  }
-
-  claim if result {
-    every i in 1..stays.size { stays[i].enters == stays[i - 1].leaves }
-  }
+  claim result
+    == (@is_served_by(stays) and is_well_timed(track, stays) and is_on_track(track, stays))
 
   first = stays.first() else return false
   last = stays[stays.size - 1]
@@ -50,8 +78,19 @@ fn has_allowed_length(track: Layout, stay: Stay) -> Bool {
 
 // Tracks which headings the train may have. It can change between them only where it may wait.
 fn follows_track(track: Layout, stays: [Stay]) -> Bool {
+  claim result == is_on_track(track, stays)
+
   var may_be_up = true, may_be_down = true
   for i in 1..stays.size {
+    spec turn = last_turn(track, stays, i - 1)
+
+    invariant stays.size == 0 or may_be_up == is_one_way(track, stays, turn, i - 1, :up)
+    invariant stays.size == 0 or may_be_down == is_one_way(track, stays, turn, i - 1, :down)
+    invariant every k in 1..i {
+      is_one_way(track, stays, last_turn(track, stays, k), k, :up)
+        or is_one_way(track, stays, last_turn(track, stays, k), k, :down)
+    }
+
     (from, to) = (stays[i - 1].section, stays[i].section)
     may_turn = track.sections[from].may_wait
     may_be_up = (may_be_up or may_turn) and track.has_link(from, to, Heading.up)

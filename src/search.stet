@@ -14,7 +14,7 @@ import ./history { History }
 import ./journey { Journey, Stay, Stays }
 import ./layout { Layout, SectionId }
 import ./occupancy
-import ./request { Request }
+import ./request { Request, is_on_track, is_well_timed }
 import ./routes
 import ./timetable { Timetable }
 import ./window { Window, width }
@@ -53,7 +53,9 @@ pub fn Search.earliest_path(
   trains: Timetable,
   request: Request,
 ) -> Outcome {
-  claim if result is :found(stays) { request.allows(track, stays) }
+  claim if result is :found(stays) {
+    request.is_served_by(stays) and is_well_timed(track, stays) and is_on_track(track, stays)
+  }
 
   way = maps.approach(request)
   var quickest = routes.unreachable
