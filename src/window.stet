@@ -12,6 +12,11 @@ pub const full: Window = [moments.all; lanes]
 
 pub type Position = Int where 0 <= it < width
 
+// Whether a window, or a longer set, has moment i.
+pub spec fn has(words: [Moments], i: Int) -> Bool {
+  0 <= i < 64 * words.size and moments.has(words[i / 64], i % 64)
+}
+
 // Item i has the moments from i on.
 const onward: List<Window> = List.filled_by(width + 1, start => {
   var result = empty
@@ -19,17 +24,38 @@ const onward: List<Window> = List.filled_by(width + 1, start => {
   result
 })
 
+// The build works this out, so that a proof can rely on the table.
+const is_onward_right: Bool = every start in 0..width + 1 {
+  every k in 0..lanes { onward[start][k] == moments.between(start - 64 * k, 64) }
+}
+
+inline fn onward_from(start: Int) -> Window {
+  claim every i in 0..width { has(result, i) == (start <= i) }
+
+  prove is_onward_right
+  set = onward[start]
+  prove every k in 0..lanes { set[k] == moments.between(start - 64 * k, 64) }
+  set
+}
+
 // The moments from `start` up to, but not including, `end`. Either may be outside the window.
 pub inline fn between(start: Int, end: Int) -> Window {
+  claim every i in 0..width { has(result, i) == (start <= i < end) }
+
   within(start.clamp(0, width), end.clamp(0, width))
 }
 
 // The same, where both are from 0 to the window's width.
-pub inline fn within(start: Int, end: Int) -> Window { without(onward[start], onward[end]) }
+pub inline fn within(start: Int, end: Int) -> Window {
+  claim every i in 0..width { has(result, i) == (start <= i < end) }
+
+  without(onward_from(start), onward_from(end))
+}
 
 // The window that starts `shift` seconds into word `at` of a longer set.
 pub inline fn cut_from(words: [Moments], at: Int, shift: Int) -> Window {
   require 0 <= at < words.size - lanes, 0 <= shift < 64
+  claim every i in 0..width { has(result, i) == has(words, 64 * at + shift + i) }
 
   var result = empty
   for k in 0..lanes {
@@ -40,24 +66,32 @@ pub inline fn cut_from(words: [Moments], at: Int, shift: Int) -> Window {
 }
 
 pub inline fn is_empty(set: Window) -> Bool {
+  claim result == every i in 0..width { not has(set, i) }
+
   var found: Moments = 0
   for k in 0..lanes { found |= set[k] }
   found == 0
 }
 
 pub inline fn either(one: Window, other: Window) -> Window {
+  claim every i in 0..width { has(result, i) == (has(one, i) or has(other, i)) }
+
   var result = empty
   for k in 0..lanes { result[k] = one[k] | other[k] }
   result
 }
 
 pub inline fn both(one: Window, other: Window) -> Window {
+  claim every i in 0..width { has(result, i) == (has(one, i) and has(other, i)) }
+
   var result = empty
   for k in 0..lanes { result[k] = one[k] & other[k] }
   result
 }
 
 pub inline fn without(set: Window, removed: Window) -> Window {
+  claim every i in 0..width { has(result, i) == (has(set, i) and not has(removed, i)) }
+
   var result = empty
   for k in 0..lanes { result[k] = set[k] & ~removed[k] }
   result

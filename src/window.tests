@@ -1,26 +1,26 @@
-fn has(set: Window, i: Int) -> Bool { 0 <= i < width and (set[i / 64] >> (i % 64)) & 1 == 1 }
+fn has_moment(set: Window, i: Int) -> Bool { 0 <= i < width and (set[i / 64] >> (i % 64)) & 1 == 1 }
 
 test "a range is cut to the window" {
   start = each(-300, 0, 1, 63, 64, 200, 255, 256)
   end = each(-1, 0, 64, 65, 128, 255, 256, 1 << 40)
   range = between(start, end)
-  expect every i in 0..width { has(range, i) == (start <= i < end) }
+  expect every i in 0..width { has_moment(range, i) == (start <= i < end) }
 }
 
 test "a window can be cut from anywhere in a longer set" (words: [u64; 8], first: u8) {
   cut = cut_from(words, first / 64, first % 64)
   for i in 0..width {
     at = i + first
-    expect has(cut, i) == ((words[at / 64] >> (at % 64)) & 1 == 1)
+    expect has_moment(cut, i) == ((words[at / 64] >> (at % 64)) & 1 == 1)
   }
 }
 
 test "sets are combined second by second" (one: Window, other: Window) {
   expect is_empty(one) == (one == empty)
   for i in 0..width {
-    expect has(either(one, other), i) == (has(one, i) or has(other, i))
-    expect has(both(one, other), i) == (has(one, i) and has(other, i))
-    expect has(without(one, other), i) == (has(one, i) and not has(other, i))
+    expect has_moment(either(one, other), i) == (has_moment(one, i) or has_moment(other, i))
+    expect has_moment(both(one, other), i) == (has_moment(one, i) and has_moment(other, i))
+    expect has_moment(without(one, other), i) == (has_moment(one, i) and not has_moment(other, i))
   }
 }
 
@@ -39,20 +39,22 @@ test "a seed spreads from word to word" (seed: u8, other_seed: u8, runs: List<(u
   open = each(of_runs(runs), without(full, of_runs(runs)))
   reached = spread(seeds, open)
   for i in 0..width {
-    expect has(reached, i) == (has(open, i) and (has(seeds, i) or has(reached, i - 1)))
+    expect has_moment(reached, i)
+      == (has_moment(open, i) and (has_moment(seeds, i) or has_moment(reached, i - 1)))
   }
 }
 
 test "a delay loses no moment" (set: Window, seconds: u8) {
   (now, next) = delayed(set, seconds)
   for i in 0..width {
-    expect has(now, i) == has(set, i - seconds) and has(next, i) == has(set, width + i - seconds)
+    expect has_moment(now, i) == has_moment(set, i - seconds)
+      and has_moment(next, i) == has_moment(set, width + i - seconds)
   }
 }
 
 test "the first and last moments are found" (runs: List<(u8, u8)>, limit: u8) {
   set = of_runs(runs)
-  members = List.filled_by(width, i => i).filter(i => has(set, i))
-  expect first(set) == members.min() and has_last(set) == has(set, width - 1)
+  members = List.filled_by(width, i => i).filter(i => has_moment(set, i))
+  expect first(set) == members.min() and has_last(set) == has_moment(set, width - 1)
   expect last_up_to(set, limit) == members.filter(i => i <= limit).max()
 }
