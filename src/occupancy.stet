@@ -1,11 +1,11 @@
 // Which seconds of each track section are reserved.
 //
-// Time is cut into slices of 8,192 seconds. A flat hash table with linear probing is keyed by
-// section and slice, and gives a mask with a bit for each second of the slice. Eight sections in a
-// row share a slot, since a train that needs one of them usually needs the next. The masks lie in a
-// list beside the slots, so an empty slot is small, and no mask moves when the slots grow.
+// Time is cut into slices of 8,192 seconds. A flat hash table, the directory, is keyed by section
+// and slice, and gives a mask with a bit for each second of the slice. The masks lie in a list
+// beside its slots, so an empty slot is small, and no mask moves when the slots grow.
 //
 // The slices are dealt out among several such tables, the shards, so that each core can fill one.
+import ./directory { Directory, MaskId }
 import ./moments { Moments }
 import ./padding { Padding, blank_padding }
 import ./window { Window, lanes }
@@ -14,8 +14,6 @@ const slice_bits = 13
 const slice_seconds = 1 << slice_bits
 const mask_words = slice_seconds / 64
 const line_words = 8
-pub const group_size = 8
-const initial_slots = 16
 
 // An era is two slices in a row, which go to the same shard.
 const era_bits = slice_bits + 1
@@ -29,18 +27,10 @@ pub data Span { start: Second, end: Second } where start < end
 
 type Mask = [Moments; mask_words]
 
-// A position in Shard.masks. Mask 0 is always blank, and stands for any slice with nothing
-// reserved.
-type MaskId = u32
-
-// A slot is empty if its key is 0.
-type Slot { key: u64 = 0, masks: [MaskId; group_size] = [0; group_size] }
-
-// The number of slots is a power of two, and at least half are empty, so a probe soon ends.
+// Mask 0 is always blank, and stands for any slice with nothing reserved.
 pub type Shard {
   number: Int,
-  slots: List<Slot>,
-  used: Size = 0,
+  ids: Directory,
   masks: List<Mask>,
   spare_masks: List<MaskId> = [],
   noted: List<(MaskId, Piece)> = [],
@@ -50,7 +40,7 @@ pub type Shard {
 pub type Occupancy { shards: [Shard; shard_count] }
 
 pub fn Occupancy.new() -> Occupancy {
-  shard = Shard { number: 0, slots: List.filled(initial_slots, Slot {}), masks: [[0; mask_words]] }
+  shard = Shard { number: 0, ids: Directory.new(), masks: [[0; mask_words]] }
   var shards = [shard; shard_count]
   for number in 0..shard_count { shards[number].number = number }
   Occupancy { shards }
@@ -114,7 +104,7 @@ pub inline fn Occupancy.prefetch_slot(self, section: u32, time: Int) {
 }
 
 pub inline fn Shard.prefetch_slot(self, section: u32, time: Int) {
-  @slots.prefetch(home_slot(@slots, key_of(section, time)))
+  @ids.prefetch(section, slice_of(time))
 }
 
 // Starts to load the section's bits for the two cache lines from `first` on.
@@ -134,7 +124,7 @@ inline fn Occupancy.mask_at(self, section: u32, time: Int) -> read Mask {
 }
 
 inline fn Shard.mask_at(self, section: u32, time: Int) -> read Mask {
-  @masks[@slots[find_slot(@slots, key_of(section, time))].masks[section % group_size]]
+  @masks[@ids.get(section, slice_of(time))]
 }
 
 pub inline fn Occupancy.reserve(edit self, section: u32, span: Span) {
@@ -236,20 +226,14 @@ inline fn each_own_piece(shard_number: Int, span: Span, visit: fn(Int, Piece)) {
 
 // Returns the section's mask for the slice that the time is in, and adds one if there's none.
 inline fn Shard.mask_to_fill(edit self, section: u32, time: Int) -> MaskId {
-  id = @slots[find_slot(@slots, key_of(section, time))].masks[section % group_size]
+  id = @ids.get(section, slice_of(time))
   if id != 0 { id } else { @add_mask(section, time) }
 }
 
 fn Shard.add_mask(edit self, section: u32, time: Int) -> MaskId {
   id = @spare_masks.pop() else MaskId(@masks.size)
   if id == @masks.size { @masks.push([0; mask_words]) }
-
-  key = key_of(section, time)
-  edit slot = @slots[find_slot(@slots, key)]
-  if slot.key == 0 { @used += 1 }
-  slot.key = key
-  slot.masks[section % group_size] = id
-  if @used > @slots.size / 2 { @grow() }
+  @ids.put(section, slice_of(time), id)
   id
 }
 
@@ -259,8 +243,7 @@ pub inline fn Shard.release(edit self, section: u32, span: Span) {
 }
 
 inline fn Shard.release_piece(edit self, section: u32, time: Int, piece: Piece) {
-  at = find_slot(@slots, key_of(section, time))
-  id = @slots[at].masks[section % group_size]
+  id = @ids.get(section, slice_of(time))
   if id == 0 { return }
   piece.remove_from(edit @masks[id])
 
@@ -270,60 +253,11 @@ inline fn Shard.release_piece(edit self, section: u32, time: Int, piece: Piece) 
   }
 
   @spare_masks.push(id)
-  @slots[at].masks[section % group_size] = 0
-  if @slots[at].masks.all(other => other == 0) {
-    @slots[at].key = 0
-    @used -= 1
-    close_hole(edit @slots, at)
-  }
+  @ids.remove(section, slice_of(time))
 }
 
-fn Shard.grow(edit self) {
-  var larger = List.filled(2 * @slots.size, Slot {})
-  for slot in @slots {
-    if slot.key != 0 { larger[find_slot(larger, slot.key)] = slot }
-  }
-
-  @slots = larger
-}
-
-// A probe stops at an empty slot, so this moves back each later key whose probe passed over the one
-// that was just emptied. That leaves no tombstones to slow the table after many cancellations.
-fn close_hole(edit slots: [Slot], emptied: Size) {
-  require emptied < slots.size
-
-  mask = slots.size - 1
-  var hole = emptied, at = (emptied + 1) & mask
-  while slots[at].key != 0 {
-    probe_length = (at - home_slot(slots, slots[at].key)) & mask
-    if probe_length >= (at - hole) & mask {
-      slots.swap(hole, at)
-      hole = at
-    }
-
-    at = (at + 1) & mask
-  }
-}
-
-// Returns the slot that holds the key, or else the empty one where it belongs.
-inline fn find_slot(slots: [Slot], key: u64) -> Size {
-  require slots.size > 0
-
-  var at = home_slot(slots, key)
-  while slots[at].key != key and slots[at].key != 0 { at = (at + 1) & (slots.size - 1) }
-  at
-}
-
-// The factor is 2^64 over the golden ratio, which spreads a run of keys evenly. The top bits of the
-// product choose the slot.
-inline fn home_slot(slots: [Slot], key: u64) -> Size {
-  Size((key *% 0x9e37_79b9_7f4a_7c15).mul_high(u64(slots.size)))
-}
-
-// No key is 0. A time before 0 gets the number of a slice that's past the end of the clock.
-inline fn key_of(section: u32, time: Int) -> u64 {
-  (u64(u32.wrap(time >> slice_bits)) << 32) | u64(section / group_size + 1)
-}
+// A time before 0 gets the number of a slice that's past the end of the clock.
+inline fn slice_of(time: Int) -> u32 { u32.wrap(time >> slice_bits) }
 
 inline fn shard_of(time: Int) -> Int { (time >> era_bits) & (shard_count - 1) }
 

@@ -1,10 +1,11 @@
 import random
+import ./directory { group_size }
 
 type Track = u32 where it < 3
 type Length = Int where 1 <= it <= 400
 data Step { is_release: Bool, section: Track, start: u8, length: Length }
 
-fn Occupancy.used(self) -> Int { @shards.sum(shard => shard.used) }
+fn Occupancy.used(self) -> Int { @shards.sum(shard => shard.ids.used) }
 
 fn Occupancy.release(edit self, section: u32, span: Span) {
   @each_shard_of(span, (edit shard) => shard.release(section, span))
@@ -76,10 +77,7 @@ test "no key is lost as the table grows and others are removed" (seed: u32, size
     expect held.all(((other, other_span)) => not occupancy.is_free(other, other_span))
   }
 
-  for shard in occupancy.shards {
-    expect shard.slots.all(slot => slot.key == 0)
-    expect shard.spare_masks.size == shard.masks.size - 1
-  }
+  for shard in occupancy.shards { expect shard.spare_masks.size == shard.masks.size - 1 }
 }
 
 test "a mask that's been emptied is used again, and its slot's other sections are kept" {

@@ -10,10 +10,10 @@
 import ./approach { Approach, Step, StepId }
 import ./atlas { Atlas }
 import ./clock { Time }
+import ./directory
 import ./history { History }
 import ./journey { Journey, Stay, Stays }
 import ./layout { Layout, SectionId }
-import ./occupancy
 import ./request { Request, is_on_track, is_well_timed }
 import ./routes
 import ./timetable { Timetable }
@@ -87,7 +87,7 @@ simd fn Search.run(
   for edit entries in @calendar { entries.clear() }
 
   way.each_step_of(request.from, first_id => {
-    for id in first_id..min(first_id + slot_lookahead, way.steps.size) by occupancy.group_size / 2 {
+    for id in first_id..min(first_id + slot_lookahead, way.steps.size) by directory.group_size / 2 {
       step = way.steps[id]
       trains.occupancy.prefetch_slot(routes.section_of(step.place), first_arrival - step.to_go)
     }

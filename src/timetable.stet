@@ -5,6 +5,7 @@
 // then has one owner, which is why canceling a train can just clear its bits.
 import parallel
 import ./clock { Seconds, Time }
+import ./directory
 import ./journey { Journey, Stay }
 import ./occupancy { Occupancy, Shard, Span }
 
@@ -263,7 +264,7 @@ inline fn Change.is_between(self, start: Int, end: Int, gap: Seconds) -> Bool {
 simd fn Change.make(self, edit shard: Shard, gap: Seconds) {
   var loaded_group = -1
   @journey.each_stay(stay => {
-    group = stay.section / occupancy.group_size
+    group = stay.section / directory.group_size
     if group != loaded_group { shard.prefetch_slot(stay.section, stay.enters) }
     loaded_group = group
   })
