@@ -20,8 +20,9 @@ test "a run along sections in a row takes a byte for each short stay" {
 test "a journey can be moved as far as the end of the clock" {
   journey = Journey.of([Stay { section: 3, enters: 10, leaves: 30 }])
   latest = clock.last_time - 20
-  expect journey.starting_at(latest)
-    == Journey.of([Stay { section: 3, enters: latest, leaves: clock.last_time }])
+  moved = try journey.starting_at(latest)
+  expect moved.start == latest and moved.end == clock.last_time
+  expect moved.stays() == [Stay { section: 3, enters: latest, leaves: clock.last_time }]
   expect journey.starting_at(latest + 1) is none
 }
 

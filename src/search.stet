@@ -328,8 +328,8 @@ fn without_needless_loops(track: Layout, trains: Timetable, stays: [Stay]) -> St
 pub fn depends_on(maps: Atlas, request: Request, arrival: Int, other: Journey, gap: Int) -> Bool {
   (way, from_origin) = (maps.approach(request), maps.from_origin(request))
   var is_in_reach = false
-  other.each_stay(stay => {
-    if stay.leaves + gap <= request.ready or stay.enters >= arrival + gap { return }
+  for stay in other.unpack() {
+    if stay.leaves + gap <= request.ready or stay.enters >= arrival + gap { continue }
     way.each_step_of(stay.section, id => {
       step = way.steps[id]
       if from_origin[step.place] == routes.unreachable { return }
@@ -337,7 +337,7 @@ pub fn depends_on(maps: Atlas, request: Request, arrival: Int, other: Journey, g
       last_exit = arrival - step.to_go + step.running_time
       if first_entry < stay.leaves + gap and stay.enters < last_exit + gap { is_in_reach = true }
     })
-  })
+  }
 
   is_in_reach
 }

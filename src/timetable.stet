@@ -168,12 +168,12 @@ simd fn fill_shard(
     }
 
     if own_starts.is_empty() { continue }
-    pattern.each_stay(stay => {
+    for stay in pattern.unpack() {
       whole = reservation(stay, gap)
       span = Span { start: max(whole.start, held_until[stay.section] - elapsed), end: whole.end }
       held_until[stay.section] = elapsed + whole.end
       if not shard.reserve_repeated(stay.section, span, own_starts) { fail Overlap {} }
-    })
+    }
 
     elapsed += length
   }
@@ -263,17 +263,17 @@ inline fn Change.is_between(self, start: Int, end: Int, gap: Seconds) -> Bool {
 
 simd fn Change.make(self, edit shard: Shard, gap: Seconds) {
   var loaded_group = -1
-  @journey.each_stay(stay => {
+  for stay in @journey.unpack() {
     group = stay.section / directory.group_size
     if group != loaded_group { shard.prefetch_slot(stay.section, stay.enters) }
     loaded_group = group
-  })
+  }
 
   if @is_cancellation {
-    @journey.each_stay(stay => shard.prefetch(stay.section, reservation(stay, gap)))
-    @journey.each_stay(stay => shard.release(stay.section, reservation(stay, gap)))
+    for stay in @journey.unpack() { shard.prefetch(stay.section, reservation(stay, gap)) }
+    for stay in @journey.unpack() { shard.release(stay.section, reservation(stay, gap)) }
   } else {
-    @journey.each_stay(stay => shard.note(stay.section, reservation(stay, gap)))
+    for stay in @journey.unpack() { shard.note(stay.section, reservation(stay, gap)) }
     if not shard.reserve_noted() { panic("the search only uses free track") }
   }
 }

@@ -93,6 +93,10 @@ test "just the trains that keep the gap are accepted, and just their seconds are
   }
 }
 
+fn Timetable.listing(self) -> List<(Text, Time, Time, Stays)> {
+  @trains.map((name, journey) => (copy name, journey.start, journey.end, journey.stays()))
+}
+
 // Trains may come straight back into a section, and they run across slices and eras.
 test "adding trains in bulk is the same as adding them in turn" (seed: u32) {
   var rng = random.new(seed)
@@ -125,7 +129,7 @@ test "adding trains in bulk is the same as adding them in turn" (seed: u32) {
 
     if fits { in_turn = tried }
     expect bulk.add_all(patterns, repeats, 10) == fits
-    expect bulk.trains.entry_list() == in_turn.trains.entry_list()
+    expect bulk.listing() == in_turn.listing()
   }
 
   for section in u32(0)..10 {
