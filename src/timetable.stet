@@ -262,6 +262,9 @@ inline fn Change.is_between(self, start: Int, end: Int, gap: Seconds) -> Bool {
 }
 
 simd fn Change.make(self, edit shard: Shard, gap: Seconds) {
+  proved require shard.has_no_notes()
+  claim shard.number == old shard.number and shard.has_no_notes()
+
   var loaded_group = -1
   for stay in @journey.unpack() {
     group = stay.section / directory.group_size

@@ -75,6 +75,7 @@ pub inline fn is_empty(set: Window) -> Bool {
 
 pub inline fn either(one: Window, other: Window) -> Window {
   claim every i in 0..width { has(result, i) == (has(one, i) or has(other, i)) }
+  claim is_empty(result) == (is_empty(one) and is_empty(other))
 
   var result = empty
   for k in 0..lanes { result[k] = one[k] | other[k] }
