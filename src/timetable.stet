@@ -241,16 +241,26 @@ pub fn Timetable.settle(edit self) {
   @changes.clear()
 }
 
-// Brings the table up to date between the two times. A change that's left for later shares no
-// second with one that's made now, since a search settles all the changes in the time that it
-// reads.
+// Brings the table up to date between the two times.
 pub fn Timetable.settle_between(edit self, start: Int, end: Int) {
-  for edit change in @changes {
-    if change.is_between(start, end, @gap) and not change.is_made {
-      @occupancy.each_shard_of(change.span(@gap), (edit shard) => change.make(edit shard, @gap))
-      change.is_made = true
-    }
+  @settle_first(@changes.size, start, end)
+}
+
+// The same, for just the first `count` changes. One may reach outside those times, so it waits for
+// any earlier change that it could share a second with.
+fn Timetable.settle_first(edit self, count: Size, start: Int, end: Int) {
+  for at in 0..count {
+    if @changes[at].is_made or not @changes[at].is_between(start, end, @gap) { continue }
+    span = @changes[at].span(@gap)
+    @settle_first(at, span.start, span.end)
+    @make_change(at)
   }
+}
+
+fn Timetable.make_change(edit self, at: Size) {
+  change = @changes[at]
+  @occupancy.each_shard_of(change.span(@gap), (edit shard) => change.make(edit shard, @gap))
+  @changes[at].is_made = true
 }
 
 inline fn Change.span(self, gap: Seconds) -> Span {

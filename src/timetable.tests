@@ -140,6 +140,23 @@ test "adding trains in bulk is the same as adding them in turn" (seed: u32) {
   }
 }
 
+test "a change that's settled early waits for an earlier one on the same track" {
+  var timetable = Timetable.new(10)
+  timetable.add("a", Journey.of([stay(0, 0, 100)]))
+  timetable.cancel("a")
+  timetable.add_unchecked("b", Journey.of([stay(0, 50, 200)]))
+  timetable.cancel("b")
+  timetable.add_unchecked("c", Journey.of([stay(0, 150, 300)]))
+  timetable.settle_between(250, 260)
+  expect not timetable.has_room(stay(0, 250, 251))
+
+  timetable.settle()
+  for second in 0..400 {
+    expect timetable.occupancy.is_free(0, Span { start: second, end: second + 1 })
+      == not (150 <= second < 310)
+  }
+}
+
 // Adds a train without looking at its track, after as many others as are given.
 fn settle_after_adding(wanted: Stay, others: Int) {
   var timetable = Timetable.new(30)
