@@ -3,13 +3,24 @@ import ./clock { Time }
 import ./journey { Journey, Stay, Stays }
 import ./layout { Layout, SectionId }
 import ./statement
+import ./timetable
 
 // Returns the journey of a train that starts at time 0. If the calls have any mistake it returns
 // none, and leaves the planner to explain it.
 pub fn journey_of(track: Layout, text: [u8]) -> Journey? {
+  claim if result is some(pattern) { timetable.is_pattern(pattern) }
+
   var stays = Stays(), rest = text.cut('#').0.trim_start(), enters: Time = 0
   stays.reserve(rest.size / 8)
   while not rest.is_empty() {
+    invariant if stays.last() is some(last) {
+      enters == last.leaves and stays[0].enters == 0
+    } else {
+      enters == 0
+    }
+
+    invariant every i in 1..stays.size { stays[i - 1].leaves == stays[i].enters }
+
     section = if stays.last() is some(last) {
       try next_section(track, last.section, rest)
     } else {

@@ -37,6 +37,7 @@ pub type Shard {
   masks: List<Mask>,
   spare_masks: List<MaskId> = [],
   noted: List<(MaskId, Piece)> = [],
+  pub has_overlap: Bool = false,  // how the core that fills it in bulk reports a clash
   padding: Padding = blank_padding,
 }
   // Mask 0 stands for any slice with nothing reserved.
@@ -94,9 +95,14 @@ pub fn Occupancy.new() -> Occupancy {
   Occupancy { shards }
 }
 
-// Edits the shards on all cores.
-pub inline fn Occupancy.edit_shards<E>(edit self, change: pure fn(edit Shard) fails E) fails E {
-  @shards.parallel_each((_, edit shard) => change(edit shard))
+// Edits the shards in turn. The change is also told each one's number.
+pub inline fn Occupancy.each_shard(edit self, change: fn(Int, edit Shard)) {
+  for number in 0..shard_count { change(number, edit @shards[number]) }
+}
+
+// The same, on all cores.
+pub inline fn Occupancy.edit_shards(edit self, change: pure fn(Int, edit Shard)) {
+  @shards.parallel_each((number, edit shard) => change(number, edit shard))
 }
 
 pub inline fn Occupancy.is_free(self, section: u32, span: Span) -> Bool {
@@ -212,14 +218,6 @@ pub inline fn Occupancy.reserve(edit self, section: u32, span: Span) {
     proof what_a_piece_covers(shard.ids, section, time, span.end, piece)
     shard.fill(id, piece)
     time = piece.end
-  }
-}
-
-// Visits the shards that have any of the span's seconds.
-pub inline fn Occupancy.each_shard_of<E>(edit self, span: Span, change: fn(edit Shard) fails E)
-    fails E {
-  for edit shard in @shards {
-    if shard.covers(span) { change(edit shard) }
   }
 }
 

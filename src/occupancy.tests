@@ -8,7 +8,7 @@ data Step { is_release: Bool, section: Track, start: u8, length: Length }
 fn Occupancy.used(self) -> Int { @shards.sum(shard => shard.ids.used) }
 
 fn Occupancy.release(edit self, section: u32, span: Span) {
-  @each_shard_of(span, (edit shard) => shard.release(section, span))
+  @each_shard((_, edit shard) => if shard.covers(span) { shard.release(section, span) })
 }
 
 test "a span holds its first second but not its end" {
