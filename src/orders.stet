@@ -58,6 +58,8 @@ pub fn Desk.carry_out(
   orders: [Order],
   edit out: Printouts,
 ) -> Progress {
+  claim trains.is_settled()
+
   @maps.prepare(track, orders.filter_map(order => if order is :place(_, wanted) {
     wanted
   } else {

@@ -40,6 +40,7 @@ pub type Planner {
   desk: Desk,
   pub readonly has_refused_extra: Bool = false,
 }
+  claim if @timetable is some(trains) { trains.is_settled() }
 
 pub fn Planner.new() -> Planner {
   Planner { layout: Layout.new(), timetable: none, desk: Desk.new() }
@@ -48,6 +49,11 @@ pub fn Planner.new() -> Planner {
 // Carries out one or more lines, from line `at` on, and moves `at` past them. If one has a mistake,
 // `at` stops there.
 pub fn Planner.run_some(edit self, script: Script, edit at: Int, edit out: Printouts) {
+  // Whatever the lines say, and even if one has a mistake.
+  claim if @timetable is some(trains) { trains.keeps_the_gap() and trains.has_exact_table() } by {
+    if @timetable is some(settled) { timetable.a_settled_timetable_is_safe(settled) }
+  }
+
   match script.lines[at] {
     :blank => {}
     :booking(_) => return @book_run(script, edit at)

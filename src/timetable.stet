@@ -3,7 +3,7 @@
 // A train reserves each section from when it enters until the gap has passed after it leaves. So
 // two trains are a gap apart exactly when their reservations don't overlap. Each reserved second
 // then has one owner, which is why canceling a train can just clear its bits.
-part timetable/bulk, timetable/changes, proofs/timetable
+part timetable/bulk, timetable/changes, timetable/rules, proofs/timetable
 
 import parallel
 import ./clock { Seconds, Time }
@@ -37,6 +37,8 @@ pub type Timetable {
     every name, journey in old @trains { not @trains.has(name) or @trains.get(name) == journey }
   }
 
+  claim every method { @gap == old @gap }
+
   // A second's bit, with the changes that are still to be made, counts the trains that reserve it.
   claim every section: u32 {
     every second: Second {
@@ -55,11 +57,6 @@ pub spec fn reserves(stays: [Stay], gap: Seconds, section: u32, time: Int) -> Bo
   }
 }
 
-// Whether any train does.
-pub spec fn Timetable.is_reserved(self, section: u32, time: Int) -> Bool {
-  any _, journey in @trains { reserves(journey.path, @gap, section, time) }
-}
-
 pub spec fn Timetable.is_settled(self) -> Bool { @changes.size == 0 }
 
 pub spec fn Timetable.is_settled_between(self, start: Int, end: Int) -> Bool {
@@ -67,7 +64,7 @@ pub spec fn Timetable.is_settled_between(self, start: Int, end: Int) -> Bool {
 }
 
 pub fn Timetable.new(gap: Seconds) -> Timetable {
-  claim result.is_settled() and result.trains.size == 0
+  claim result.is_settled() and result.trains.size == 0 and result.gap == gap
 
   Timetable { gap, trains: Map(), occupancy: Occupancy.new() }
 }
@@ -82,6 +79,7 @@ pub inline fn Timetable.has_room(self, stay: Stay) -> Bool {
 
 pub simd fn Timetable.add(edit self, name: Str, take journey: Journey) {
   require @changes.is_empty()
+  claim fails == ((old @trains).has(name) or (old self).clashes_with(journey.path))
   claim if fails { identical(self, old self) }
   claim if succeeds { @trains.get(name) == old journey }
   claim every other: Text {
@@ -94,12 +92,14 @@ pub simd fn Timetable.add(edit self, name: Str, take journey: Journey) {
 
   // All are checked before any is reserved, since a train needs no gap behind itself.
   for done, stay in stays {
+    invariant not @clashes_with(stays[..done])
     invariant every section: u32 {
       every second: Second {
         not (@occupancy.holds(section, second) and reserves(stays[..done], @gap, section, second))
       }
     }
 
+    proof room_is_distance_from_every_train(self, stay)
     if not @has_room(stay) { fail @clash_with(stay) }
   }
 

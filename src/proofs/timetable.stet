@@ -84,6 +84,57 @@ proof fn taking_the_first_step(was_held: Bool, is_held: Bool, steps: [Int], at: 
   }
 }
 
+proof fn a_settled_second_is_exact(timetable: Timetable, section: u32, second: Second) {
+  spec is_held = timetable.occupancy.holds(section, second)
+
+  require timetable.is_settled_between(second, second + 1)
+
+  claim Int(is_held) == holders(timetable.trains, timetable.gap, section, second)
+  claim is_held == timetable.is_reserved(section, second)
+
+  prove every step in effects(timetable.changes, timetable.gap, section, second) { step == 0 }
+}
+
+proof fn room_is_distance_from_every_train(timetable: Timetable, stay: Stay) {
+  spec end = stay.leaves + timetable.gap
+
+  require timetable.is_settled_between(stay.enters, end)
+
+  claim timetable.is_too_close(stay)
+    == any second in stay.enters..end { timetable.occupancy.holds(stay.section, second) }
+
+  prove every second in stay.enters..end {
+    timetable.occupancy.holds(stay.section, second) == timetable.is_reserved(stay.section, second)
+  } by {
+    a_settled_second_is_exact(timetable, stay.section, second)
+  }
+
+  prove every _, journey in timetable.trains {
+    every held in journey.path {
+      if are_too_close(stay, held, timetable.gap) {
+        timetable.is_reserved(stay.section, max(stay.enters, held.enters))
+      }
+    }
+  }
+}
+
+// If they didn't, the second in which the later one enters would have two holders.
+proof fn two_trains_keep_apart(timetable: Timetable, name: Text, other_name: Text) {
+  require timetable.is_settled(), name != other_name
+  require timetable.trains.has(name), timetable.trains.has(other_name)
+  claim keep_apart(timetable.trains[name].path, timetable.trains[other_name].path, timetable.gap)
+
+  (stays, others) = (timetable.trains[name].path, timetable.trains[other_name].path)
+  prove every stay in stays {
+    every other in others { not are_too_close(stay, other, timetable.gap) }
+  } by {
+    second = max(stay.enters, other.enters)
+    a_settled_second_is_exact(timetable, stay.section, second)
+    prove not (reserves(stays, timetable.gap, stay.section, second)
+      and reserves(others, timetable.gap, stay.section, second))
+  }
+}
+
 spec fn Repeat.reserves(self, patterns: [Journey], gap: Seconds, section: u32, time: Int) -> Bool {
   patterns.get(@pattern) is some(pattern) and reserves(pattern.path, gap, section, time - @start)
 }
