@@ -33,7 +33,15 @@ pub type Approach {
   step_ids: List<StepId>,  // by place
 }
 
+pub spec fn has_running_times(steps: [Step], track: Layout) -> Bool {
+  every step in steps {
+    track.sections.get(routes.section_of(step.place))?.running_time == step.running_time
+  }
+}
+
 pub fn Approach.new(track: Layout, destination: SectionId) -> Approach {
+  claim has_running_times(result.steps, track)
+
   to_go = routes.times_to(track, destination)
   places = in_running_order(track, destination)
   var step_ids = List.filled(routes.place_count(track), no_step)
@@ -42,6 +50,8 @@ pub fn Approach.new(track: Layout, destination: SectionId) -> Approach {
   var steps = List<Step>(), exits = List<StepId>(), entries = List<StepId>()
   steps.reserve_exact(places.size + 1)
   for id, place in places {
+    invariant has_running_times(steps, track)
+
     section = track.sections[routes.section_of(place)]
     var step = Step {
       place,
@@ -68,6 +78,8 @@ pub fn Approach.new(track: Layout, destination: SectionId) -> Approach {
 
   steps.push(Step { ..steps[0], first_exit: u32(exits.size), first_entry: u32(entries.size) })
   for id in 1..places.size - 1 {
+    invariant has_running_times(steps, track)
+
     (before, step, after) = (steps[id - 1], steps[id], steps[id + 1])
     steps[id].is_passed_through = routes.section_of(step.place) != destination
       and before.leads_on

@@ -1,7 +1,7 @@
 // Keeps the routes to and from the sections that requests have named, since later ones name them
 // again. It's only good until the layout changes.
 import parallel
-import ./approach { Approach }
+import ./approach { Approach, has_running_times }
 import ./layout { Layout, SectionId }
 import ./request { Request }
 import ./routes
@@ -11,6 +11,10 @@ const max_places = 1 << 20
 
 pub type Atlas { approaches: Map<SectionId, Approach>, from_origins: Map<SectionId, List<Int>> }
 
+pub spec fn Atlas.suits(self, track: Layout) -> Bool {
+  every _, way in @approaches { has_running_times(way.steps, track) }
+}
+
 pub fn Atlas.new() -> Atlas { Atlas { approaches: Map(), from_origins: Map() } }
 
 // How many requests it can be prepared for at once, if they all name different sections.
@@ -19,6 +23,9 @@ pub fn capacity(track: Layout) -> Size {
 }
 
 pub fn Atlas.prepare(edit self, track: Layout, requests: [Request]) {
+  proved require @suits(track)
+  claim @suits(track)
+
   if @approaches.size + @from_origins.size > 2 * capacity(track) { self = Atlas.new() }
 
   var destinations = List<SectionId>(), origins = List<SectionId>()

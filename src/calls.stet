@@ -8,7 +8,9 @@ import ./timetable
 // Returns the journey of a train that starts at time 0. If the calls have any mistake it returns
 // none, and leaves the planner to explain it.
 pub fn journey_of(track: Layout, text: [u8]) -> Journey? {
-  claim if result is some(pattern) { timetable.is_pattern(pattern) }
+  claim if result is some(pattern) {
+    timetable.is_pattern(pattern) and journey.is_never_too_fast(track, pattern.path)
+  }
 
   var stays = Stays(), rest = text.cut('#').0.trim_start(), enters: Time = 0
   stays.reserve(rest.size / 8)
@@ -19,6 +21,7 @@ pub fn journey_of(track: Layout, text: [u8]) -> Journey? {
       enters == 0
     }
 
+    invariant journey.is_never_too_fast(track, stays)
     invariant every i in 1..stays.size { stays[i - 1].leaves == stays[i].enters }
 
     section = if stays.last() is some(last) {

@@ -3,12 +3,20 @@ part proofs/journey
 
 import leb128
 import ./clock { Time }
-import ./layout { SectionId }
+import ./layout { Layout, SectionId }
 
 pub data Stay { section: SectionId, enters: Time, leaves: Time } where enters < leaves
 
 // The sections that a train passes through, in order.
 pub type Stays = List<Stay>
+
+// Each stay is in a section of the track, and lasts at least its running time.
+pub spec fn is_never_too_fast(track: Layout, stays: [Stay]) -> Bool {
+  every stay in stays {
+    stay.section < track.sections.size
+      and stay.leaves - stay.enters >= track.sections[stay.section].running_time
+  }
+}
 
 // A stay that goes straight on into the section with the next id is one byte, which is its length.
 // Any other is this byte, and then its section, its start from the last stay's end, and its length.

@@ -37,7 +37,14 @@ pub type Layout { pub readonly sections: List<Section>, ids: Map<Text, SectionId
 
 pub fn Layout.new() -> Layout { Layout { sections: [], ids: Map() } }
 
+spec fn Layout.keeps_times_of(self, earlier: Layout) -> Bool {
+  @sections.size >= earlier.sections.size
+    and every i, section in earlier.sections { @sections[i].running_time == section.running_time }
+}
+
 pub fn Layout.add_section(edit self, name: Str, running_time: Seconds, may_wait: Bool) {
+  claim @keeps_times_of(old self)
+
   if @ids.has(name) { fail LayoutError.duplicate(name) }
   @ids[name] = SectionId(@sections.size)
   var padded_name = [u8(0); short_name]
@@ -46,6 +53,8 @@ pub fn Layout.add_section(edit self, name: Str, running_time: Seconds, may_wait:
 }
 
 pub fn Layout.add_link(edit self, from: SectionId, to: SectionId, heading: Heading) {
+  claim @keeps_times_of(old self)
+
   if from == to { fail LayoutError.links_to_itself(@sections[from].name) }
   @sections[from].exits.push(Link { section: to, heading })
   @sections[to].entries.push(Link { section: from, heading })

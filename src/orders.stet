@@ -12,7 +12,7 @@ import ./journey { Journey }
 import ./layout { Layout }
 import ./padding { Padding, blank_padding }
 import ./report { Printout, Printouts }
-import ./request { Request }
+import ./request { Request, is_on_track, is_well_timed }
 import ./search { Search }
 import ./statement { Extra }
 import ./timetable { Timetable }
@@ -38,11 +38,39 @@ pub type Order = place(Extra, Request) | cancel(train: Str)
 // `had_loop` is whether the search's first path for it may have come to some place twice.
 type Answer = found(Journey, had_loop: Bool) | no_route | too_late | canceled
 
+// If the answer has a path, it's one that the request allows.
+spec fn Answer.is_allowed(self, wanted: Request, track: Layout) -> Bool {
+  :found(journey, _) = self else return true
+  wanted.is_served_by(journey.path)
+    and is_well_timed(track, journey.path)
+    and is_on_track(track, journey.path)
+}
+
+spec fn Order.allows(self, answer: Answer?, track: Layout) -> Bool {
+  (:place(_, wanted), some(given)) = (self, answer) else return true
+  given.is_allowed(wanted, track)
+}
+
 // One core's share of the guesses.
 type Job { search: Search, guesses: List<Answer?> = [], padding: Padding = blank_padding }
 
+// Each guess of job k is for the order that it stands beside.
+spec fn Job.is_in_step(self, k: Int, orders: [Order], track: Layout) -> Bool {
+  every i, guess in @guesses {
+    orders.get(k * searches_per_job + i) is some(order) and order.allows(guess, track)
+  }
+}
+
+spec fn are_in_step(jobs: [Job], orders: [Order], track: Layout) -> Bool {
+  every k, job in jobs {
+    k * searches_per_job >= orders.size or job.is_in_step(k, orders, track)
+  }
+}
+
 // It has to be replaced when the layout changes.
 pub type Desk { maps: Atlas, jobs: List<Job> = [], batches_to_pause: Int = 0 }
+
+pub spec fn Desk.suits(self, track: Layout) -> Bool { @maps.suits(track) }
 
 pub fn Desk.new() -> Desk { Desk { maps: Atlas.new() } }
 
@@ -58,7 +86,8 @@ pub fn Desk.carry_out(
   orders: [Order],
   edit out: Printouts,
 ) -> Progress {
-  claim trains.is_settled()
+  proved require trains.runs_on(track) and @suits(track) and trains.is_settled()
+  claim trains.runs_on(track) and @suits(track) and trains.is_settled()
 
   @maps.prepare(track, orders.filter_map(order => if order is :place(_, wanted) {
     wanted
@@ -87,6 +116,9 @@ pub fn Desk.carry_out(
 }
 
 fn Desk.guess(edit self, track: Layout, trains: Timetable, orders: [Order]) {
+  proved require trains.runs_on(track) and @suits(track) and trains.is_settled()
+  claim @suits(track) and are_in_step(@jobs, orders, track)
+
   job_count = orders.size.ceil_div(searches_per_job)
   while @jobs.size < job_count { @jobs.push(Job { search: Search.new() }) }
   is_paused = @batches_to_pause > 0
@@ -94,22 +126,48 @@ fn Desk.guess(edit self, track: Layout, trains: Timetable, orders: [Order]) {
 
   maps = @maps
   @jobs[..job_count].parallel_each((k, edit job) => {
-    job.guesses.clear()
-    for order in orders.chunk_up_to(k, searches_per_job) {
-      job.guesses.push(match order {
-        :place(_, wanted) if not is_paused =>
-          answer_by(edit job.search, track, maps, trains, wanted, Int(wanted.ready) + longest_guess)
-        else => none
-      })
-    }
+    invariant every done in 0..k { @jobs[done].is_in_step(done, orders, track) }
+
+    job.guess(k, track, maps, trains, orders, is_paused)
   })
+}
+
+inline fn Job.guess(
+  edit self,
+  k: Int,
+  track: Layout,
+  maps: Atlas,
+  trains: Timetable,
+  orders: [Order],
+  is_paused: Bool,
+) {
+  proved require trains.runs_on(track) and maps.suits(track) and trains.is_settled()
+  claim @is_in_step(k, orders, track)
+
+  @guesses.clear()
+  for i, order in orders.chunk_up_to(k, searches_per_job) {
+    invariant @guesses.size == i and @is_in_step(k, orders, track)
+
+    @guesses.push(match order {
+      :place(_, wanted) if not is_paused =>
+        answer_by(edit @search, track, maps, trains, wanted, Int(wanted.ready) + longest_guess)
+      else => none
+    })
+  }
 }
 
 // Returns the answers, as far as the first order that names the wrong train.
 fn Desk.confirm(edit self, track: Layout, edit trains: Timetable, orders: [Order]) -> List<Answer> {
+  proved require trains.runs_on(track) and @suits(track) and are_in_step(@jobs, orders, track)
+  claim trains.runs_on(track) and @suits(track)
+  claim result.size <= orders.size and every i, answer in result { orders[i].allows(answer, track) }
+
   var answers = List<Answer>(), wrong_guesses = 0
   answers.reserve(orders.size)
   for i, order in orders {
+    invariant trains.runs_on(track) and @suits(track) and are_in_step(@jobs, orders, track)
+    invariant answers.size == i and every k, answer in answers { orders[k].allows(answer, track) }
+
     match order {
       :cancel(train) => {
         trains.cancel(train) catch _ { break }
@@ -160,6 +218,12 @@ fn Desk.search_again(
   wanted: Request,
   limit: Int,
 ) -> Answer {
+  proved require trains.runs_on(track) and @suits(track)
+  claim result.is_allowed(wanted, track) and @suits(track)
+  claim identical(trains.trains, old trains.trains)
+  claim @jobs.size == old @jobs.size
+    and every k, job in @jobs { job.guesses == (old @jobs)[k].guesses }
+
   trains.settle_between(wanted.ready, limit + trains.gap)
   answer_by(edit @jobs[0].search, track, @maps, trains, wanted, limit)
     else @search_again(track, edit trains, wanted, wanted.deadline)
@@ -179,6 +243,10 @@ fn answer_by(
   wanted: Request,
   limit: Int,
 ) -> Answer? {
+  proved require trains.runs_on(track) and maps.suits(track)
+  proved require trains.is_settled_between(wanted.ready, limit + trains.gap)
+  claim if result is some(answer) { answer.is_allowed(wanted, track) }
+
   limited = Request { ..wanted, deadline: Time(min(limit, wanted.deadline)) }
   match searcher.earliest_path(track, maps, trains, limited) {
     :found(stays) => :found(Journey.of(stays), searcher.had_loop)

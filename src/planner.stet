@@ -2,7 +2,7 @@
 import parallel
 import ./calls
 import ./clock { Seconds, Time }
-import ./journey { Journey, Stay, Stays }
+import ./journey { Journey, Stay, Stays, is_never_too_fast }
 import ./layout { Heading, Layout, SectionId }
 import ./orders { Desk, Order }
 import ./report { Printouts }
@@ -40,7 +40,8 @@ pub type Planner {
   desk: Desk,
   pub readonly has_refused_extra: Bool = false,
 }
-  claim if @timetable is some(trains) { trains.is_settled() }
+  claim if @timetable is some(trains) { trains.is_settled() and trains.runs_on(@layout) }
+  claim @desk.suits(@layout)
 
 pub fn Planner.new() -> Planner {
   Planner { layout: Layout.new(), timetable: none, desk: Desk.new() }
@@ -148,6 +149,8 @@ fn Planner.lay_track(edit self, names: [Str], heading: Heading) {
 }
 
 fn Planner.book(edit self, train: Str, take journey: Journey) {
+  proved require is_never_too_fast(@layout, journey.path)
+
   edit trains = @timetable else fail PlanError.no_gap
   trains.add(train, journey) catch Clash(clash) {
     fail PlanError.clash(@layout.sections[clash.wanted.section].name, clash)
@@ -207,9 +210,13 @@ fn request_of(track: Layout, extra: Extra) -> Request {
 
 // A booked train has to follow the track, but it may stand or turn back anywhere.
 fn booked_stays(track: Layout, start: Time, stops: [Call]) -> Stays {
+  claim if succeeds { is_never_too_fast(track, result) }
+
   var stays = Stays(), enters = start
   stays.reserve(stops.size)
   for call in stops {
+    invariant is_never_too_fast(track, stays)
+
     section = track.find(call.section)
     if stays.last() is some(last) and not is_linked(track, last.section, section) {
       fail PlanError.not_linked(track.sections[last.section].name, call.section)

@@ -53,6 +53,8 @@ pub fn Search.earliest_path(
   trains: Timetable,
   request: Request,
 ) -> Outcome {
+  proved require trains.runs_on(track) and maps.suits(track)
+  proved require trains.is_settled_between(request.ready, request.deadline + trains.gap)
   claim if result is :found(stays) {
     request.is_served_by(stays) and is_well_timed(track, stays) and is_on_track(track, stays)
   }
@@ -81,6 +83,8 @@ simd fn Search.run(
   request: Request,
   first_arrival: Int,
 ) -> (StepId, Int)? {
+  proved require every step in way.steps { is_quickest_through(step, trains) }
+
   @history.restart(way.steps.size)
   @offered.grow_to(way.steps.size, window.empty)
   @has_offer.grow_to(way.steps.size.ceil_div(64), 0)
@@ -148,6 +152,8 @@ inline fn Search.follow(
   round_start: Size,
   edit loaded: Int,
 ) {
+  proved require every step in way.steps { is_quickest_through(step, trains) }
+
   steps = way.steps[..]
   var id = first_id, moments = @take_offer(first_id)
   loaded = max(loaded, id)
@@ -191,10 +197,33 @@ inline fn Search.take_offer(edit self, id: Size) -> Window {
   replace(edit @offered[id], window.empty)
 }
 
+// No train is in the step's section for less time than this one needs.
+spec fn is_quickest_through(step: Step, trains: Timetable) -> Bool {
+  trains.has_no_stay_under(routes.section_of(step.place), step.running_time)
+}
+
+spec fn is_run_through(stay: Stay, step: Step, enters: Int) -> Bool {
+  stay.section == routes.section_of(step.place)
+    and stay.enters == enters
+    and stay.leaves == enters + step.running_time
+}
+
 // The moments of the round at which the train has no room to run through the step. No reservation
 // of a section is shorter than this train's would be, so any that's in the way covers its first
 // second or its last.
 inline fn blocked_in(trains: Timetable, step: Step, round_start: Size) -> Window {
+  proved require is_quickest_through(step, trains)
+  claim every i in 0..width {
+    every stay: Stay {
+      if is_run_through(stay, step, round_start - step.to_go + i)
+          and trains.is_settled_between(stay.enters, stay.leaves + trains.gap) {
+        window.has(result, i) == trains.is_too_close(stay)
+      }
+    }
+  } by {
+    timetable.the_ends_show_any_clash(trains, stay)
+  }
+
   trains.occupancy.reserved_at_either(
     routes.section_of(step.place),
     round_start - step.to_go,

@@ -8,7 +8,8 @@ part timetable/bulk, timetable/changes, timetable/rules, proofs/timetable
 import parallel
 import ./clock { Seconds, Time }
 import ./directory
-import ./journey { Journey, Stay }
+import ./journey { Journey, Stay, is_never_too_fast }
+import ./layout { Layout }
 import ./occupancy { Occupancy, Second, Shard, Span }
 
 pub type TrainError = duplicate(Text) | unknown(Text)
@@ -57,10 +58,16 @@ pub spec fn reserves(stays: [Stay], gap: Seconds, section: u32, time: Int) -> Bo
   }
 }
 
+pub spec fn Timetable.runs_on(self, track: Layout) -> Bool {
+  every _, journey in @trains { is_never_too_fast(track, journey.path) }
+}
+
 pub spec fn Timetable.is_settled(self) -> Bool { @changes.size == 0 }
 
 pub spec fn Timetable.is_settled_between(self, start: Int, end: Int) -> Bool {
-  every change in @changes { change.is_made or not change.is_between(start, end, @gap) }
+  every change in @changes {
+    change.is_made or change.journey.start >= end or change.journey.end + @gap <= start
+  }
 }
 
 pub fn Timetable.new(gap: Seconds) -> Timetable {

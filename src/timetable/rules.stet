@@ -1,4 +1,5 @@
-// SPEC.md's rules about the gap and about canceling, which follow from the claims on Timetable.
+// What follows from the claims on Timetable: SPEC.md's rules about the gap and about canceling, and
+// the shortcut by which the search looks for a clash.
 part of timetable
 
 // The stays are in one section, and neither enters a whole gap after the other has left.
@@ -87,4 +88,27 @@ pub fn canceling_frees_exactly(before: Timetable, name: Str) -> ProofOnly<Bool> 
       }
     }
   )
+}
+
+pub spec fn Timetable.has_no_stay_under(self, section: u32, length: Int) -> Bool {
+  every _, journey in @trains {
+    every held in journey.path {
+      held.section != section or held.leaves - held.enters >= length
+    }
+  }
+}
+
+// A reservation that's at least as long as this stay's, and overlaps it, has one of its ends.
+pub proof fn the_ends_show_any_clash(timetable: Timetable, stay: Stay) {
+  spec end = stay.leaves + timetable.gap
+
+  require timetable.is_settled_between(stay.enters, end)
+  require timetable.has_no_stay_under(stay.section, stay.leaves - stay.enters)
+
+  claim timetable.is_too_close(stay)
+    == (timetable.occupancy.holds(stay.section, stay.enters)
+      or timetable.occupancy.holds(stay.section, end - 1))
+
+  a_settled_second_is_exact(timetable, stay.section, stay.enters)
+  a_settled_second_is_exact(timetable, stay.section, end - 1)
 }
