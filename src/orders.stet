@@ -79,6 +79,14 @@ pub fn batch_size(track: Layout) -> Size { min(max_batch, atlas.capacity(track))
 // `done` counts the orders that were carried out. It stops before one that names the wrong train.
 pub data Progress { done: Size, has_refusal: Bool }
 
+// Each train still has its path, unless one of the orders cancels it.
+spec fn keeps_trains(now: Timetable, before: Timetable, orders: [Order]) -> Bool {
+  now.gap == before.gap and every name, journey in before.trains {
+    now.trains.get(name) == journey
+      or any order in orders { order is :cancel(train) and train == name }
+  }
+}
+
 pub fn Desk.carry_out(
   edit self,
   track: Layout,
@@ -88,6 +96,7 @@ pub fn Desk.carry_out(
 ) -> Progress {
   proved require trains.runs_on(track) and @suits(track) and trains.is_settled()
   claim trains.runs_on(track) and @suits(track) and trains.is_settled()
+  claim keeps_trains(trains, old trains, orders)
 
   @maps.prepare(track, orders.filter_map(order => if order is :place(_, wanted) {
     wanted
@@ -160,12 +169,14 @@ inline fn Job.guess(
 fn Desk.confirm(edit self, track: Layout, edit trains: Timetable, orders: [Order]) -> List<Answer> {
   proved require trains.runs_on(track) and @suits(track) and are_in_step(@jobs, orders, track)
   claim trains.runs_on(track) and @suits(track)
+  claim keeps_trains(trains, old trains, orders)
   claim result.size <= orders.size and every i, answer in result { orders[i].allows(answer, track) }
 
   var answers = List<Answer>(), wrong_guesses = 0
   answers.reserve(orders.size)
   for i, order in orders {
     invariant trains.runs_on(track) and @suits(track) and are_in_step(@jobs, orders, track)
+    invariant keeps_trains(trains, old trains, orders)
     invariant answers.size == i and every k, answer in answers { orders[k].allows(answer, track) }
 
     match order {
@@ -220,7 +231,7 @@ fn Desk.search_again(
 ) -> Answer {
   proved require trains.runs_on(track) and @suits(track)
   claim result.is_allowed(wanted, track) and @suits(track)
-  claim identical(trains.trains, old trains.trains)
+  claim identical(trains.trains, old trains.trains) and trains.gap == old trains.gap
   claim @jobs.size == old @jobs.size
     and every k, job in @jobs { job.guesses == (old @jobs)[k].guesses }
 

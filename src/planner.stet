@@ -43,6 +43,20 @@ pub type Planner {
   claim if @timetable is some(trains) { trains.is_settled() and trains.runs_on(@layout) }
   claim @desk.suits(@layout)
 
+  // Once it's given, the gap stays the same.
+  claim every method {
+    if old @timetable is some(before) { @timetable?.gap == before.gap }
+  }
+
+  // No line moves or drops a train, apart from the cancellations in a batch of orders.
+  claim every method except [run_some, serve_batch] { @keeps_trains_of(old self) }
+
+spec fn Planner.keeps_trains_of(self, earlier: Planner) -> Bool {
+  before = earlier.timetable else return true
+  @timetable is some(now)
+    and every name, journey in before.trains { now.trains.get(name) == journey }
+}
+
 pub fn Planner.new() -> Planner {
   Planner { layout: Layout.new(), timetable: none, desk: Desk.new() }
 }
@@ -50,6 +64,8 @@ pub fn Planner.new() -> Planner {
 // Carries out one or more lines, from line `at` on, and moves `at` past them. If one has a mistake,
 // `at` stops there.
 pub fn Planner.run_some(edit self, script: Script, edit at: Int, edit out: Printouts) {
+  claim script.lines[old at] is :order(_) or @keeps_trains_of(old self)
+
   // Whatever the lines say, and even if one has a mistake.
   claim if @timetable is some(trains) { trains.keeps_the_gap() and trains.has_exact_table() } by {
     if @timetable is some(settled) { timetable.a_settled_timetable_is_safe(settled) }
