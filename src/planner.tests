@@ -170,3 +170,46 @@ test "a request may name a section that was added after earlier requests" {
   expect run_all(before + "extra y 0:00 b a\ndown b a\nextra y 0:00 b a\n", 1000).printed
     .contains("y: starts 00:01:00, arrives 00:02:20,")
 }
+
+// Track with loops and new sections, and times on scales that reach past a guess's limits. The
+// plain planner would take too long on those.
+fn busy_lines(edit rng: random.Rng, unit: Int) -> List<Text> {
+  var lines: List<Text> = ["gap {unit * rng.between(1, 3)}"], running = List<Text>(), size = 0
+  for i in 0..30 {
+    if size < 3 or rng.chance(0.1) {
+      waiting = if rng.chance(0.6) { "wait" } else { "" }
+      lines.push("section s{size} {unit * rng.between(1, 4)} {waiting}")
+      start = clock.format(u32(unit * rng.below(12)))
+      lines.push("book b{i} {start} s{size}+{unit * rng.below(40)}")
+      running.push("b{i}")
+      if size > 0 { lines.push("extra early{i} 0:00 s{size} s0") }
+      if size > 0 {
+        lines.push("down s{size - 1} s{size}\nboth s{rng.below(size)} s{size}")
+      }
+
+      size += 1
+    } else if rng.chance(0.2) and not running.is_empty() {
+      lines.push("cancel {running.swap_remove(rng.below(running.size))}")
+    } else {
+      (ready, from, to) = (unit * rng.below(20), rng.below(size), rng.below(size))
+      wanted = "extra x{i} {clock.format(u32(ready))} s{from} s{to}"
+      if from <= to and rng.chance(0.6) {
+        lines.push(wanted)
+        running.push("x{i}")
+      } else {
+        lines.push("{wanted} by {clock.format(u32(ready + unit * rng.below(60)))}")
+      }
+    }
+  }
+
+  lines
+}
+
+test "cutting every batch down to one line changes no answer" (seed: u32) {
+  var rng = random.new(seed)
+  lines = busy_lines(edit rng, unit: [1, 70, 900][seed % 3])
+  apart = List.filled_by(lines.size, i => "{lines[i]}\nsection unused{i} 1\n")
+  together = run_all(lines.join("\n") + "\n", 1000)
+  expect together.bad_line is none
+  expect together == run_all(apart.join(""), 1000)
+}
