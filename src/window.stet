@@ -100,6 +100,10 @@ pub inline fn without(set: Window, removed: Window) -> Window {
 
 // Spreads each seed forward until it meets a moment that isn't open, as moments.spread does.
 pub inline fn spread(seeds: Window, open: Window) -> Window {
+  claim every i in 0..width {
+    has(result, i) == (has(open, i) and (has(seeds, i) or has(result, i - 1)))
+  }
+
   var within_words = empty, reach_end: Moments = 0, all_open: Moments = 0
   for k in 0..lanes { within_words[k] = moments.spread(seeds[k], open[k]) }
   for k in 0..lanes {
@@ -123,15 +127,25 @@ pub inline fn spread(seeds: Window, open: Window) -> Window {
 // Moves each moment later. Returns those that stay in the window, and those that pass into the
 // next.
 pub inline fn delayed(set: Window, seconds: Position) -> (Window, Window) {
+  claim every i in 0..width { has(result.0, i) == has(set, i - seconds) }
+  claim every i in 0..width { has(result.1, i) == has(set, width + i - seconds) }
+
   var padded = [Moments(0); 4 * lanes]
   for k in 0..lanes { padded[lanes + k] = set[k] }
   start = width - seconds
   (cut_from(padded, start >> 6, start & 63), cut_from(padded, lanes + (start >> 6), start & 63))
 }
 
-pub inline fn has_last(set: Window) -> Bool { set[lanes - 1] >> 63 != 0 }
+pub inline fn has_last(set: Window) -> Bool {
+  claim result == has(set, width - 1)
+
+  set[lanes - 1] >> 63 != 0
+}
 
 pub inline fn first(set: Window) -> Int? {
+  claim if result is some(found) { has(set, found) }
+  claim every i in 0..(result else width) { not has(set, i) }
+
   for k in 0..lanes {
     if set[k] != 0 { return 64 * k + set[k].trailing_zeros() }
   }
@@ -141,6 +155,9 @@ pub inline fn first(set: Window) -> Int? {
 
 // The last moment in the set that's no later than `limit`.
 pub inline fn last_up_to(set: Window, limit: Position) -> Int? {
+  claim if result is some(found) { has(set, found) and found <= limit }
+  claim every i in (result else -1) + 1..limit + 1 { not has(set, i) }
+
   var k = limit >> 6
   var word = set[k] & (moments.all >> (63 - (limit & 63)))
   while word == 0 {
