@@ -78,8 +78,6 @@ pub fn Approach.new(track: Layout, destination: SectionId) -> Approach {
 
   steps.push(Step { ..steps[0], first_exit: u32(exits.size), first_entry: u32(entries.size) })
   for id in 1..places.size - 1 {
-    invariant has_running_times(steps, track)
-
     (before, step, after) = (steps[id - 1], steps[id], steps[id + 1])
     steps[id].is_passed_through = routes.section_of(step.place) != destination
       and before.leads_on

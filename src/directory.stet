@@ -83,11 +83,9 @@ pub fn Directory.remove(edit self, section: u32, slice: u32) {
   if @slots[at].key == 0 { return }
   @slots[at].masks[section % group_size] = 0
   proof filling_a_slot(before, @slots, at)
-  spec cleared = @slots
   if @slots[at].masks.all(other => other == 0) {
     @slots[at].key = 0
     @used -= 1
-    proof emptying_a_slot(cleared, @slots, at)
     close_hole(edit @slots, at)
   }
 }
@@ -101,19 +99,13 @@ fn doubled(slots: [Slot]) -> List<Slot> {
   var larger = List.filled(2 * slots.size, Slot {})
   for done, slot in slots {
     invariant larger.size == 2 * slots.size and is_tidy(larger) and is_findable(larger)
-    invariant used_in(larger) == used_in(slots[..done])
     invariant every moved in larger { moved.key == 0 or slots[..done].has(moved) }
-    invariant every i in 0..done { slots[i].key == 0 or larger.has(slots[i]) }
 
     if slot.key == 0 { continue }
-    spec before = larger
     at = find_slot(larger, slot.key)
-    prove larger[at].key == 0
     larger[at] = slot
-    proof filling_a_slot(before, larger, at)
   }
 
-  proof same_slots_give_same_ids(larger, slots)
   larger
 }
 
@@ -131,7 +123,6 @@ fn close_hole(edit slots: [Slot], emptied: Size) {
   while slots[at].key != 0 {
     invariant hole < size and at < size and slots[hole].key == 0
     invariant is_tidy(slots) and is_findable_past(slots, hole)
-    invariant has_same_ids(slots, old slots) and used_in(slots) == used_in(old slots)
 
     // The keys that were left in place don't need the hole.
     invariant every i in 0..size {

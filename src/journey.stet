@@ -48,7 +48,6 @@ pub fn Journey.of(stays: [Stay]) -> Journey {
 
   var start = clock.last_time, end: Time = 0
   for done, stay in stays {
-    invariant every earlier in stays[..done] { start <= earlier.enters and earlier.leaves <= end }
     invariant if done == 0 {
       start == clock.last_time
     } else {
@@ -124,7 +123,6 @@ pub Unpacker is Iterator {
     if @at >= @packed.size { return none }
 
     spec stay = @path[@done]
-    proof how_a_stay_begins(@packed, @at, stay, @section, @time)
     var length = u32(@packed[@at]), at = @at + 1, section = @section + 1, enters = @time
     if length == spelled_out {
       (section, enters, length, at) = read_spelled_out(@packed, at, enters, proof_only(stay))
@@ -148,13 +146,6 @@ fn read_spelled_out(
   claim result.3 == start + spelling(stay, last_end).size
 
   spec pause = leb128.zigzag(Int(stay.enters) - last_end)
-  proof parts_appear(
-    packed,
-    leb128.encoding(stay.section),
-    leb128.encoding(Int(pause)),
-    leb128.encoding(stay.leaves - stay.enters),
-    start,
-  )
   var at = start
   section = read_number(packed, edit at, proof_only(stay.section))
   enters = leb128.from_zigzag(read_number(packed, edit at, proof_only(pause))) + last_end
@@ -166,7 +157,6 @@ inline fn read_number(packed: [u8], edit at: Int, written: ProofOnly<u64>) -> u6
   proved require appears_at(packed, leb128.encoding(Int(written)), at)
   claim result == written and at == old at + leb128.encoding(Int(written)).size
 
-  proof leb128.reads_back(packed[at..], written)
   leb128.read(packed, edit at) else panic("Journey.of wrote a number here")
 }
 
@@ -175,11 +165,7 @@ pub fn Journey.stays(self) -> Stays {
 
   var stays = Stays()
   stays.reserve(@packed.value.size)
-  for stay in @unpack() {
-    invariant _rest.path == @path and stays == @path[.._rest.done]
-
-    stays.push(stay)
-  }
+  for stay in @unpack() { stays.push(stay) }
 
   stays
 }

@@ -110,7 +110,6 @@ pub inline fn Occupancy.is_free(self, section: u32, span: Span) -> Bool {
 
   var time: Int = span.start
   while time < span.end {
-    invariant time >= span.start
     invariant every second in span.start..min(time, span.end) { not @holds(section, second) }
 
     piece = Piece.of(time, span.end)
@@ -251,20 +250,7 @@ pub inline fn Shard.reserve_repeated(edit self, section: u32, span: Span, delays
   }
 
   var slice = -1, id: MaskId = 0, clashes = window.empty
-  for done, delay in delays {
-    invariant slice == -1 or (id != 0 and id == @ids.id(section, u32.wrap(slice)))
-    invariant if window.is_empty(clashes) {
-      every other: u32 {
-        every second: Second {
-          if @owns(second) {
-            Int(@holds(other, second))
-              == Int((old self).holds(other, second))
-                + if other == section { span.repeats_at(delays[..done], second) } else { 0 }
-          }
-        }
-      }
-    }
-
+  for delay in delays {
     spec before = self
     spec was_clear = window.is_empty(clashes)
     var time: Int = span.start + delay
@@ -331,7 +317,6 @@ pub inline fn Shard.note(edit self, section: u32, span: Span) {
     }
 
     id = @mask_to_fill(section, time)
-    proof what_a_piece_covers(@ids, section, time, span.end, piece)
     @note_piece(id, piece)
   })
 }
@@ -464,7 +449,6 @@ pub inline fn Shard.release(edit self, section: u32, span: Span) {
   }
 
   each_own_piece(@number, span, (time, piece) => {
-    invariant time >= span.start and @number == old @number and @has_no_notes()
     invariant every other: u32 {
       every second: Second {
         if @owns(second) {

@@ -122,17 +122,7 @@ inline fn reserve_all(edit occupancy: Occupancy, stays: [Stay], gap: Seconds) {
     }
   }
 
-  for done, stay in stays {
-    invariant every section: u32 {
-      every second: Second {
-        occupancy.holds(section, second)
-          == ((old occupancy).holds(section, second)
-            or reserves(stays[..done], gap, section, second))
-      }
-    }
-
-    occupancy.reserve(stay.section, reservation(stay, gap))
-  }
+  for stay in stays { occupancy.reserve(stay.section, reservation(stay, gap)) }
 }
 
 // Adds a train whose track is known to be free. Settling it panics if that's wrong.

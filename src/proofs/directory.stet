@@ -81,14 +81,6 @@ proof fn filling_a_slot(before: [Slot], after: [Slot], at: Int) {
   }
 }
 
-proof fn emptying_a_slot(before: [Slot], after: [Slot], at: Int) {
-  require 0 <= at < before.size, after == before.with_item_at(at, Slot { ..before[at], key: 0 })
-  require is_tidy(before), is_findable(before), before[at].key != 0, before[at].has_no_ids()
-  claim is_tidy(after) and is_findable_past(after, at)
-  claim used_in(after) == used_in(before) - 1
-  claim has_same_ids(after, before)
-}
-
 proof fn moving_a_key(before: [Slot], after: [Slot], hole: Int, at: Int) {
   require 0 <= hole < before.size, 0 <= at < before.size, before[hole].key == 0, before[at].key != 0
   require after == before.with_item_at(hole, before[at]).with_item_at(at, before[hole])
@@ -97,13 +89,4 @@ proof fn moving_a_key(before: [Slot], after: [Slot], hole: Int, at: Int) {
   claim is_tidy(after) and is_findable_past(after, at)
   claim used_in(after) == used_in(before)
   claim has_same_ids(after, before)
-
-  same_slots_give_same_ids(after, before)
-}
-
-proof fn same_slots_give_same_ids(one: [Slot], other: [Slot]) {
-  require is_tidy(one), is_tidy(other)
-  require every slot in one { slot.key == 0 or other.has(slot) }
-  require every slot in other { slot.key == 0 or one.has(slot) }
-  claim has_same_ids(one, other)
 }

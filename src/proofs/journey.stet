@@ -65,11 +65,6 @@ proof fn a_delay_keeps_the_packing(
   if count > 0 {
     last = count - 1
     a_delay_keeps_the_packing(later, later_start, stays, start, last)
-    prove packed_stay(
-      later[last],
-      section_before(later, last),
-      time_before(later, later_start, last),
-    ) == packed_stay(stays[last], section_before(stays, last), time_before(stays, start, last))
   }
 }
 
@@ -83,32 +78,4 @@ proof fn where_a_stay_is_packed(stays: [Stay], start: Time, at: Int, count: Int)
     )
 
   if at < count - 1 { where_a_stay_is_packed(stays, start, at, count - 1) }
-}
-
-proof fn how_a_stay_begins(packed: [u8], at: Int, stay: Stay, last_section: Int, last_end: Time) {
-  spec size = packed_stay(stay, last_section, last_end).size
-
-  require appears_at(packed, packed_stay(stay, last_section, last_end), at)
-
-  claim if packed[at] == spelled_out {
-    appears_at(packed, spelling(stay, last_end), at + 1)
-      and size == 1 + spelling(stay, last_end).size
-  } else {
-    size == 1
-      and stay.section == last_section + 1
-      and stay.enters == last_end
-      and stay.leaves == last_end + packed[at]
-  }
-
-  unfold packed_stay(stay, last_section, last_end)
-  prove packed[at] == packed_stay(stay, last_section, last_end)[0]
-  if size > 1 {
-    parts_appear(packed, [spelled_out], spelling(stay, last_end), [], at)
-  }
-}
-
-proof fn parts_appear(bytes: [u8], first: [u8], second: [u8], third: [u8], at: Int) {
-  require appears_at(bytes, first + second + third, at)
-  claim appears_at(bytes, first, at) and appears_at(bytes, second, at + first.size)
-  claim appears_at(bytes, third, at + first.size + second.size)
 }

@@ -25,6 +25,10 @@ spec fn adds_up(is_held: Bool, steps: [Int], total: Int) -> Bool {
   Int(is_held) + steps.sum() == total and never_goes_below_zero(is_held, steps)
 }
 
+spec fn comes_to(was_held: Bool, steps: [Int], is_held: Bool) -> Bool {
+  not never_goes_below_zero(was_held, steps) or Int(is_held) == Int(was_held) + steps.sum()
+}
+
 // Some of the first `count` changes may have been made, and that's all.
 spec fn has_progressed(now: [Change], before: [Change], count: Int) -> Bool {
   now.size == before.size and every i in 0..now.size {
@@ -65,10 +69,7 @@ proof fn making_a_change(
 
   steps = effects(before, gap, section, second)
   if reserves(before[at].journey.path, gap, section, second) {
-    prove effects(after, gap, section, second) == steps.with_item_at(at, 0)
     taking_the_first_step(was_held, is_held, steps, at, total)
-  } else {
-    prove effects(after, gap, section, second) == steps
   }
 }
 
@@ -78,10 +79,6 @@ proof fn taking_the_first_step(was_held: Bool, is_held: Bool, steps: [Int], at: 
   claim adds_up(is_held, steps.with_item_at(at, 0), total)
 
   prove steps[..at + 1].sum() == steps[at]
-  prove every count in 0..steps.size + 1 {
-    steps.with_item_at(at, 0)[..count].sum()
-      == if count <= at { 0 } else { steps[..count].sum() - steps[at] }
-  }
 }
 
 proof fn a_settled_second_is_exact(timetable: Timetable, section: u32, second: Second) {

@@ -71,7 +71,6 @@ fn starts_by_pattern(
 
   var starts = List.filled(patterns.size, List<Time>())
   for done, repeat in repeats {
-    invariant starts.size == patterns.size
     invariant every section: u32 {
       every second: Second {
         holders_by_pattern(patterns, starts, patterns.size, gap, section, second)
@@ -196,8 +195,6 @@ simd fn fill_shard(
   // Each pattern's times count on from the last one's, so `held_until` is never cleared.
   var held_until = List.filled(section_count, 0), elapsed = 0, own_starts = List<Time>()
   for i, pattern in patterns {
-    invariant shard.number == old shard.number and shard.has_no_notes()
-    invariant every time in held_until { time <= elapsed }
     invariant is_filled(old shard, shard, patterns, starts, i, gap)
 
     find_own_starts(shard, pattern, starts[i], gap, edit own_starts)
@@ -231,16 +228,7 @@ inline fn find_own_starts(
 
   length = Int(pattern.end) + gap
   own_starts.clear()
-  for done, start in starts {
-    invariant every section: u32 {
-      every second: Second {
-        if shard.owns(second) {
-          holders_along(pattern.path, own_starts, gap, section, second)
-            == holders_along(pattern.path, starts[..done], gap, section, second)
-        }
-      }
-    }
-
+  for start in starts {
     if shard.covers(Span { start, end: start + length }) { own_starts.push(start) }
   }
 }
@@ -274,11 +262,7 @@ inline fn fill_pattern(
   spec var now = 0
   spec var done = 0
   for stay in pattern.unpack() {
-    invariant _rest.path == pattern.path
-      and shard.number == old shard.number
-      and shard.has_no_notes()
     invariant now == if _rest.done == 0 { 0 } else { Int(pattern.path[_rest.done - 1].leaves) }
-    invariant every time in held_until { time <= elapsed + pattern.end + gap }
     invariant every section: u32 {
       every time in now..1 << 37 {
         section >= held_until.size

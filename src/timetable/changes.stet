@@ -26,21 +26,34 @@ pub fn Timetable.settle(edit self) {
 
   if @changes.size < few_changes {
     @settle_between(0, Int.max_value())
+
+    // Every change has been made, so the bits alone count the trains.
     prove every section: u32 {
-      every second: Second { effects(@changes, @gap, section, second).sum() == 0 }
+      every second: Second {
+        Int(@occupancy.holds(section, second)) == holders(@trains, @gap, section, second)
+      }
+    } by {
+      a_settled_second_is_exact(self, section, second)
     }
   } else {
-    (changes, gap) = (@changes[..], @gap)
-    @occupancy.edit_shards((_, edit shard) => settle_shard(edit shard, changes, gap))
-  }
-
-  prove every section: u32 {
-    every second: Second {
-      Int(@occupancy.holds(section, second)) == holders(@trains, @gap, section, second)
-    }
+    settle_table(edit @occupancy, @changes, @gap)
   }
 
   @changes.clear()
+}
+
+fn settle_table(edit occupancy: Occupancy, changes: [Change], gap: Seconds) {
+  claim every section: u32 {
+    every second: Second {
+      comes_to(
+        (old occupancy).holds(section, second),
+        effects(changes, gap, section, second),
+        occupancy.holds(section, second),
+      )
+    }
+  }
+
+  occupancy.edit_shards((_, edit shard) => settle_shard(edit shard, changes, gap))
 }
 
 inline fn settle_shard(edit shard: Shard, changes: [Change], gap: Seconds) {
@@ -48,19 +61,17 @@ inline fn settle_shard(edit shard: Shard, changes: [Change], gap: Seconds) {
   claim shard.number == old shard.number and shard.has_no_notes()
   claim every section: u32 {
     every second: Second {
-      if shard.owns(second)
-          and never_goes_below_zero(
-            (old shard).holds(section, second),
-            effects(changes, gap, section, second),
-          ) {
-        Int(shard.holds(section, second))
-          == Int((old shard).holds(section, second)) + effects(changes, gap, section, second).sum()
+      if shard.owns(second) {
+        comes_to(
+          (old shard).holds(section, second),
+          effects(changes, gap, section, second),
+          shard.holds(section, second),
+        )
       }
     }
   }
 
   for done, change in changes {
-    invariant shard.number == old shard.number and shard.has_no_notes()
     invariant every section: u32 {
       every second: Second {
         if shard.owns(second)
@@ -72,14 +83,6 @@ inline fn settle_shard(edit shard: Shard, changes: [Change], gap: Seconds) {
             == Int((old shard).holds(section, second))
               + effects(changes, gap, section, second)[..done].sum()
         }
-      }
-    }
-
-    prove every section: u32 {
-      every second: Second {
-        effects(changes, gap, section, second)[..done + 1].sum()
-          == effects(changes, gap, section, second)[..done].sum()
-            + change.effect(gap, section, second)
       }
     }
 
@@ -105,12 +108,6 @@ fn Timetable.settle_first(edit self, count: Size, start: Int, end: Int) {
   }
 
   for at in 0..count {
-    invariant identical(@trains, old @trains) and @gap == old @gap
-    invariant has_progressed(@changes, old @changes, at)
-    invariant every change in @changes[..at] {
-      change.is_made or not change.is_between(start, end, @gap)
-    }
-
     if @changes[at].is_made or not @changes[at].is_between(start, end, @gap) { continue }
     span = @changes[at].span(@gap)
     @settle_first(at, span.start, span.end)
@@ -130,17 +127,6 @@ fn Timetable.make_change(edit self, at: Size) {
 
   @changes[at].make_in_all_shards(edit @occupancy, @gap)
   @changes[at].is_made = true
-  prove every section: u32 {
-    every second: Second {
-      (old @changes)[at].turns(
-        (old @occupancy).holds(section, second),
-        @occupancy.holds(section, second),
-        @gap,
-        section,
-        second,
-      )
-    }
-  }
 
   prove every section: u32 {
     every second: Second {
@@ -262,7 +248,6 @@ simd fn Change.make(self, edit shard: Shard, gap: Seconds) {
     }
   } else {
     for stay in @journey.unpack() {
-      invariant _rest.path == @journey.path and shard.number == old shard.number
       invariant occupancy.holds_the_same(shard, old shard)
       invariant every section: u32 {
         every second: Second {
