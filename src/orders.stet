@@ -165,11 +165,33 @@ inline fn Job.guess(
   }
 }
 
+spec fn Order.names(self, name: Str) -> Bool {
+  match self {
+    :place(extra, _) => extra.train == name
+    :cancel(train) => train == name
+  }
+}
+
+// Each path is in the timetable, and each canceled train is out of it, unless a later order has
+// named that train again.
+spec fn are_recorded(answers: [Answer], orders: [Order], trains: Timetable) -> Bool {
+  answers.size <= orders.size and every i, answer in answers {
+    match (orders[i], answer) {
+      (:place(extra, _), :found(journey, _)) => trains.trains.get(extra.train) == journey
+        or any later in i + 1..answers.size { orders[later].names(extra.train) }
+      (:cancel(train), _) => not trains.trains.has(train)
+        or any later in i + 1..answers.size { orders[later].names(train) }
+      else => true
+    }
+  }
+}
+
 // Returns the answers, as far as the first order that names the wrong train.
 fn Desk.confirm(edit self, track: Layout, edit trains: Timetable, orders: [Order]) -> List<Answer> {
   proved require trains.runs_on(track) and @suits(track) and are_in_step(@jobs, orders, track)
   claim trains.runs_on(track) and @suits(track)
   claim keeps_trains(trains, old trains, orders)
+  claim are_recorded(result, orders, trains)
   claim result.size <= orders.size and every i, answer in result { orders[i].allows(answer, track) }
 
   var answers = List<Answer>(), wrong_guesses = 0
@@ -177,6 +199,7 @@ fn Desk.confirm(edit self, track: Layout, edit trains: Timetable, orders: [Order
   for i, order in orders {
     invariant trains.runs_on(track) and @suits(track) and are_in_step(@jobs, orders, track)
     invariant keeps_trains(trains, old trains, orders)
+    invariant are_recorded(answers, orders, trains)
     invariant answers.size == i and every k, answer in answers { orders[k].allows(answer, track) }
 
     match order {
