@@ -98,6 +98,7 @@ fn doubled(slots: [Slot]) -> List<Slot> {
 
   var larger = List.filled(2 * slots.size, Slot {})
   for done, slot in slots {
+    // The larger list is a working table at every step, so it can be probed.
     invariant larger.size == 2 * slots.size and is_tidy(larger) and is_findable(larger)
     invariant every moved in larger { moved.key == 0 or slots[..done].has(moved) }
 
