@@ -22,6 +22,12 @@ printf 'gap 30\nsection a 20\nbook t 8:00 a\ncancel t\n' > in
 expect_exit 0 "$PROGRAM" in
 expect_text out 't: canceled'
 
+# A full disk mustn't pass for a refused request.
+printf 'gap 30\nsection a 20\nextra x 8:00 a a\nextra y 8:00 a a by 8:00\n' > refused
+expect_exit 1 "$PROGRAM" refused
+expect_exit 101 sh -c '"$PROGRAM" in > /dev/full'
+expect_exit 101 sh -c '"$PROGRAM" refused > /dev/full'
+
 expect_exit 2 "$PROGRAM" missing
 expect_text err 'no such file or folder'
 
