@@ -92,6 +92,8 @@ fn Source.run(edit self, edit state: Planner, lines: Script) {
 }
 
 fn run(options: Options) -> u8 {
+  claim never uses Stdout.write except [Source.run]
+
   var state = Planner.new()
   if options.files.is_empty() { run_file(edit state, none) }
   for file in options.files { run_file(edit state, file) }
@@ -99,6 +101,11 @@ fn run(options: Options) -> u8 {
 }
 
 fn main() -> u8 {
+  // The codes for a finished run are only given once every answer has been written out.
+  claim if result <= extra_refused {
+    after Source.run returned _ { Stdout.flush returned :done }
+  }
+
   options = cli.read<Options>("track-planner") catch e { return cli.report(e) }
   run(options) catch e {
     message = match e {
