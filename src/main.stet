@@ -11,6 +11,7 @@ import ./script { Joiner, Piece, Script }
 
 const extra_refused: u8 = 1
 const bad_input: u8 = 2
+const output_lost: u8 = 101
 
 // A large file is read on all cores, in pieces that fit in a core's cache.
 const piece_bytes = 1 << 18
@@ -97,6 +98,10 @@ fn run(options: Options) -> u8 {
   var state = Planner.new()
   if options.files.is_empty() { run_file(edit state, none) }
   for file in options.files { run_file(edit state, file) }
+  if Stdout.flush() is :failed(reason) {
+    return io.report(output_lost, "track-planner: {io.error("standard output", reason)}")
+  }
+
   if state.has_refused_extra { extra_refused } else { 0 }
 }
 
