@@ -1,4 +1,5 @@
 import random
+import tasks
 import ./plain
 import ./script { Joiner, Piece }
 
@@ -212,4 +213,47 @@ test "cutting every batch down to one line changes no answer" (seed: u32) {
   together = run_all(lines.join("\n") + "\n", 1000)
   expect together.bad_line is none
   expect together == run_all(apart.join(""), 1000)
+}
+
+// Returns the first line that's printed. It's stopped if it takes far longer than a search should.
+fn first_line_in_time(text: Str) -> Text {
+  tasks.isolated(limits: tasks.Limits { cpu: :total(5s) }, () => {
+    copy run_all(text, 1000).printed.cut('\n').0
+  })
+}
+
+// It has to start at once and let a train through the platform, so the search's first path runs in
+// and out of the spur for the whole time.
+test "a train waits out a year's closure in a spur" {
+  input = """
+    gap 10
+    section start 10
+    section platform 10 wait
+    section end 10
+    section spur 10 wait
+    down start platform end
+    both platform spur
+    book works 0:00 end+31536000
+    book behind 0:00:20 start+31536000
+    book through 0:00:30 platform
+    extra x 0:00 start end
+
+    """
+  expect first_line_in_time(input) == "x: starts 00:00:00, arrives 8760:00:30, waits 31535980 s"
+}
+
+test "a train waits out a long closure beside a route that takes as long" {
+  input = """
+    gap 10
+    section start 10
+    section quick 10
+    section slow 180000000
+    section end 10
+    down start quick end
+    down start slow end
+    book works 0:00 quick+179990000
+    extra x 0:00 start end
+
+    """
+  expect first_line_in_time(input) == "x: starts 49997:13:30, arrives 49997:14:00, no waits"
 }
