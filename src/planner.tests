@@ -215,9 +215,10 @@ test "cutting every batch down to one line changes no answer" (seed: u32) {
   expect together == run_all(apart.join(""), 1000)
 }
 
-// Returns the first line that's printed. It's stopped if it takes far longer than a search should.
-fn first_line_in_time(text: Str) -> Text {
-  tasks.isolated(limits: tasks.Limits { cpu: :total(5s) }, () => {
+// Returns the first line that's printed, and fails if that takes too long. A test counts CPU time
+// in steps, so the machine's speed doesn't matter.
+fn first_line_in_time(text: Str, limit: Duration = 5s) -> Text {
+  tasks.isolated(limits: tasks.Limits { cpu: :total(limit) }, () => {
     copy run_all(text, 1000).printed.cut('\n').0
   })
 }
@@ -256,4 +257,34 @@ test "a train waits out a long closure beside a route that takes as long" {
 
     """
   expect first_line_in_time(input) == "x: starts 49997:13:30, arrives 49997:14:00, no waits"
+}
+
+// Track with loops and sidings. The last section is closed, and the first soon is too, so the train
+// has to pass that time on the line. Some sections take nearly as long to run through.
+fn closed_line(edit rng: random.Rng, closure: Int) -> Text {
+  size = rng.between(4, 6)
+  var text = "gap {rng.between(1, 60)}\n"
+  for i in 0..size {
+    is_slow = 1 < i < size - 1 and rng.chance(0.25)
+    running_time = if is_slow { rng.between(closure / 2, closure) } else { rng.between(100, 200) }
+    text.add("section s{i} {running_time}{if rng.chance(0.8) { " wait" } else { "" }}\n")
+  }
+
+  text.add("down s0 s1 s{size - 1}\n")
+  for i in 2..size - 1 {
+    text.add("both s{rng.below(i)} s{i}\n")
+    if rng.chance(0.5) { text.add("down s{i} s{size - 1}\n") }
+  }
+
+  text.add("book behind 0:05 s0+{closure}\nbook works 0:00 s{size - 1}+{closure}\n")
+  text.add("book through {clock.format(u32(rng.between(500, 1500)))} s1\n")
+  text + "extra x 0:00 s0 s{size - 1}\n"
+}
+
+// The limit is about three times what the slowest of these needs.
+test "on any track, a search's time only grows in step with how long its train is held up" {
+  set_time_limit(120s)
+  var rng = random.new(each(0..12))
+  input = closed_line(edit rng, closure: 4 * 365 * 24 * 3600)
+  expect first_line_in_time(input, limit: 15s).starts_with("x: starts ")
 }
