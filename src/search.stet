@@ -337,10 +337,10 @@ fn without_needless_loops(track: Layout, trains: Timetable, stays: [Stay]) -> St
   for stay in stays {
     // A visit may have been cut since it was noted.
     if last_visits.get(stay.section) is some(at) and kept.get(at)?.section == stay.section {
-      standing = Stay { ..stay, enters: kept[at].enters }
-      if trains.has_room(standing) {
-        kept.truncate(at)
-        kept.push(standing)
+      // The train has room until it left, however long it had stood by then.
+      if trains.has_room(Stay { ..stay, enters: kept[at].leaves }) {
+        kept.truncate(at + 1)
+        kept[at].leaves = stay.leaves
         continue
       }
     }
