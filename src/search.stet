@@ -32,6 +32,8 @@ pub type Outcome = found(Stays) | no_route | too_late
 // Moments at which the train can come to a step, in a round that's yet to come.
 data Deferred { round: Int, step: StepId, moments: Window }
 
+fn is_due_sooner(one: Deferred, other: Deferred) -> Bool { one.round < other.round }
+
 // A search's working memory, which is kept for the next one.
 pub type Search {
   pub readonly had_loop: Bool = false,  // whether the last path had to be checked for loops
@@ -40,6 +42,7 @@ pub type Search {
   has_offer: List<u64> = [],  // a bit for each step
   first_offer: Int = 0,  // no step before this one has an offer
   calendar: [List<Deferred>; calendar_size],  // by round, modulo its size
+  distant: Heap<Deferred> = Heap(),  // those that were too far ahead for the calendar
 }
 
 pub fn Search.new() -> Search {
@@ -89,6 +92,7 @@ simd fn Search.run(
   @offered.grow_to(way.steps.size, window.empty)
   @has_offer.grow_to(way.steps.size.ceil_div(64), 0)
   for edit entries in @calendar { entries.clear() }
+  @distant.clear()
 
   way.each_step_of(request.from, first_id => {
     for id in first_id..min(first_id + slot_lookahead, way.steps.size) by directory.group_size / 2 {
@@ -247,18 +251,20 @@ inline fn Search.defer(edit self, round: Int, step: StepId, moments: Window) {
 
 inline fn Search.offer_deferred(edit self, round: Int) {
   day = round % calendar_size
-  var kept = 0
   for i in 0..@calendar[day].size {
     entry = @calendar[day][i]
     if entry.round == round {
       @offer(entry.step, entry.moments)
     } else {
-      @calendar[day][kept] = entry
-      kept += 1
+      @distant.push(entry, is_due_sooner)
     }
   }
 
-  @calendar[day].truncate(kept)
+  @calendar[day].clear()
+  while @distant.peek() is some(due) and due.round == round {
+    @offer(due.step, due.moments)
+    @distant.pop(is_due_sooner)
+  }
 }
 
 // Works back from the arrival to the origin, where the train can always start just when it needs
