@@ -119,10 +119,12 @@ fn Planner.book_one(edit self, script: Script, booking: Booking) {
     @book(script.train_of(booking), journey)
   } else {
     @run(script.line_of(booking))
+    panic("a booking's calls are only refused for a mistake")
   }
 }
 
-// Carries out a line by itself. An order only comes here to have its mistake explained.
+// Carries out a line by itself. A booking or an order only comes here to have its mistake
+// explained.
 fn Planner.run(edit self, line: [u8]) {
   match statement.parse(line) {
     :blank => {}
@@ -147,8 +149,9 @@ fn Planner.run(edit self, line: [u8]) {
       panic("a batch only stops at a mistake")
     }
     :cancel(train) => {
-      if @timetable is none { fail PlanError.no_gap }
-      fail TrainError.unknown(train)
+      trains = @timetable else fail PlanError.no_gap
+      if not trains.trains.has(train) { fail TrainError.unknown(train) }
+      panic("a batch only stops at a mistake")
     }
   }
 }
