@@ -57,6 +57,17 @@ spec fn Planner.keeps_trains_of(self, earlier: Planner) -> Bool {
     and every name, journey in before.trains { now.trains.get(name) == journey }
 }
 
+// The timetable has the train that's named, starting at the booked time.
+spec fn Planner.has_booking(self, script: Script, booking: Booking) -> Bool {
+  @timetable is some(now) and now.trains.get(script.train_of(booking))?.start == booking.start
+}
+
+spec fn Planner.has_bookings(self, script: Script, start: Int, end: Int) -> Bool {
+  every i in start..end {
+    if script.lines.get(i) is some(:booking(booking)) { @has_booking(script, booking) }
+  }
+}
+
 pub fn Planner.new() -> Planner {
   Planner { layout: Layout.new(), timetable: none, desk: Desk.new() }
 }
@@ -65,6 +76,9 @@ pub fn Planner.new() -> Planner {
 // `at` stops there.
 pub fn Planner.run_some(edit self, script: Script, edit at: Int, edit out: Printouts) {
   claim script.lines[old at] is :order(_) or @keeps_trains_of(old self)
+
+  // No booking is passed over.
+  claim if succeeds { @has_bookings(script, old at, at) }
 
   // Whatever the lines say, and even if one has a mistake.
   claim if @timetable is some(trains) { trains.keeps_the_gap() and trains.has_exact_table() } by {
@@ -83,6 +97,8 @@ pub fn Planner.run_some(edit self, script: Script, edit at: Int, edit out: Print
 
 // Books the trains up to the next line that's something else.
 fn Planner.book_run(edit self, script: Script, edit at: Int) {
+  claim if succeeds { @has_bookings(script, old at, at) }
+
   var end = at
   while script.lines.get(end) is some(:blank | :booking(_)) { end += 1 }
 
@@ -97,9 +113,23 @@ fn Planner.book_run(edit self, script: Script, edit at: Int) {
 
 // Returns false, and books nothing, if any of the lines has a mistake.
 fn Planner.book_in_bulk(edit self, script: Script, lines: [Line]) -> Bool {
+  claim if result {
+    every line in lines {
+      if line is :booking(booking) { @has_booking(script, booking) }
+    }
+  }
+
   edit trains = @timetable else return false
   var pattern_ids = Map<Size, Size>(), texts = List<Extent>(), repeats = List<Repeat>()
-  for line in lines {
+  for done, line in lines {
+    invariant every earlier in lines[..done] {
+      if earlier is :booking(listed) {
+        any repeat in repeats {
+          repeat.name == script.train_of(listed) and repeat.start == listed.start
+        }
+      }
+    }
+
     :booking(booking) = line else continue
     pattern = pattern_ids.get_or_insert(booking.calls.start, texts.size)
     if pattern == texts.size { texts.push(booking.calls) }
@@ -114,6 +144,8 @@ fn Planner.book_in_bulk(edit self, script: Script, lines: [Line]) -> Bool {
 }
 
 fn Planner.book_one(edit self, script: Script, booking: Booking) {
+  claim if succeeds { @has_booking(script, booking) }
+
   pattern = calls.journey_of(@layout, script.bytes(booking.calls))
   if pattern?.starting_at(booking.start) is some(journey) {
     @book(script.train_of(booking), journey)
@@ -178,8 +210,15 @@ fn Planner.book(edit self, train: Str, take journey: Journey) {
 
 // Carries out orders, up to the next line that's something else or the end of a batch.
 fn Planner.serve_batch(edit self, script: Script, edit at: Int, edit out: Printouts) {
+  claim if succeeds {
+    every i in old at..at { script.lines.get(i) is some(:blank | :order(_)) }
+  }
+
   var texts = List<Extent>(), positions = List<Int>()
   for i in at..script.lines.size {
+    invariant every passed in at..i { script.lines.get(passed) is some(:blank | :order(_)) }
+    invariant every position in positions { position < i }
+
     if texts.size == orders.batch_size(@layout) { break }
     if script.lines[i] is :blank { continue }
     :order(text) = script.lines[i] else break

@@ -5,7 +5,9 @@ part of timetable
 pub data Repeat { name: Str, pattern: Size, start: Time }
 
 pub spec fn Repeat.makes(self, made: Journey, patterns: [Journey]) -> Bool {
-  patterns.get(@pattern) is some(pattern) and journey.is_delayed(made.path, pattern.path, @start)
+  patterns.get(@pattern) is some(pattern)
+    and made.start == @start
+    and journey.is_delayed(made.path, pattern.path, @start)
 }
 
 // A pattern starts at time 0, and has its stays in order.
