@@ -80,6 +80,10 @@ pub fn Planner.run_some(edit self, script: Script, edit at: Int, edit out: Print
   // No booking is passed over.
   claim if succeeds { @has_bookings(script, old at, at) }
 
+  // Its answers can only be written once it has returned, and by then their track has been checked.
+  claim never uses Stdout
+  claim if @timetable is some(trains) { trains.is_settled() }
+
   // Whatever the lines say, and even if one has a mistake.
   claim if @timetable is some(trains) { trains.keeps_the_gap() and trains.has_exact_table() } by {
     if @timetable is some(settled) { timetable.a_settled_timetable_is_safe(settled) }
