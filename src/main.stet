@@ -108,7 +108,7 @@ fn run(options: Options) -> u8 {
 fn main() -> u8 {
   // The codes for a finished run are only given once every answer has been written out.
   claim if result <= extra_refused {
-    after Source.run returned _ { Stdout.flush returned :done }
+    Source.run never failed and after Source.run returned _ { Stdout.flush returned :done }
   }
 
   options = cli.read<Options>("track-planner") catch e { return cli.report(e) }
