@@ -8,6 +8,12 @@
   are carried out in order, and the later booking is refused. List the booked trains first.
 - **Can a booked train be canceled?** For now it can. "Booked trains never move" is taken to mean
   that the planner never changes one by itself.
+- **Should a carriage return by itself end a line?** For now it's a space, and only LF or CR LF ends
+  one. So a file that has only CRs and begins with a comment is all comment, and its bookings are
+  skipped without a word. It could end the line, or be refused as a mistake.
+- **Should there be a limit on the gap, or on how long a train stays?** For now only the clock does.
+  A reservation takes about 4 MB a year in each section, so a slip of a few digits in `gap` can
+  use up the machine's memory. A limit would refuse that, but also a closure that's meant for good.
 
 ## Rules that must always hold
 1. No two trains hold the same section at once, and the gap passes between one leaving a section
