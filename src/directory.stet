@@ -152,7 +152,6 @@ inline fn find_slot(slots: [Slot], key: u64) -> Size {
 
   var at = home_slot(slots.size, key)
   while slots[at].key != key and slots[at].key != 0 {
-    invariant at < slots.size
     invariant every i in 0..slots.size {
       if is_passed(i, home_of(slots.size, key), at) { slots[i].key != key and slots[i].key != 0 }
     }
