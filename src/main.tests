@@ -123,6 +123,36 @@ test "a large file's lines are counted across its pieces" with scenarios {
   })
 }
 
+test "a carriage return ends a comment, so the booking after it is kept" with scenarios {
+  with_tool(() => {
+    scenarios.write_file("layout", "gap 60\nsection a 60\nsection b 60\ndown a b\n")
+    scenarios.write_file("booked", "# Morning bookings\rbook local 8:00 a b\r")
+    scenarios.write_file("requests", "extra relief 8:00 a b\n")
+    expected = """
+      relief: starts 08:02:00, arrives 08:04:00, no waits
+        08:02:00-08:03:00  a
+        08:03:00-08:04:00  b
+
+      """
+    expect run_command("layout booked requests") == CommandResult { stdout: expected }
+  })
+}
+
+test "CR LF is one line ending, while LF CR and CR CR LF are two each" with scenarios {
+  with_tool(() => {
+    layout = "gap 60 # a minute\rsection a 60\r\nsection b 60\n\rdown a b\r\r\n"
+    trains = "extra x 8:00 a b\rbook y 9:00 c\rextra z 10:00 a b\r"
+    expected = """
+      x: starts 08:00:00, arrives 08:02:00, no waits
+        08:00:00-08:01:00  a
+        08:01:00-08:02:00  b
+
+      """
+    expect run_command("", input: layout + trains)
+      == CommandResult { ..refusal("<stdin>:8: there's no section named c"), stdout: expected }
+  })
+}
+
 test "a reader that goes away ends the tool with 141" with scenarios {
   with_tool(() => {
     process = start_command("line trains")
