@@ -1,6 +1,6 @@
 // These tests run the real main on a simulated machine.
 import tasks
-import server/scenarios { CommandResult, run_command, start_command }
+import server/scenarios { CommandResult, becomes_true, run_command, start_command }
 
 // A platform, a stretch of line where no train may wait, and another platform.
 const line = "gap 30\nsection a 20 wait\nsection b 60\nsection c 20 wait\ndown a b c\n"
@@ -172,6 +172,37 @@ test "the example in README.md" with scenarios {
   with_tool(() => {
     expect run_command("", input: example_input().utf8_lossy())
       == CommandResult { exit_code: 1, stdout: example_answers.utf8_lossy() }
+  })
+}
+
+const endings = ["\n", "\r\n", "\r"]
+
+// A first line is added, whose ending is on either side of where a large file's first piece ends.
+// The last line is a mistake, so that its number is printed.
+test "the example reads the same with any line ending, from any source" with scenarios {
+  with_tool(() => {
+    comment = "#".repeat(each(1, piece_bytes - 2, piece_bytes - 1, piece_bytes))
+    text = "{comment}\n{example_input().utf8_lossy()}cancel nobody\n"
+    input = text.replace("\n", each(endings))
+    scenarios.write_file("input", input)
+    (name, result) = if each(true, false) {
+      ("input", run_command("input"))
+    } else {
+      ("<stdin>", run_command("", input))
+    }
+
+    expect result == CommandResult {
+      ..refusal("{name}:{text.count("\n")}: there's no train named nobody"),
+      stdout: example_answers.utf8_lossy(),
+    }
+  })
+}
+
+test "a line is answered before any more is sent, whatever its ending" with scenarios {
+  with_tool(() => {
+    process = start_command("")
+    process.type_text((line + "book t 8:00 a\ncancel t\n").replace("\n", each(endings)))
+    expect becomes_true(1s, () => process.stdout() == "t: canceled\n")
   })
 }
 
