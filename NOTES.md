@@ -8,9 +8,6 @@
   are carried out in order, and the later booking is refused. List the booked trains first.
 - **Can a booked train be canceled?** For now it can. "Booked trains never move" is taken to mean
   that the planner never changes one by itself.
-- **Should a carriage return by itself end a line?** For now it's a space, and only LF or CR LF ends
-  one. So a file that has only CRs and begins with a comment is all comment, and its bookings are
-  skipped without a word. It could end the line, or be refused as a mistake.
 - **Should there be a limit on the gap, or on how long a train stays?** For now only the clock does.
   A reservation takes about 4 MB a year in each section, so a slip of a few digits in `gap` can
   use up the machine's memory. A limit would refuse that, but also a closure that's meant for good.
@@ -22,6 +19,8 @@
 3. An extra train follows the track, and waits only where waiting is allowed.
 4. Canceling a train frees exactly the moments that it had reserved.
 5. An extra train arrives as early as it can, and is only refused if there's no path for it.
+6. An input gets the same answers, exit code and line numbers whether its lines end in LF, CR LF or
+   CR.
 
 ## Other rules
 - A train is a point: it leaves one section in the second that it enters the next.

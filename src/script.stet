@@ -11,6 +11,8 @@ const recent_patterns = 32
 
 const byte_order_mark: [u8; 3] = [0xef, 0xbb, 0xbf]
 
+const line_breaks = ascii_set("\n\r")
+
 // A part of Script.text.
 pub data Extent { start: Size, end: Size }
 
@@ -73,24 +75,32 @@ fn Script.append(edit self, later: Script) {
 
 fn Extent.after(self, shift: Size) -> Extent { Extent { start: @start + shift, end: @end + shift } }
 
+// Returns what comes before the first LF, CR LF or CR, and what comes after it, if there is one.
+inline fn cut_line(bytes: [u8]) -> ([u8], [u8]?) {
+  end = bytes.find_in(line_breaks) else return (bytes, none)
+  (bytes[..end], bytes[end..].strip_prefix("\r\n") else bytes[end + 1..])
+}
+
 // Any run of the input's bytes, which can be read without those before it. `head` comes before its
-// first newline. If it has one, `rest` has its whole lines, and what comes after the last of them.
-pub type Piece { head: List<u8>, rest: (Script, List<u8>)? }
+// first line ending. If it has one, `rest` has its whole lines, and what comes after the last of
+// them.
+pub type Piece { head: List<u8>, rest: (Script, List<u8>)?, first_byte: u8?, last_byte: u8? }
 
 pub fn Piece.of(bytes: [u8]) -> Piece {
-  (head, after_head) = bytes.cut('\n')
-  var unread = after_head else return Piece { head, rest: none }
+  (first_byte, last_byte) = (bytes.first(), bytes.last())
+  (head, after_head) = cut_line(bytes)
+  var unread = after_head else return Piece { head, rest: none, first_byte, last_byte }
   var whole = Script {}, patterns = List<Extent>()
-  while unread.find('\n') is some(end) {
-    whole.add_line(unread[..end], edit patterns)
-    unread = unread[end + 1..]
+  while cut_line(unread) is (line, some(after_line)) {
+    whole.add_line(line, edit patterns)
+    unread = after_line
   }
 
-  Piece { head, rest: (whole, copy unread) }
+  Piece { head, rest: (whole, copy unread), first_byte, last_byte }
 }
 
 // Joins one file's pieces, in order.
-pub type Joiner { unfinished: List<u8> = [], is_first_line: Bool = true }
+pub type Joiner { unfinished: List<u8> = [], is_first_line: Bool = true, last_byte: u8? = none }
 
 pub fn Joiner.new() -> Joiner { Joiner {} }
 
@@ -98,9 +108,12 @@ pub fn Joiner.new() -> Joiner { Joiner {} }
 pub fn Joiner.join(edit self, pieces: [Piece]) -> Script {
   var script = Script {}
   for piece in pieces {
+    // A CR ends its line at once, since there may be no more input until the line is answered.
+    has_line_ended = @last_byte == '\r' and piece.first_byte == '\n'
+    @last_byte = piece.last_byte else @last_byte
     @unfinished.extend(piece.head)
     (whole, tail) = piece.rest else continue
-    @end_line(edit script)
+    if not has_line_ended { @end_line(edit script) }
     script.append(whole)
     @unfinished.extend(tail)
   }
@@ -108,7 +121,7 @@ pub fn Joiner.join(edit self, pieces: [Piece]) -> Script {
   script
 }
 
-// Returns the last line, which is blank if the file ends with a newline.
+// Returns the last line, which is blank if the file ends with a line ending.
 pub fn Joiner.finish(edit self) -> Script {
   var script = Script {}
   @end_line(edit script)

@@ -17,7 +17,7 @@ fn Script.describe(self) -> List<Text> {
 test "the lines are the same wherever the pieces are cut" {
   text = "\u{feff}gap 1\r\n # note\n\n book\tt 1:00 a b\nbook u 2:00 a b\nextra x\nbook v# 1:00 a\n\u{feff}\ncancel t"
   expect lines_of(text, each(1..100)) == [
-    "other gap 1\r",
+    "other gap 1",
     "",
     "",
     "book t 01:00:00  a b",

@@ -2,7 +2,8 @@
 """Runs $PROGRAM on a busy four-track line, and checks what it prints.
 
 Usage: large.py [DAYS]. It checks every path for that many days, and leaves its input in large.txt.
-With no DAYS it does so for a week, and then compares a month's output with its known digest.
+With no DAYS it does so for a week, and then compares a month's output with its known digest,
+for each kind of line ending.
 """
 import bisect
 import hashlib
@@ -128,9 +129,9 @@ def check(railway, output):
             others.insert(at, (enters, leaves))
 
 
-def run(days):
+def run(days, ending="\n"):
     railway = Railway(days)
-    with open("large.txt", "w") as file:
+    with open("large.txt", "w", newline=ending) as file:
         file.write("\n".join(railway.lines) + "\n")
 
     started = time.monotonic()
@@ -145,7 +146,8 @@ def main():
     check(railway, output.decode())
     if len(sys.argv) == 1:
         # The digest is from the planner that took one line at a time, on one core.
-        assert hashlib.sha256(run(30)[1]).hexdigest() == MONTH_DIGEST
+        for ending in ("\r", "\r\n", "\n"):
+            assert hashlib.sha256(run(30, ending)[1]).hexdigest() == MONTH_DIGEST, repr(ending)
 
 
 main()
