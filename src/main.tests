@@ -111,6 +111,28 @@ test "each mistake is explained" with scenarios {
   })
 }
 
+test "a gap of more than a day is refused" with scenarios {
+  with_tool(() => {
+    gap = each(86401, 900_000_000)
+    rest = "section a 60\nsection b 60\ndown a b\nextra x 8:00 a b\n"
+    expect run_command("", input: "gap {gap}\n{rest}")
+      == refusal("<stdin>:1: {gap} isn't a number of seconds from 1 to 86400")
+  })
+}
+
+test "the gap may be a whole day, and a stay or a running time much longer" with scenarios {
+  with_tool(() => {
+    expected = """
+      x: starts 8784:00:00, arrives 8784:01:00, no waits
+        8784:00:00-8784:01:00  a
+
+      """
+    input = "gap 86400\nsection a 60\nbook works 0:00 a+31535940\nextra x 8:00 a a\n"
+    expect run_command("", input: input + "section slow 4294967295\n")
+      == CommandResult { stdout: expected }
+  })
+}
+
 test "a large file's lines are counted across its pieces" with scenarios {
   with_tool(() => {
     comment = "#" + "-".repeat(piece_bytes / 3) + "\n"
