@@ -8,6 +8,11 @@ pub type Time = u32
 // How long something takes.
 pub type Seconds = u32 where it > 0
 
+pub const max_gap = 86400
+
+// The least time between trains. Each train reserves it in every section, so it costs memory.
+pub type Gap = u32 where 1 <= it <= max_gap
+
 pub const last_time: Time = u32.max_value()
 
 // Reads HH:MM or HH:MM:SS.

@@ -158,7 +158,7 @@ test "a detour is timed exactly, even past the end of the calendar" {
 }
 
 test "it stops at once if there's no route, or at the end of the clock" {
-  (track, trains) = (two_routes(100), Timetable.new(u32.max_value()))
+  (track, trains) = (two_routes(100), Timetable.new(clock.max_gap))
   request = Request { from: 3, to: 0, ready: 0, deadline: clock.last_time }
   expect earliest_path(track, trains, request) == :no_route
   late = Request { ..request, from: 0, to: 3, ready: clock.last_time - 30 }

@@ -6,7 +6,7 @@
 part timetable/bulk, timetable/changes, timetable/rules, proofs/timetable
 
 import parallel
-import ./clock { Seconds, Time }
+import ./clock { Gap, Seconds, Time }
 import ./directory
 import ./journey { Journey, Stay, is_never_too_fast }
 import ./layout { Layout }
@@ -28,7 +28,7 @@ pub data Clash { wanted: Stay, holder: Text, held: Stay }
 
 // The table lags behind the list of trains until the changes are settled.
 pub type Timetable {
-  pub readonly gap: Seconds,
+  pub readonly gap: Gap,
   pub readonly trains: Map<Text, Journey>,
   pub readonly occupancy: Occupancy,
   changes: List<Change> = [],
@@ -70,7 +70,7 @@ pub spec fn Timetable.is_settled_between(self, start: Int, end: Int) -> Bool {
   }
 }
 
-pub fn Timetable.new(gap: Seconds) -> Timetable {
+pub fn Timetable.new(gap: Gap) -> Timetable {
   claim result.is_settled() and result.trains.size == 0 and result.gap == gap
 
   Timetable { gap, trains: Map(), occupancy: Occupancy.new() }
