@@ -8,9 +8,6 @@
   are carried out in order, and the later booking is refused. List the booked trains first.
 - **Can a booked train be canceled?** For now it can. "Booked trains never move" is taken to mean
   that the planner never changes one by itself.
-- **Should there be a limit on the gap, or on how long a train stays?** For now only the clock does.
-  A reservation takes about 4 MB a year in each section, so a slip of a few digits in `gap` can
-  use up the machine's memory. A limit would refuse that, but also a closure that's meant for good.
 
 ## Rules that must always hold
 1. No two trains hold the same section at once, and the gap passes between one leaving a section
@@ -24,7 +21,9 @@
 
 ## Other rules
 - A train is a point: it leaves one section in the second that it enters the next.
-- The gap is at least 1 second, or two trains could pass through each other on single track.
+- The gap is at least 1 second, or two trains could pass through each other on single track. It's at
+  most a day, or a slip of a few digits could use up the memory.
+- Only the clock limits a running time or a stay, since a section may be closed for years.
 - A train needs no gap behind itself, so it may go straight back into a section that it just left.
 - All extra trains run at the sections' own speeds, and make no stops but their waits.
 - A booked train has to follow the track, but may stop or turn back anywhere.

@@ -1,7 +1,7 @@
 // Carries out the input's lines, with the result of doing so one at a time.
 import parallel
 import ./calls
-import ./clock { Seconds, Time }
+import ./clock { Gap, Time }
 import ./journey { Journey, Stay, Stays, is_never_too_fast }
 import ./layout { Heading, Layout, SectionId }
 import ./orders { Desk, Order }
@@ -192,7 +192,7 @@ fn Planner.run(edit self, line: [u8]) {
   }
 }
 
-fn Planner.set_gap(edit self, gap: Seconds) {
+fn Planner.set_gap(edit self, gap: Gap) {
   if @timetable is not none { fail PlanError.second_gap }
   @timetable = Timetable.new(gap)
 }

@@ -1,5 +1,5 @@
 // Reads one line of input. README.md describes the format.
-import ./clock { Seconds, Time }
+import ./clock { Gap, Seconds, Time }
 import ./layout { Heading }
 
 // A booked train stands in a section for `dwell` seconds beyond its running time.
@@ -9,7 +9,7 @@ pub data Extra { train: Str, from: Str, to: Str, ready: Time, deadline: Time }
 
 pub type Statement =
   | blank
-  | gap(Seconds)
+  | gap(Gap)
   | section(name: Str, running_time: Seconds, may_wait: Bool)
   | one_way(Heading, sections: List<Str>)
   | both_ways(sections: List<Str>)
@@ -22,6 +22,7 @@ pub type SyntaxError =
   | unknown_keyword(Text)
   | bad_shape(Keyword)
   | bad_name(Text)
+  | bad_gap(Text)
   | bad_seconds(Text)
   | bad_dwell(Text)
   | bad_time(Text)
@@ -34,6 +35,7 @@ SyntaxError is Shown {
         "{word} isn't one of {Keyword.all.map(each => each.name).join(", ")}"
       :bad_shape(keyword) => "expected {keyword.name} {keyword.operands}"
       :bad_name(word) => "{word} can't be a name, as it has a + or a control character"
+      :bad_gap(word) => "{word} isn't a number of seconds from 1 to {clock.max_gap}"
       :bad_seconds(word) => "{word} isn't a number of seconds from 1 to {u32.max_value()}"
       :bad_dwell(word) => "{word} needs a number of seconds up to {u32.max_value()} after its +"
       :bad_time(word) =>
@@ -59,7 +61,7 @@ pub fn parse(line: [u8]) -> Statement {
   first = words.first() else return :blank
   keyword = Keyword.from_name(first) else fail SyntaxError.unknown_keyword(first)
   match (keyword, words[1..]) {
-    (:gap, [seconds]) => :gap(parse_seconds(seconds))
+    (:gap, [seconds]) => :gap(parse_gap(seconds))
     (:section, [name, seconds]) => :section(new_name(name), parse_seconds(seconds), false)
     (:section, [name, seconds, "wait"]) => :section(new_name(name), parse_seconds(seconds), true)
     (:up, [_, _, ..]) => :one_way(:up, copy words[1..])
@@ -98,6 +100,11 @@ fn parse_call(word: Str) -> Call {
   (section, suffix) = word.cut('+')
   digits = suffix else return Call { section, dwell: 0 }
   Call { section, dwell: parse_u32(digits) else fail SyntaxError.bad_dwell(word) }
+}
+
+fn parse_gap(word: Str) -> Gap {
+  number = parse_u32(word) else fail SyntaxError.bad_gap(word)
+  Gap.of(number) else fail SyntaxError.bad_gap(word)
 }
 
 fn parse_seconds(word: Str) -> Seconds {

@@ -4,6 +4,8 @@ test "comments and extra spaces are ignored" {
 }
 
 test "each kind of line is read" {
+  expect parse("gap 1") == :gap(1)
+  expect parse("gap 86400") == :gap(86400)
   expect parse("section दादर 40 wait") == :section("दादर", 40, true)
   expect parse("section a 40") == :section("a", 40, false)
   expect parse("up a b c") == :one_way(:up, ["a", "b", "c"])
@@ -32,7 +34,8 @@ test "a malformed line is refused" {
     )
   ) fails :bad_shape(_)
   expect parse(each("section a+b 1", "book \u{1b} 1:00 a")) fails :bad_name(_)
-  expect parse(each("gap 0", "gap -1", "gap 4294967296", "section a 0")) fails :bad_seconds(_)
+  expect parse(each("gap 0", "gap -1", "gap 86401", "gap 4294967296", "gap x")) fails :bad_gap(_)
+  expect parse(each("section a 0", "section a -1", "section a 4294967296")) fails :bad_seconds(_)
   expect parse(each("book t 1:00 a+", "book t 1:00 a+4294967296")) fails :bad_dwell(_)
   expect parse("book t 100 a") fails :bad_time("100")
 }
