@@ -76,6 +76,32 @@ test "an extra train holds its track until it's canceled" with scenarios {
   })
 }
 
+test "an extra train takes a slow diversion, timed to come in behind another" with scenarios {
+  with_tool(() => {
+    input = """
+      gap 60
+      section start 60
+      section main 60
+      section goods 7200
+      section end 60
+      down start main end
+      down start goods end
+      book works 8:00 main+21600
+      book local 10:01 end+600
+      extra x 8:00 start end
+
+      """
+    expected = """
+      x: starts 08:12:00, arrives 10:14:00, no waits
+        08:12:00-08:13:00  start
+        08:13:00-10:13:00  goods
+        10:13:00-10:14:00  end
+
+      """
+    expect run_command("", input: input) == CommandResult { stdout: expected }
+  })
+}
+
 test "a request that can't be met reserves nothing, and the rest go on" with scenarios {
   with_tool(() => {
     expect run_on_line("extra x 8:00 c a\nextra x 8:00 a c by 8:01:39\nbook x 8:00 a b c")

@@ -127,6 +127,97 @@ test "it arrives when the plain version does, where sections can take much of a 
   for seed in 0..60 { check_random_world(seed, longest: 150) }
 }
 
+// A short main line, whose last section is the given one. Each diversion leaves it, takes from one
+// to five hours, and joins it again. That may be further back, or by way of another diversion.
+fn layout_with_diversions(edit rng: random.Rng, last: Int, hour: Int) -> Layout {
+  var track = Layout.new()
+  for i in 0..=last {
+    track.add_section("{i}", u32(rng.between(1, 4)), rng.chance(0.3))
+  }
+
+  for i in 0..last { track.add_link(u32(i), u32(i + 1), :down) }
+  for id in last + 1..=last + rng.between(1, 4) {
+    track.add_section("{id}", u32(rng.between(hour, 5 * hour)), rng.chance(0.3))
+    (from, to) = if rng.chance(0.7) {
+      (rng.below(2), last - rng.below(2))
+    } else {
+      (rng.below(id), rng.below(id))
+    }
+
+    track.add_link(u32(from), u32(id), :down)
+    track.add_link(u32(id), u32(to), :down)
+  }
+
+  track
+}
+
+fn stretch_layout(track: Layout, tick: u32) -> Layout {
+  var stretched = Layout.new()
+  for section in track.sections {
+    stretched.add_section(section.name, section.running_time * tick, section.may_wait)
+  }
+
+  for from, section in track.sections {
+    for link in section.exits { stretched.add_link(u32(from), link.section, link.heading) }
+  }
+
+  stretched
+}
+
+fn stretch_stays(stays: [Stay], tick: u32) -> Stays {
+  stays.map(stay => Stay { ..stay, enters: stay.enters * tick, leaves: stay.leaves * tick })
+}
+
+// The plain version is too slow to go through hours by the second. So the world is drawn in ticks
+// of a minute or more, and the search gets a copy in seconds. Every bound on a train's times is
+// then a whole number of ticks, and so is its earliest arrival.
+fn check_world_with_diversions(seed: Int) {
+  var rng = random.new(seed)
+  tick = u32(rng.between(60, 300))
+  (hour, last, gap) = (3600 / Int(tick), rng.between(4, 6), u32(rng.between(1, 3)))
+  track = layout_with_diversions(edit rng, last, hour)
+  real_track = stretch_layout(track, tick)
+  var trains = Timetable.new(gap), real_trains = Timetable.new(gap * tick)
+
+  // The middle of the main line is closed for hours, and other trains run everywhere.
+  closure = Stay { section: 2, enters: 0, leaves: u32(rng.between(3 * hour, 14 * hour)) }
+  others = List.filled_by(10 * last, _ => {
+    section = u32(rng.below(track.sections.size))
+    enters = u32(rng.below(14 * hour))
+    length = track.sections[section].running_time + u32(rng.below(hour / 2))
+    Stay { section, enters, leaves: enters + length }
+  })
+
+  for i, stay in [closure] + others {
+    trains.add("booked {i}", Journey.of([stay])) catch Clash(_) { continue }
+    real_trains.add("booked {i}", Journey.of(stretch_stays([stay], tick)))
+  }
+
+  var search = Search.new()
+  for i in 0..4 {
+    ready = u32(rng.below(3 * hour))
+    deadline = ready + u32(rng.between(2 * hour, 16 * hour))
+    request = Request { from: 0, to: u32(last), ready, deadline }
+    real_request = Request { ..request, ready: ready * tick, deadline: deadline * tick }
+    outcome = search.path_on(real_track, real_trains, real_request)
+    arrival = plain_arrival(track, trains, request) else {
+      expect outcome == :too_late
+      continue
+    }
+
+    held = trains.trains.values().flat_map(other => other.stays())
+    stays = plain.path(track, held, gap, request) else panic("the plain versions disagree")
+    expect stays[stays.size - 1].leaves == arrival
+    expect outcome == :found(stretch_stays(stays, tick))
+    trains.add("extra {i}", Journey.of(stays))
+    real_trains.add("extra {i}", Journey.of(stretch_stays(stays, tick)))
+  }
+}
+
+test "it arrives when the plain version does, where diversions take hours" (seed: u32) {
+  check_world_with_diversions(seed)
+}
+
 // Two routes lead from 0 to 3. The one through 2 is slower by the given time.
 fn two_routes(detour: u32) -> Layout {
   var track = Layout.new()
