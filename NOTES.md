@@ -1,13 +1,7 @@
 # Notes
 
 ## Open questions
-- **May an extra train start late from a section where waiting isn't allowed?** For now it may. A
-  request gives the earliest start, and the train holds no track until it starts, as if it stood in
-  a car shed. In the same way, it leaves the line once it has run through its last section.
-- **Should a booked train push out an extra one that was placed first?** For now it doesn't. Lines
-  are carried out in order, and the later booking is refused. List the booked trains first.
-- **Can a booked train be canceled?** For now it can. "Booked trains never move" is taken to mean
-  that the planner never changes one by itself.
+None.
 
 ## Rules that must always hold
 1. No two trains hold the same section at once, and the gap passes between one leaving a section
@@ -25,6 +19,10 @@
   most a day, or a slip of a few digits could use up the memory.
 - Only the clock limits a running time or a stay, since a section may be closed for years.
 - A train needs no gap behind itself, so it may go straight back into a section that it just left.
+- An extra train may start late from any section, and holds no track until it starts. It leaves the
+  line once it has run through its last section.
+- A later booking never pushes out an extra train. The booking is refused.
+- A booked train can be canceled.
 - All extra trains run at the sections' own speeds, and make no stops but their waits.
 - A booked train has to follow the track, but may stop or turn back anywhere.
 - Requests are served one at a time, so an early one may take a path that a later one needed.
