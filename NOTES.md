@@ -1,17 +1,22 @@
 # Notes
 
 ## Open questions
-None.
+- Does `+0` count as writing a stop? For now it does: it needs a station or a `wait` section, like
+  any other `+SECONDS`, and `extra x 8:00 a+0 a` isn't the request for one section twice. Both are
+  mistakes in the input, so allowing them later would change no valid input's answers.
 
 ## Rules that must always hold
 1. No two trains hold the same section at once, and the gap passes between one leaving a section
-   and the next entering it.
+   and the next entering it, however long a stop is.
 2. A booked train never moves, and nor does an extra one once it's placed.
 3. An extra train follows the track, and waits only where waiting is allowed.
 4. Canceling a train frees exactly the moments that it had reserved.
-5. An extra train arrives as early as it can, and is only refused if there's no path for it.
+5. An extra train arrives as early as it can over all platforms and routes, and is only refused if
+   there's no path for it.
 6. An input gets the same answers, exit code and line numbers whether its lines end in LF, CR LF or
    CR.
+7. An extra train visits every place that was asked for, in order, and stands there for its whole
+   stop.
 
 ## Other rules
 - A train is a point: it leaves one section in the second that it enters the next.
@@ -23,12 +28,19 @@ None.
   line once it has run through its last section.
 - A later booking never pushes out an extra train. The booking is refused.
 - A booked train can be canceled.
-- All extra trains run at the sections' own speeds, and make no stops but their waits.
+- All extra trains run at the sections' own speeds, and stand only for their stops and waits.
 - A booked train has to follow the track, but may stop or turn back anywhere.
 - Requests are served one at a time, so an early one may take a path that a later one needed.
-- Of the paths that arrive equally early, direct routes and short waits are favored, section by
-  section from the destination back. That isn't always the latest start or the least waiting.
-- An extra train never runs out and back to a section where it could have kept waiting.
+- Of the paths that arrive equally early, one that ends at the platform listed first is taken. Then
+  direct routes and short waits are favored, section by section from the destination back, and then
+  the track that was laid first. A route is more direct if it's quicker on an empty line, from the
+  start and by way of the calls so far. That isn't always the latest start or the least waiting, and
+  the order of a station's platforms only matters at the last place.
+- An extra train never runs out and back to a section where it could have kept waiting, unless it
+  makes a call on the way that it couldn't have made by the time it left.
+- If several of a train's stays could be the visit to a place, the stop is shown on the first.
+- A call in a section without `wait` doesn't let a train turn back there.
+- A station can't be changed once it's named.
 - A request that finds no path reserves nothing, so there's no train of that name to cancel.
 - Canceling a train frees its name, and doesn't retry or speed up any other.
 - Track may be added between trains. A name is one word, with no `+`, `#` or control character.
