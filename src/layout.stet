@@ -1,4 +1,5 @@
-// The track: its sections, and the links by which a train passes from one to the next.
+// The track: its sections, the links by which a train passes from one to the next, and the stations
+// that name its platforms.
 import ./clock { Seconds }
 
 // A section's position in Layout.sections.
@@ -21,21 +22,38 @@ pub data Section {
   entries: List<Link> = [],
 }
 
-pub type LayoutError = duplicate(Text) | unknown(Text) | links_to_itself(Text)
+pub type LayoutError =
+  | duplicate(Text)
+  | duplicate_station(Text)
+  | unknown(Text)
+  | unknown_place(Text)
+  | not_a_section(Text)
+  | links_to_itself(Text)
+  | not_a_platform(Text)
+  | repeated_platform(Text)
 
 LayoutError is Shown {
   fn text(self) -> Text {
     match self {
       :duplicate(name) => "there's already a section named {name}"
+      :duplicate_station(name) => "there's already a station named {name}"
       :unknown(name) => "there's no section named {name}"
+      :unknown_place(name) => "there's no section or station named {name}"
+      :not_a_section(name) => "{name} is a station, and this line takes only sections"
       :links_to_itself(name) => "{name} can't lead to itself"
+      :not_a_platform(name) => "{name} can't be a platform, as it isn't a wait section"
+      :repeated_platform(name) => "{name} is listed twice"
     }
   }
 }
 
-pub type Layout { pub readonly sections: List<Section>, ids: Map<Text, SectionId> }
+pub type Layout {
+  pub readonly sections: List<Section>,
+  ids: Map<Text, SectionId>,
+  stations: Map<Text, List<SectionId>>,
+}
 
-pub fn Layout.new() -> Layout { Layout { sections: [], ids: Map() } }
+pub fn Layout.new() -> Layout { Layout { sections: [], ids: Map(), stations: Map() } }
 
 spec fn Layout.keeps_times_of(self, earlier: Layout) -> Bool {
   @sections.size >= earlier.sections.size
@@ -45,11 +63,31 @@ spec fn Layout.keeps_times_of(self, earlier: Layout) -> Bool {
 pub fn Layout.add_section(edit self, name: Str, running_time: Seconds, may_wait: Bool) {
   claim @keeps_times_of(old self)
 
-  if @ids.has(name) { fail LayoutError.duplicate(name) }
+  @check_unused(name)
   @ids[name] = SectionId(@sections.size)
   var padded_name = [u8(0); short_name]
   if name.size <= short_name { padded_name[..name.size].copy_from(name) }
   @sections.push(Section { name, padded_name, running_time, may_wait })
+}
+
+pub fn Layout.add_station(edit self, name: Str, platform_names: [Str]) {
+  claim identical(@sections, old @sections)
+
+  @check_unused(name)
+  var platforms = Set<SectionId>()
+  for platform_name in platform_names {
+    platform = @find(platform_name)
+    if not @sections[platform].may_wait { fail LayoutError.not_a_platform(platform_name) }
+    if platforms.has(platform) { fail LayoutError.repeated_platform(platform_name) }
+    platforms.add(platform)
+  }
+
+  @stations[name] = platforms.keys()
+}
+
+fn Layout.check_unused(self, name: Str) {
+  if @ids.has(name) { fail LayoutError.duplicate(name) }
+  if @stations.has(name) { fail LayoutError.duplicate_station(name) }
 }
 
 pub fn Layout.add_link(edit self, from: SectionId, to: SectionId, heading: Heading) {
@@ -61,7 +99,15 @@ pub fn Layout.add_link(edit self, from: SectionId, to: SectionId, heading: Headi
 }
 
 pub fn Layout.find(self, name: Str) -> SectionId {
-  @ids.get(name) else fail LayoutError.unknown(name)
+  if @ids.get(name) is some(id) { return id }
+  if @stations.has(name) { fail LayoutError.not_a_section(name) }
+  fail LayoutError.unknown(name)
+}
+
+// The section with that name, or the station's platforms in the order that they were listed.
+pub fn Layout.find_place(self, name: Str) -> List<SectionId> {
+  if @ids.get(name) is some(id) { return [id] }
+  @stations.get(name) else fail LayoutError.unknown_place(name)
 }
 
 pub fn Layout.has_link(self, from: SectionId, to: SectionId, heading: Heading) -> Bool {

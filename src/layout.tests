@@ -20,3 +20,13 @@ test "a link goes one way, with one heading" {
   expect layout.sections[1].entries == [Link { section: 0, heading: :down }]
   expect layout.add_link(1, 1, :up) fails :links_to_itself("b")
 }
+
+test "a place is a section, or a station's platforms in the order that they were listed" {
+  var layout = two_sections()
+  layout.add_section("c", 30, true)
+  layout.add_station("East", ["c", "a"])
+  layout.add_station("West", ["a"])
+  expect layout.find_place("East") == [2, 0] and layout.find_place("West") == [0]
+  expect layout.find_place("b") == [1]
+  expect layout.find_place("North") fails :unknown_place("North")
+}

@@ -137,6 +137,27 @@ test "each mistake is explained" with scenarios {
   })
 }
 
+test "each mistake with a station is explained" with scenarios {
+  with_tool(() => {
+    only_sections = "S is a station, and this line takes only sections"
+    (mistake, message) = each(
+      ("station T", "expected station NAME SECTION..."),
+      ("station T a x", "there's no section named x"),
+      ("station T a b", "b can't be a platform, as it isn't a wait section"),
+      ("station T a c a", "a is listed twice"),
+      ("station a c", "there's already a section named a"),
+      ("station S c", "there's already a station named S"),
+      ("section S 10", "there's already a station named S"),
+      ("station T S", only_sections),
+      ("down b S", only_sections),
+      ("book t 8:00 S b", only_sections),
+      ("book t 8:00 b S+5", only_sections),
+    )
+
+    expect run_on_line("station S a c\n{mistake}") == refusal("<stdin>:7: {message}")
+  })
+}
+
 test "a gap of more than a day is refused" with scenarios {
   with_tool(() => {
     gap = each(86401, 900_000_000)

@@ -11,6 +11,7 @@ pub type Statement =
   | blank
   | gap(Gap)
   | section(name: Str, running_time: Seconds, may_wait: Bool)
+  | station(name: Str, platforms: List<Str>)
   | one_way(Heading, sections: List<Str>)
   | both_ways(sections: List<Str>)
   | book(train: Str, start: Time, calls: List<Call>)
@@ -47,6 +48,7 @@ SyntaxError is Shown {
 pub table Keyword | operands: Str {
   gap             | "SECONDS"
   section         | "NAME SECONDS [wait]"
+  station         | "NAME SECTION..."
   up              | "SECTION SECTION..."
   down            | "SECTION SECTION..."
   both            | "SECTION SECTION..."
@@ -64,6 +66,7 @@ pub fn parse(line: [u8]) -> Statement {
     (:gap, [seconds]) => :gap(parse_gap(seconds))
     (:section, [name, seconds]) => :section(new_name(name), parse_seconds(seconds), false)
     (:section, [name, seconds, "wait"]) => :section(new_name(name), parse_seconds(seconds), true)
+    (:station, [name, _, ..]) => :station(new_name(name), copy words[2..])
     (:up, [_, _, ..]) => :one_way(:up, copy words[1..])
     (:down, [_, _, ..]) => :one_way(:down, copy words[1..])
     (:both, [_, _, ..]) => :both_ways(copy words[1..])

@@ -8,6 +8,7 @@ test "each kind of line is read" {
   expect parse("gap 86400") == :gap(86400)
   expect parse("section दादर 40 wait") == :section("दादर", 40, true)
   expect parse("section a 40") == :section("a", 40, false)
+  expect parse("station S b a") == :station("S", ["b", "a"])
   expect parse("up a b c") == :one_way(:up, ["a", "b", "c"])
   expect parse("down a b") == :one_way(:down, ["a", "b"])
   expect parse("both a b") == :both_ways(["a", "b"])
@@ -27,13 +28,14 @@ test "a malformed line is refused" {
       "gap",
       "gap 1 2",
       "section a 1 halt",
+      "station S",
       "up a",
       "book t 1:00",
       "extra r 1:00 a b by",
       "cancel",
     )
   ) fails :bad_shape(_)
-  expect parse(each("section a+b 1", "book \u{1b} 1:00 a")) fails :bad_name(_)
+  expect parse(each("section a+b 1", "station a+b c", "book \u{1b} 1:00 a")) fails :bad_name(_)
   expect parse(each("gap 0", "gap -1", "gap 86401", "gap 4294967296", "gap x")) fails :bad_gap(_)
   expect parse(each("section a 0", "section a -1", "section a 4294967296")) fails :bad_seconds(_)
   expect parse(each("book t 1:00 a+", "book t 1:00 a+4294967296")) fails :bad_dwell(_)
