@@ -3,7 +3,7 @@
 import parallel
 import ./approach { Approach, has_running_times }
 import ./layout { Layout, SectionId }
-import ./request { Request }
+import ./request { Ends }
 import ./routes
 
 // When its tables cover this many places in all, it starts afresh. That's about 25 MB.
@@ -22,7 +22,7 @@ pub fn capacity(track: Layout) -> Size {
   max(max_places / max(2 * routes.place_count(track), 1), 1)
 }
 
-pub fn Atlas.prepare(edit self, track: Layout, requests: [Request]) {
+pub fn Atlas.prepare(edit self, track: Layout, requests: [Ends]) {
   proved require @suits(track)
   claim @suits(track)
 
@@ -43,11 +43,11 @@ pub fn Atlas.prepare(edit self, track: Layout, requests: [Request]) {
   }
 }
 
-pub fn Atlas.approach(self, request: Request) -> read Approach {
+pub fn Atlas.approach(self, request: Ends) -> read Approach {
   @approaches.get(request.to) else panic("the atlas was prepared for this request")
 }
 
 // For each place, the least time from entering the request's origin to leaving that place.
-pub fn Atlas.from_origin(self, request: Request) -> [Int] {
+pub fn Atlas.from_origin(self, request: Ends) -> [Int] {
   @from_origins.get(request.from) else panic("the atlas was prepared for this request")
 }

@@ -13,6 +13,11 @@ pub const max_gap = 86400
 // The least time between trains. Each train reserves it in every section, so it costs memory.
 pub type Gap = u32 where 1 <= it <= max_gap
 
+pub const max_stop = 86400
+
+// How long an extra train is asked to stand in a section, on top of its running time.
+pub type Stop = u32 where it <= max_stop
+
 pub const last_time: Time = u32.max_value()
 
 // Reads HH:MM or HH:MM:SS.

@@ -41,7 +41,7 @@ type Answer = found(Journey, had_loop: Bool) | no_route | too_late | canceled
 // If the answer has a path, it's one that the request allows.
 spec fn Answer.is_allowed(self, wanted: Request, track: Layout) -> Bool {
   :found(journey, _) = self else return true
-  wanted.is_served_by(journey.path)
+  wanted.is_served_by(track, journey.path)
     and is_well_timed(track, journey.path)
     and is_on_track(track, journey.path)
 }
@@ -99,7 +99,7 @@ pub fn Desk.carry_out(
   claim keeps_trains(trains, old trains, orders)
 
   @maps.prepare(track, orders.filter_map(order => if order is :place(_, wanted) {
-    wanted
+    wanted.direct_ends()
   } else {
     none
   }))

@@ -3,7 +3,7 @@
 import ./clock
 import ./journey { Stay, Stays }
 import ./layout { Layout }
-import ./request { Request }
+import ./request { Request, Visit }
 import ./routes { Place }
 
 pub fn are_too_close(one: Stay, other: Stay, gap: Int) -> Bool {
@@ -12,16 +12,24 @@ pub fn are_too_close(one: Stay, other: Stay, gap: Int) -> Bool {
     and other.enters < one.leaves + gap
 }
 
+// A request for a run from one section to another, or through just one.
+pub fn direct(from: u32, to: u32, ready: u32, deadline: u32) -> Request {
+  var visits = [from, to].map(section => Visit { sections: [section] })
+  visits.dedup()
+  Request { visits, ready, deadline }
+}
+
 // The path that the planner has to choose, out of all those that arrive earliest.
 pub fn path(track: Layout, others: [Stay], gap: Int, request: Request) -> Stays? {
+  ends = try request.direct_ends()
   departures = find_departures(track, others, gap, request)
   (last_place, arrival) = try departures.keys()
-    .filter(((place, time)) => routes.section_of(place) == request.to and time <= request.deadline)
+    .filter(((place, time)) => routes.section_of(place) == ends.to and time <= request.deadline)
     .min_by(((place, time)) => (time, place))
 
-  from_origin = routes.times_from(track, request.from)
+  from_origin = routes.times_from(track, ends.from)
   var stays = Stays(), place = last_place, leaves = arrival
-  while routes.section_of(place) != request.from {
+  while routes.section_of(place) != ends.from {
     section = routes.section_of(place)
     running_time = routes.running_time(track, place)
     var ways = List<(Place, Int)>()
@@ -41,17 +49,18 @@ pub fn path(track: Layout, others: [Stay], gap: Int, request: Request) -> Stays?
   }
 
   start = u32(leaves - routes.running_time(track, place))
-  stays.insert(0, Stay { section: request.from, enters: start, leaves: u32(leaves) })
+  stays.insert(0, Stay { section: ends.from, enters: start, leaves: u32(leaves) })
   standing_still(track, others, gap, stays)
 }
 
 // Each time at which the train can leave each place, up to its first arrival.
 fn find_departures(track: Layout, others: [Stay], gap: Int, request: Request) -> Set<(Place, Int)> {
+  ends = request.direct_ends() else panic("a request only names two sections")
   held = others.group_by(stay => stay.section)
   var entries = Map<Int, List<Place>>(), departures = Set<(Place, Int)>()
   var time = Int(request.ready), last_arrival = Int(request.deadline)
   while time < last_arrival {
-    for place in (entries.swap_remove(time) else []) + routes.places_of(track, request.from) {
+    for place in (entries.swap_remove(time) else []) + routes.places_of(track, ends.from) {
       section = routes.section_of(place)
       leaves = time + routes.running_time(track, place)
       if leaves > last_arrival or departures.has((place, leaves)) { continue }
@@ -61,7 +70,7 @@ fn find_departures(track: Layout, others: [Stay], gap: Int, request: Request) ->
       }
 
       departures.add((place, leaves))
-      if section == request.to { last_arrival = leaves }
+      if section == ends.to { last_arrival = leaves }
       if track.sections[section].may_wait { entries.get_or_insert(time + 1, []).push(place) }
       routes.each_next(track, place, next => entries.get_or_insert(leaves, []).push(next))
     }

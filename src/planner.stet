@@ -6,7 +6,7 @@ import ./journey { Journey, Stay, Stays, is_never_too_fast }
 import ./layout { Heading, Layout, SectionId }
 import ./orders { Desk, Order }
 import ./report { Printouts }
-import ./request { Request }
+import ./request { Request, Visit }
 import ./script { Booking, Extent, Line, Script }
 import ./statement { Call, Extra }
 import ./timetable { Clash, Repeat, Timetable, TrainError }
@@ -263,12 +263,11 @@ fn order_of(track: Layout, line: [u8]) -> Order? {
 }
 
 fn request_of(track: Layout, extra: Extra) -> Request {
-  Request {
-    from: track.find(extra.from),
-    to: track.find(extra.to),
-    ready: extra.ready,
-    deadline: extra.deadline,
-  }
+  var visits = [extra.from, extra.to].map(name => Visit { sections: [track.find(name)] })
+
+  // A request for one section twice is for a single run through it.
+  visits.dedup()
+  Request { visits, ready: extra.ready, deadline: extra.deadline }
 }
 
 // A booked train has to follow the track, but it may stand or turn back anywhere.

@@ -1,19 +1,50 @@
 // A request for an extra train, and the rules that its path has to follow. This shares no code with
 // the search, whose answers it checks.
-import ./clock { Time }
+import ./clock { Stop, Time }
 import ./journey { Stay }
 import ./layout { Heading, Layout, Link, SectionId }
 
-// The train may enter `from` at `ready` or later, and has to be through `to` by the deadline.
-pub data Request { from: SectionId, to: SectionId, ready: Time, deadline: Time }
+// One stay in any of the sections, which is long enough for the stop.
+pub data Visit { sections: List<SectionId>, stop: Stop = 0 }
 
-// The path has the ends and times that were asked for.
-pub spec fn Request.is_served_by(self, stays: [Stay]) -> Bool {
+// The train may begin its first visit at `ready` or later, and has to end its last by the deadline.
+pub data Request { visits: List<Visit>, ready: Time, deadline: Time } where visits.size > 0
+
+// The ends of a request that's only for a run from one section to another.
+pub data Ends { from: SectionId, to: SectionId }
+
+// Returns none if the request has a stop, a choice of platforms or a call on the way.
+pub fn Request.direct_ends(self) -> Ends? {
+  if @visits.size > 2 or @visits.any(visit => visit.sections.size != 1 or visit.stop > 0) {
+    return none
+  }
+
+  Ends { from: @visits[0].sections[0], to: @visits[@visits.size - 1].sections[0] }
+}
+
+spec fn Visit.is_made_in(self, track: Layout, stay: Stay) -> Bool {
+  @sections.has(stay.section)
+    and track.sections.get(stay.section) is some(section)
+    and stay.leaves >= stay.enters + section.running_time + @stop
+}
+
+// The first `count` visits are made in order, each in a stay of its own that's before stay `end`.
+spec fn Request.has_visited(self, track: Layout, stays: [Stay], count: Int, end: Int) -> Bool {
+  if count <= 0 { return true }
+  if count > @visits.size or end <= 0 or end > stays.size { return false }
+  @has_visited(track, stays, count, end - 1)
+    or (@visits[count - 1].is_made_in(track, stays[end - 1])
+      and @has_visited(track, stays, count - 1, end - 1))
+}
+
+// The path has the ends, visits and times that were asked for.
+pub spec fn Request.is_served_by(self, track: Layout, stays: [Stay]) -> Bool {
   stays.size > 0
-    and stays[0].section == @from
+    and @visits[0].is_made_in(track, stays[0])
     and stays[0].enters >= @ready
-    and stays[stays.size - 1].section == @to
+    and @visits[@visits.size - 1].is_made_in(track, stays[stays.size - 1])
     and stays[stays.size - 1].leaves <= @deadline
+    and @has_visited(track, stays, @visits.size, stays.size)
 }
 
 // The train never runs too fast, stands where it may not, or is off the line between two stays.
@@ -53,17 +84,41 @@ pub spec fn is_on_track(track: Layout, stays: [Stay]) -> Bool {
 // Whether the path is one that the train could run if there were no other trains.
 pub fn Request.allows(self, track: Layout, stays: [Stay]) -> Bool {
   claim result
-    == (@is_served_by(stays) and is_well_timed(track, stays) and is_on_track(track, stays))
+    == (@is_served_by(track, stays) and is_well_timed(track, stays) and is_on_track(track, stays))
 
   first = stays.first() else return false
   last = stays[stays.size - 1]
-  first.section == @from
+  @visits[0].fits(track, first)
     and first.enters >= @ready
-    and last.section == @to
+    and @visits[@visits.size - 1].fits(track, last)
     and last.leaves <= @deadline
+    and @find_visits(track, stays).size == @visits.size
     and stays.all(stay => has_allowed_length(track, stay))
     and every i in 1..stays.size { stays[i].enters == stays[i - 1].leaves }
     and follows_track(track, stays)
+}
+
+// Which stay each visit is made in, for as many as are made. Each takes the first stay that it can.
+fn Request.find_visits(self, track: Layout, stays: [Stay]) -> List<Size> {
+  claim (result.size == @visits.size) == @has_visited(track, stays, @visits.size, stays.size)
+
+  var found = List<Size>()
+  for at, stay in stays {
+    invariant found.size <= @visits.size
+    invariant every count in 0..@visits.size + 1 {
+      @has_visited(track, stays, count, at) == (count <= found.size)
+    }
+
+    if @visits.get(found.size) is some(visit) and visit.fits(track, stay) { found.push(at) }
+  }
+
+  found
+}
+
+inline fn Visit.fits(self, track: Layout, stay: Stay) -> Bool {
+  claim result == @is_made_in(track, stay)
+
+  @sections.has(stay.section) and wait_in(track, stay) >= @stop
 }
 
 // How long the train stands in the section. It's negative if the train runs too fast.

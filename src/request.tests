@@ -1,3 +1,5 @@
+import ./plain
+
 // A single track of four sections, each of 10 seconds. Trains may wait in 2 alone.
 fn single_track() -> Layout {
   var track = Layout.new()
@@ -11,7 +13,11 @@ fn single_track() -> Layout {
 }
 
 fn is_allowed(from: SectionId, to: SectionId, stays: [(u32, u32, u32)]) -> Bool {
-  Request { from, to, ready: 100, deadline: 200 }.allows(
+  makes_visits(plain.direct(from, to, ready: 100, deadline: 200).visits, stays)
+}
+
+fn makes_visits(visits: [Visit], stays: [(u32, u32, u32)]) -> Bool {
+  Request { visits, ready: 100, deadline: 200 }.allows(
     single_track(),
     stays.map(((section, enters, leaves)) => Stay { section, enters, leaves }),
   )
@@ -35,4 +41,22 @@ test "a path has the ends and times that were asked for" {
   expect not is_allowed(0, 0, [(0, 191, 201)]) and not is_allowed(0, 0, [(0, 99, 109)])
   expect not is_allowed(1, 0, [(0, 100, 110)]) and not is_allowed(0, 1, [(0, 100, 110)])
   expect not is_allowed(0, 0, [])
+}
+
+fn visit(section: SectionId, stop: Stop = 0) -> Visit { Visit { sections: [section], stop } }
+
+test "a path makes every visit in order, and passing through out of turn doesn't count" {
+  there = [(u32(0), u32(100), u32(110)), (1, 110, 120), (2, 120, 130)]
+  and_back = there[..] + [(1, 130, 140)]
+  expect makes_visits([visit(0), visit(2), visit(1)], and_back)
+  expect not makes_visits([visit(0), visit(3), visit(1)], and_back)
+  expect not makes_visits([visit(0), visit(2), visit(1), visit(2)], there)
+  expect makes_visits([visit(0), Visit { sections: [3, 1] }, visit(2)], there)
+}
+
+test "a train stands for its whole stop, wherever in the request that is" {
+  stays = [(u32(1), u32(100), u32(110)), (2, 110, 130), (3, 130, 140)]
+  visits = [visit(1), visit(2, u32(each(10, 11))), visit(3)]
+  (start, end) = each((0, 2), (0, 3), (1, 3))
+  expect makes_visits(visits[start..end], stays[start..end]) == (visits[1].stop == 10)
 }

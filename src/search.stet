@@ -14,7 +14,7 @@ import ./directory
 import ./history { History }
 import ./journey { Journey, Stay, Stays }
 import ./layout { Layout, SectionId }
-import ./request { Request, is_on_track, is_well_timed }
+import ./request { Ends, Request, is_on_track, is_well_timed }
 import ./routes
 import ./timetable { Timetable }
 import ./window { Window, width }
@@ -59,18 +59,19 @@ pub fn Search.earliest_path(
   proved require trains.runs_on(track) and maps.suits(track)
   proved require trains.is_settled_between(request.ready, request.deadline + trains.gap)
   claim if result is :found(stays) {
-    request.is_served_by(stays) and is_well_timed(track, stays) and is_on_track(track, stays)
+    request.is_served_by(track, stays) and is_well_timed(track, stays) and is_on_track(track, stays)
   }
 
-  way = maps.approach(request)
+  ends = request.direct_ends() else panic("a request only names two sections")
+  way = maps.approach(ends)
   var quickest = routes.unreachable
-  way.each_step_of(request.from, id => { quickest = min(quickest, way.steps[id].to_go) })
+  way.each_step_of(ends.from, id => { quickest = min(quickest, way.steps[id].to_go) })
   if quickest == routes.unreachable { return :no_route }
 
   first_arrival = quickest + request.ready
-  (last_step, delay) = @run(way, trains, request, first_arrival) else return :too_late
+  (last_step, delay) = @run(way, ends, trains, request, first_arrival) else return :too_late
   (traced, may_loop) =
-    @trace_back(way, maps.from_origin(request), request.from, last_step, first_arrival, delay)
+    @trace_back(way, maps.from_origin(ends), ends.from, last_step, first_arrival, delay)
   @had_loop = may_loop
   stays = if may_loop { without_needless_loops(track, trains, traced) } else { traced }
   if not request.allows(track, stays) { panic("the search found a path that breaks the rules") }
@@ -82,6 +83,7 @@ pub fn Search.earliest_path(
 simd fn Search.run(
   edit self,
   way: Approach,
+  ends: Ends,
   trains: Timetable,
   request: Request,
   first_arrival: Int,
@@ -94,7 +96,7 @@ simd fn Search.run(
   for edit entries in @calendar { entries.clear() }
   @distant.clear()
 
-  way.each_step_of(request.from, first_id => {
+  way.each_step_of(ends.from, first_id => {
     for id in first_id..min(first_id + slot_lookahead, way.steps.size) by directory.group_size / 2 {
       step = way.steps[id]
       trains.occupancy.prefetch_slot(routes.section_of(step.place), first_arrival - step.to_go)
@@ -104,7 +106,7 @@ simd fn Search.run(
   var round: i32 = 0, round_start = first_arrival, loaded = 0
   while round_start <= request.deadline {
     @first_offer = way.steps.size
-    way.each_step_of(request.from, id => {
+    way.each_step_of(ends.from, id => {
       @offer(id, window.between(way.steps[id].to_go + request.ready - round_start, width))
     })
 
@@ -112,7 +114,7 @@ simd fn Search.run(
     while @next_offer() is some(id) { @follow(way, trains, id, round, round_start, edit loaded) }
 
     var best: StepId = 0, delay = Int.max_value()
-    way.each_step_of(request.to, id => {
+    way.each_step_of(ends.to, id => {
       if @history.first_in(id, round) is some(moment) and moment < delay {
         (best, delay) = (id, moment)
       }
@@ -361,7 +363,8 @@ fn without_needless_loops(track: Layout, trains: Timetable, stays: [Stay]) -> St
 // Whether the journey holds any track at a time when the request's train could be there, on its way
 // to arriving by the given time. If not, adding or canceling it can't change the search's answer.
 pub fn depends_on(maps: Atlas, request: Request, arrival: Int, other: Journey, gap: Int) -> Bool {
-  (way, from_origin) = (maps.approach(request), maps.from_origin(request))
+  ends = request.direct_ends() else return true
+  (way, from_origin) = (maps.approach(ends), maps.from_origin(ends))
   var is_in_reach = false
   for stay in other.unpack() {
     if stay.leaves + gap <= request.ready or stay.enters >= arrival + gap { continue }

@@ -10,18 +10,19 @@ fn earliest_path(track: Layout, trains: Timetable, request: Request) -> Outcome 
 
 fn Search.path_on(edit self, track: Layout, trains: Timetable, request: Request) -> Outcome {
   var maps = Atlas.new()
-  maps.prepare(track, [request])
+  maps.prepare(track, [request].filter_map(wanted => wanted.direct_ends()))
   @earliest_path(track, maps, trains, request)
 }
 
 // The plain version. It tries each second in turn, and compares the train with the others directly,
 // without the table.
 fn plain_arrival(track: Layout, trains: Timetable, request: Request) -> Int? {
+  ends = try request.direct_ends()
   others = trains.trains.values().flat_map(other => other.stays())
   var entries = Set<(u32, Heading, Int)>(), standing = Set<(u32, Int)>(), best: Int? = none
   for time in Int(request.ready)..=request.deadline {
     if best is some(arrival) and arrival <= time { break }
-    for heading in Heading.all { entries.add((request.from, heading, time)) }
+    for heading in Heading.all { entries.add((ends.from, heading, time)) }
     for index, section in track.sections {
       id = u32(index)
       headings = Heading.all.filter(heading => entries.has((id, heading, time)))
@@ -33,7 +34,7 @@ fn plain_arrival(track: Layout, trains: Timetable, request: Request) -> Int? {
         continue
       }
 
-      if id == request.to and leaves <= request.deadline { best = min(best else leaves, leaves) }
+      if id == ends.to and leaves <= request.deadline { best = min(best else leaves, leaves) }
       if section.may_wait { standing.add((id, time + 1)) }
       for link in section.exits {
         if section.may_wait or headings.has(link.heading) {
@@ -87,13 +88,7 @@ fn check_random_world(seed: Int, longest: Int) {
   for i in 0..4 {
     ready = u32(rng.below(4 * longest))
     (from, to) = if i < 2 { (0, size - 1) } else { (rng.below(size), rng.below(size)) }
-    request = Request {
-      from: u32(from),
-      to: u32(to),
-      ready,
-      deadline: ready + u32(rng.below(30 * longest)),
-    }
-
+    request = plain.direct(u32(from), u32(to), ready, ready + u32(rng.below(30 * longest)))
     expected = plain_arrival(track, trains, request)
     :found(stays) = search.path_on(track, trains, request) else {
       expect expected is none
@@ -197,7 +192,7 @@ fn check_world_with_diversions(seed: Int) {
   for i in 0..4 {
     ready = u32(rng.below(3 * hour))
     deadline = ready + u32(rng.between(2 * hour, 16 * hour))
-    request = Request { from: 0, to: u32(last), ready, deadline }
+    request = plain.direct(0, u32(last), ready, deadline)
     real_request = Request { ..request, ready: ready * tick, deadline: deadline * tick }
     outcome = search.path_on(real_track, real_trains, real_request)
     arrival = plain_arrival(track, trains, request) else {
@@ -237,7 +232,7 @@ test "a detour is timed exactly, even past the end of the calendar" {
   detour = u32(each(0, 1, 63, 64, 65, 255, 256, 257, 1023, 1024, 1025, 4095, 4096, 4097, 5000))
   var trains = Timetable.new(5)
   trains.add("works", Journey.of([Stay { section: 1, enters: 0, leaves: 9000 }]))
-  request = Request { from: 0, to: 3, ready: 0, deadline: 30 + detour }
+  request = plain.direct(from: 0, to: 3, ready: 0, deadline: 30 + detour)
   expect earliest_path(two_routes(detour), trains, request) == :found([
     Stay { section: 0, enters: 0, leaves: 10 },
     Stay { section: 2, enters: 10, leaves: 20 + detour },
@@ -250,9 +245,9 @@ test "a detour is timed exactly, even past the end of the calendar" {
 
 test "it stops at once if there's no route, or at the end of the clock" {
   (track, trains) = (two_routes(100), Timetable.new(clock.max_gap))
-  request = Request { from: 3, to: 0, ready: 0, deadline: clock.last_time }
+  request = plain.direct(from: 3, to: 0, ready: 0, deadline: clock.last_time)
   expect earliest_path(track, trains, request) == :no_route
-  late = Request { ..request, from: 0, to: 3, ready: clock.last_time - 30 }
+  late = plain.direct(from: 0, to: 3, ready: clock.last_time - 30, deadline: clock.last_time)
   expect earliest_path(track, Timetable.new(60), late) is :found(_)
   expect earliest_path(track, trains, Request { ..late, ready: late.ready + 1 }) == :too_late
 }
@@ -269,7 +264,7 @@ test "a train waits in a spur instead of shuttling in and out" {
   trains.add("works", Journey.of([Stay { section: 2, enters: 0, leaves: 500 }]))
   trains.add("behind", Journey.of([Stay { section: 0, enters: 20, leaves: 900 }]))
   trains.add("through", Journey.of([Stay { section: 1, enters: 30, leaves: 40 }]))
-  expect earliest_path(track, trains, Request { from: 0, to: 2, ready: 0, deadline: 1000 })
+  expect earliest_path(track, trains, plain.direct(from: 0, to: 2, ready: 0, deadline: 1000))
     == :found([
       Stay { section: 0, enters: 0, leaves: 10 },
       Stay { section: 1, enters: 10, leaves: 20 },
