@@ -148,6 +148,27 @@ pub inline fn Occupancy.reserved_at_either(
   )
 }
 
+// Moment i of the result is set if the section is reserved in any of the `length` seconds from
+// `first + i` on.
+pub simd fn Occupancy.reserved_within(self, section: u32, first: Int, length: Second) -> Window {
+  require length > 0
+
+  var found = window.empty, done = 0
+  while done < window.width + length - 1 and found != window.full {
+    var rest = @reserved_from(section, first + done)
+    while window.first(rest) is some(start) {
+      end = window.first(window.without(window.between(start, window.width), rest))
+        else window.width
+      found = window.either(found, window.between(done + start - length + 1, done + end))
+      rest = window.without(rest, window.between(0, end))
+    }
+
+    done += window.width
+  }
+
+  found
+}
+
 // The window may reach into the next slice.
 inline fn Occupancy.reserved_from(self, section: u32, first: Int) -> Window {
   claim every i in 0..window.width { window.has(result, i) == @holds(section, first + i) }

@@ -60,6 +60,23 @@ test "it agrees with a set of seconds" (steps: List<Step>, first: u8, length: Le
   }
 }
 
+test "a long stay is blocked by any second inside it, however short the reservations" (seed: u32) {
+  var rng = random.new(seed), occupancy = Occupancy.new()
+  length = rng.between(1, [4, 300, 3 * slice_seconds][seed % 3])
+  first = rng.below(2 * slice_seconds) - window.width
+  spans = List.filled_by(rng.below(6), _ => {
+    start = max(first + rng.between(-20, length + window.width + 20), 0)
+    Span { start, end: start + rng.between(1, if rng.chance(0.8) { 3 } else { 300 }) }
+  })
+
+  for span in spans { occupancy.reserve(0, span) }
+  reserved = occupancy.reserved_within(0, first, length)
+  for i in 0..window.width {
+    expect ((reserved[i / 64] >> (i % 64)) & 1 == 1)
+      == spans.any(span => span.start < first + i + length and first + i < span.end)
+  }
+}
+
 // The keys are scattered, so they collide, and some probes wrap around the table's end.
 test "no key is lost as the table grows and others are removed" (seed: u32, size: u8) {
   var rng = random.new(seed), occupancy = Occupancy.new()
