@@ -1,16 +1,18 @@
 // The track that leads to one destination, laid out in the order that a search goes over it.
+import ./clock { Stop }
 import ./layout { Layout, SectionId }
-import ./routes { Place, unreachable }
+import ./routes { Network, Node, Place, unreachable }
 
 // A position in Approach.steps.
 pub type StepId = u32
 
 const no_step: StepId = u32.max_value()
 
-// A place from which the destination can be reached.
+// A node from which the destination can be reached.
 pub data Step {
   place: Place,
   running_time: u32,
+  stop: Stop,
   to_go: Size,  // the least time from entering it to leaving the destination
   may_wait: Bool,
   leads_on: Bool,  // whether a quickest route goes from here to the very next step
@@ -24,13 +26,17 @@ pub data Step {
   first_entry: u32,
 }
 
+pub inline fn Step.least_stay(self) -> Int { Int(@running_time) + @stop }
+
 // A step comes after all those that lead to it, unless they're on a loop. The last step is only
 // there to end the links of the one before it.
 pub type Approach {
   pub readonly steps: List<Step>,
+  pub readonly nodes: List<Node>,   // by step
+  pub readonly ends: List<StepId>,  // the destination's steps, in order of preference
   exits: List<StepId>,
   entries: List<StepId>,
-  step_ids: List<StepId>,  // by place
+  step_ids: List<StepId>,  // by node
 }
 
 pub spec fn has_running_times(steps: [Step], track: Layout) -> Bool {
@@ -42,31 +48,40 @@ pub spec fn has_running_times(steps: [Step], track: Layout) -> Bool {
 pub fn Approach.new(track: Layout, destination: SectionId) -> Approach {
   claim has_running_times(result.steps, track)
 
-  to_go = routes.times_to(track, destination)
-  places = in_running_order(track, destination)
-  var step_ids = List.filled(routes.place_count(track), no_step)
-  for id, place in places { step_ids[place] = StepId(id) }
+  Approach.over(track, track, routes.places_of(track, destination))
+}
+
+// The train arrives when it leaves any of the last nodes.
+pub fn Approach.over(track: Layout, network: any Network, last_nodes: [Node]) -> Approach {
+  claim has_running_times(result.steps, track)
+
+  to_go = routes.least_times(track, network, last_nodes, is_backward: true)
+  nodes = in_running_order(network, last_nodes)
+  var step_ids = List.filled(network.node_count(), no_step)
+  for id, node in nodes { step_ids[node] = StepId(id) }
 
   var steps = List<Step>(), exits = List<StepId>(), entries = List<StepId>()
-  steps.reserve_exact(places.size + 1)
-  for id, place in places {
+  steps.reserve_exact(nodes.size + 1)
+  for id, node in nodes {
     invariant has_running_times(steps, track)
 
+    place = network.place_of(node)
     section = track.sections[routes.section_of(place)]
     var step = Step {
       place,
       running_time: section.running_time,
-      to_go: to_go[place],
+      stop: network.stop_in(node),
+      to_go: to_go[node],
       may_wait: section.may_wait,
       leads_on: false,
       first_exit: u32(exits.size),
       first_entry: u32(entries.size),
     }
 
-    routes.each_previous(track, place, previous => entries.push(step_ids[previous]))
-    routes.each_next(track, place, next => {
+    network.each_before(node, previous => entries.push(step_ids[previous]))
+    network.each_after(node, next => {
       if to_go[next] == unreachable { return }
-      if step_ids[next] == id + 1 and to_go[next] == to_go[place] - section.running_time {
+      if step_ids[next] == id + 1 and to_go[next] == to_go[node] - step.least_stay() {
         step.leads_on = true
       } else {
         exits.push(step_ids[next])
@@ -77,10 +92,9 @@ pub fn Approach.new(track: Layout, destination: SectionId) -> Approach {
   }
 
   steps.push(Step { ..steps[0], first_exit: u32(exits.size), first_entry: u32(entries.size) })
-  for id in 1..places.size - 1 {
+  for id in 1..nodes.size - 1 {
     (before, step, after) = (steps[id - 1], steps[id], steps[id + 1])
-    steps[id].is_passed_through = routes.section_of(step.place) != destination
-      and before.leads_on
+    steps[id].is_passed_through = before.leads_on
       and step.leads_on
       and not step.may_wait
       and not after.may_wait
@@ -89,27 +103,32 @@ pub fn Approach.new(track: Layout, destination: SectionId) -> Approach {
       and steps[id + 2].first_entry == after.first_entry + 1
   }
 
-  Approach { steps, exits, entries, step_ids }
+  Approach { steps, nodes, ends: last_nodes.map(node => step_ids[node]), exits, entries, step_ids }
 }
 
-// A depth-first search back from the destination, which lists a place once it has finished with it.
-fn in_running_order(track: Layout, destination: SectionId) -> List<Place> {
-  var order = List<Place>(), is_seen = List.filled(routes.place_count(track), false)
-  var stack = routes.places_of(track, destination).map(place => (place, false))
-  while stack.pop() is some((place, is_finished)) {
+// A depth-first search back from the destination, which lists a node once it has finished with it.
+fn in_running_order(network: any Network, last_nodes: [Node]) -> List<Node> {
+  var order = List<Node>(), is_seen = List.filled(network.node_count(), false)
+  var stack = last_nodes.map(node => (node, false))
+  while stack.pop() is some((node, is_finished)) {
     if is_finished {
-      order.push(place)
-    } else if not is_seen[place] {
-      is_seen[place] = true
-      stack.push((place, true))
-      routes.each_previous(track, place, previous => stack.push((previous, false)))
+      order.push(node)
+    } else if not is_seen[node] {
+      is_seen[node] = true
+      stack.push((node, true))
+      network.each_before(node, previous => stack.push((previous, false)))
     }
   }
 
   order
 }
 
-// Visits the steps of the section's places, up before down.
+// Leaves out any node that doesn't lead to the destination.
+pub fn Approach.steps_at(self, nodes: [Node]) -> List<StepId> {
+  nodes.filter_map(node => if @step_ids[node] == no_step { none } else { @step_ids[node] })
+}
+
+// Visits the steps of the section's places, in an approach that's over the whole track.
 pub inline fn Approach.each_step_of(self, section: SectionId, visit: fn(StepId)) {
   for place in 2 * Int(section)..2 * Int(section) + 2 {
     if @step_ids[place] != no_step { visit(@step_ids[place]) }
@@ -128,5 +147,5 @@ pub inline fn Approach.entries_of(self, id: Int) -> [StepId] {
 
 // How much later a train arrives for taking this link, than if it took a quickest route.
 pub inline fn Approach.detour(self, from: Int, to: Int) -> Int {
-  @steps[to].to_go - (@steps[from].to_go - @steps[from].running_time)
+  @steps[to].to_go - (@steps[from].to_go - @steps[from].least_stay())
 }

@@ -2,6 +2,7 @@
 //
 // A train has to stop to turn back, so it can only change its heading where it may wait. A section
 // where it may not is two places, one for each heading. One where it may is a single place.
+import ./clock { Stop }
 import ./layout { Heading, Layout, Link, SectionId }
 
 // Twice the section's id, plus 1 for the second of its places.
@@ -41,36 +42,70 @@ inline fn place_at(track: Layout, section: SectionId, heading: Heading) -> Place
   2 * section + if heading == :down and not track.sections[section].may_wait { 1 } else { 0 }
 }
 
+// A position in a Network.
+pub type Node = u32
+
+// The ways that a train may go. Each node is a stay in some place, and may include a stop.
+pub trait Network {
+  node_count(self) -> Size
+  place_of(self, node: Node) -> Place
+  stop_in(self, node: Node) -> Stop
+  each_after(self, node: Node, visit: fn(Node))
+  each_before(self, node: Node, visit: fn(Node))
+}
+
+// The whole track, with a node for each place.
+pub Layout is Network {
+  inline fn node_count(self) -> Size { place_count(self) }
+  inline fn place_of(self, node: Node) -> Place { node }
+  inline fn stop_in(self, _node: Node) -> Stop { 0 }
+  inline fn each_after(self, node: Node, visit: fn(Node)) { each_next(self, node, visit) }
+  inline fn each_before(self, node: Node, visit: fn(Node)) { each_previous(self, node, visit) }
+}
+
 // For each place, the least time from entering it to leaving the destination.
 pub fn times_to(track: Layout, destination: SectionId) -> List<Int> {
-  least_times(track, destination, is_backward: true)
+  least_times(track, track, places_of(track, destination), is_backward: true)
 }
 
 // For each place, the least time from entering the origin to leaving that place.
 pub fn times_from(track: Layout, origin: SectionId) -> List<Int> {
-  least_times(track, origin, is_backward: false)
+  least_times(track, track, places_of(track, origin), is_backward: false)
 }
 
-// Dijkstra's algorithm. The cost of a step depends only on the place that it reaches, so the first
-// time that's found for a place is its least.
-fn least_times(track: Layout, source: SectionId, is_backward: Bool) -> List<Int> {
-  var times = List.filled(place_count(track), unreachable), queue = Heap<(Int, Place)>()
-  for place in places_of(track, source) {
-    times[place] = running_time(track, place)
-    queue.push((times[place], place), is_sooner)
-  }
-
-  while queue.pop(is_sooner) is some((time, place)) {
-    section = track.sections[section_of(place)]
-    each_neighbor(track, place, if is_backward { section.entries } else { section.exits }, next => {
-      if times[next] == unreachable {
-        times[next] = time + running_time(track, next)
-        queue.push((times[next], next), is_sooner)
-      }
-    })
+// The least time between each node and any of the sources, including the time in both. This is
+// Dijkstra's algorithm. The cost of a step depends only on the node that it reaches, so the first
+// time that's found for a node is its least.
+pub fn least_times(
+  track: Layout,
+  network: any Network,
+  sources: [Node],
+  is_backward: Bool,
+) -> List<Int> {
+  var times = List.filled(network.node_count(), unreachable), queue = Heap<(Int, Node)>()
+  for node in sources { reach(track, network, node, 0, edit times, edit queue) }
+  while queue.pop(is_sooner) is some((time, node)) {
+    if is_backward {
+      network.each_before(node, next => reach(track, network, next, time, edit times, edit queue))
+    } else {
+      network.each_after(node, next => reach(track, network, next, time, edit times, edit queue))
+    }
   }
 
   times
 }
 
-fn is_sooner(one: (Int, Place), other: (Int, Place)) -> Bool { one.0 < other.0 }
+inline fn reach(
+  track: Layout,
+  network: any Network,
+  node: Node,
+  time: Int,
+  edit times: List<Int>,
+  edit queue: Heap<(Int, Node)>,
+) {
+  if times[node] != unreachable { return }
+  times[node] = time + running_time(track, network.place_of(node)) + network.stop_in(node)
+  queue.push((times[node], node), is_sooner)
+}
+
+fn is_sooner(one: (Int, Node), other: (Int, Node)) -> Bool { one.0 < other.0 }

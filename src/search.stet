@@ -14,7 +14,7 @@ import ./directory
 import ./history { History }
 import ./journey { Journey, Stay, Stays }
 import ./layout { Layout, SectionId }
-import ./request { Ends, Request, is_on_track, is_well_timed }
+import ./request { Request, is_on_track, is_well_timed }
 import ./routes
 import ./timetable { Timetable }
 import ./window { Window, width }
@@ -64,18 +64,20 @@ pub fn Search.earliest_path(
 
   ends = request.direct_ends() else panic("a request only names two sections")
   way = maps.approach(ends)
-  var quickest = routes.unreachable
-  way.each_step_of(ends.from, id => { quickest = min(quickest, way.steps[id].to_go) })
-  if quickest == routes.unreachable { return :no_route }
-
-  first_arrival = quickest + request.ready
-  (last_step, delay) = @run(way, ends, trains, request, first_arrival) else return :too_late
+  starts = way.steps_at(routes.places_of(track, ends.from))
+  first_arrival = empty_line_arrival(way, starts, request) else return :no_route
+  (last_step, delay) = @run(way, starts, trains, request, first_arrival) else return :too_late
   (traced, may_loop) =
-    @trace_back(way, maps.from_origin(ends), ends.from, last_step, first_arrival, delay)
+    @trace_back(way, maps.from_origin(ends), starts, last_step, first_arrival, delay)
   @had_loop = may_loop
   stays = if may_loop { without_needless_loops(track, trains, traced) } else { traced }
   if not request.allows(track, stays) { panic("the search found a path that breaks the rules") }
   :found(stays)
+}
+
+fn empty_line_arrival(way: Approach, starts: [StepId], request: Request) -> Int? {
+  quickest = try starts.min_by(id => way.steps[id].to_go)
+  way.steps[quickest].to_go + request.ready
 }
 
 // Returns the step and the delay of the earliest arrival, unless that's after the deadline.
@@ -83,7 +85,7 @@ pub fn Search.earliest_path(
 simd fn Search.run(
   edit self,
   way: Approach,
-  ends: Ends,
+  starts: [StepId],
   trains: Timetable,
   request: Request,
   first_arrival: Int,
@@ -96,29 +98,29 @@ simd fn Search.run(
   for edit entries in @calendar { entries.clear() }
   @distant.clear()
 
-  way.each_step_of(ends.from, first_id => {
+  for first_id in starts {
     for id in first_id..min(first_id + slot_lookahead, way.steps.size) by directory.group_size / 2 {
       step = way.steps[id]
       trains.occupancy.prefetch_slot(routes.section_of(step.place), first_arrival - step.to_go)
     }
-  })
+  }
 
   var round: i32 = 0, round_start = first_arrival, loaded = 0
   while round_start <= request.deadline {
     @first_offer = way.steps.size
-    way.each_step_of(ends.from, id => {
+    for id in starts {
       @offer(id, window.between(way.steps[id].to_go + request.ready - round_start, width))
-    })
+    }
 
     @offer_deferred(round)
     while @next_offer() is some(id) { @follow(way, trains, id, round, round_start, edit loaded) }
 
     var best: StepId = 0, delay = Int.max_value()
-    way.each_step_of(ends.to, id => {
+    for id in way.ends {
       if @history.first_in(id, round) is some(moment) and moment < delay {
         (best, delay) = (id, moment)
       }
-    })
+    }
 
     if delay <= request.deadline - first_arrival { return (best, delay) }
     round += 1
@@ -275,7 +277,7 @@ simd fn Search.trace_back(
   edit self,
   way: Approach,
   from_origin: [Int],
-  origin: SectionId,
+  starts: [StepId],
   last_step: StepId,
   first_arrival: Int,
   delay: Int,
@@ -286,8 +288,8 @@ simd fn Search.trace_back(
   loop {
     step = way.steps[id]
     section = routes.section_of(step.place)
-    if section == origin {
-      stays.push(Stay { section, enters: leaves - step.running_time, leaves })
+    if starts.has(id) {
+      stays.push(Stay { section, enters: Time(leaves - step.least_stay()), leaves })
       stays.reverse()
       return (stays, may_loop)
     }
@@ -328,7 +330,7 @@ inline fn Search.best_way_in(
     if entered < earliest { continue }
     if entries.size == 1 { return (previous, entered) }
 
-    time = from_origin[way.steps[previous].place]
+    time = from_origin[way.nodes[previous]]
     if time < least_time or (time == least_time and entered > best_entered) {
       (best, best_entered, least_time) = (previous, entered, time)
     }
