@@ -36,7 +36,7 @@ const second_try = 3600
 pub type Order = place(Extra, Request) | cancel(train: Str)
 
 // `had_loop` is whether the search's first path for it may have come to some place twice.
-type Answer = found(Journey, had_loop: Bool) | no_route | too_late | canceled
+type Answer = found(Journey, had_loop: Bool) | no_route(visit: Size) | too_late | canceled
 
 // If the answer has a path, it's one that the request allows.
 spec fn Answer.is_allowed(self, wanted: Request, track: Layout) -> Bool {
@@ -120,7 +120,7 @@ pub fn Desk.carry_out(
 
   Progress {
     done: answers.size,
-    has_refusal: answers.any(answer => answer is :no_route | :too_late),
+    has_refusal: answers.any(answer => answer is :no_route(_) | :too_late),
   }
 }
 
@@ -229,7 +229,7 @@ fn Desk.confirm(edit self, track: Layout, edit trains: Timetable, orders: [Order
 }
 
 inline fn Desk.still_holds(self, trains: Timetable, wanted: Request, guess: Answer) -> Bool {
-  if guess is :no_route { return true }
+  if guess is :no_route(_) { return true }
   arrival = last_arrival(wanted, guess)
   not trains.any_change(wanted.ready, arrival + trains.gap, (changed, is_cancellation) => {
     if not search.depends_on(@maps, wanted, arrival, changed, trains.gap) { return false }
@@ -284,7 +284,7 @@ fn answer_by(
   limited = Request { ..wanted, deadline: Time(min(limit, wanted.deadline)) }
   match searcher.earliest_path(track, maps, trains, limited) {
     :found(stays) => :found(Journey.of(stays), searcher.had_loop)
-    :no_route => :no_route
+    :no_route(visit) => :no_route(visit)
     :too_late => if limit < wanted.deadline { none } else { :too_late }
   }
 }
@@ -304,7 +304,7 @@ fn print(edit page: Printout, track: Layout, order: Order, answer: Answer) {
     :cancel(train) => page.add("{train}: canceled\n")
     :place(extra, _) => match answer {
       :found(journey, _) => page.add_path(track, extra.train, journey.stays())
-      :no_route => page.add("{extra.train}: no route leads from {extra.from} to {extra.to}\n")
+      :no_route(_) => page.add("{extra.train}: no route leads from {extra.from} to {extra.to}\n")
       :too_late => page.add("{extra.train}: no path arrives by {clock.format(extra.deadline)}\n")
       :canceled => panic("only a cancellation has this answer")
     }

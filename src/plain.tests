@@ -19,60 +19,124 @@ pub fn direct(from: u32, to: u32, ready: u32, deadline: u32) -> Request {
   Request { visits, ready, deadline }
 }
 
+// The train is in the place, and has made that many visits. `is_visit` is whether this stay is the
+// last of them.
+data State { place: Place, made: Int, is_visit: Bool }
+
+fn State.least_stay(self, track: Layout, request: Request) -> Int {
+  routes.running_time(track, @place) + if @is_visit { request.visits[@made - 1].stop } else { 0 }
+}
+
+fn visit_states(track: Layout, request: Request, made: Int) -> List<State> {
+  request.visits[made - 1].sections
+    .flat_map(section => routes.places_of(track, section))
+    .map(place => State { place, made, is_visit: true })
+}
+
+fn State.each_next(self, track: Layout, request: Request, visit: fn(State)) {
+  wanted = request.visits.get(@made) else return
+  routes.each_next(track, @place, place => {
+    visit(State { place, made: @made, is_visit: false })
+    if wanted.sections.has(routes.section_of(place)) {
+      visit(State { place, made: @made + 1, is_visit: true })
+    }
+  })
+}
+
+// The least time from the start to leaving each state that can be reached on an empty line.
+fn empty_line_times(track: Layout, request: Request) -> Map<State, Int> {
+  var times = Map<State, Int>(), pending = visit_states(track, request, 1).map(state => (state, 0))
+  while pending.pop() is some((state, enters)) {
+    leaves = enters + state.least_stay(track, request)
+    if times.get(state) is some(known) and known <= leaves { continue }
+    times[state] = leaves
+    state.each_next(track, request, next => pending.push((next, leaves)))
+  }
+
+  times
+}
+
+// How many of the visits a train could make in order, on an empty line.
+pub fn reachable_visits(track: Layout, request: Request) -> Int {
+  empty_line_times(track, request).keys().map(state => state.made).max() else 0
+}
+
 // The path that the planner has to choose, out of all those that arrive earliest.
 pub fn path(track: Layout, others: [Stay], gap: Int, request: Request) -> Stays? {
-  ends = try request.direct_ends()
   departures = find_departures(track, others, gap, request)
-  (last_place, arrival) = try departures.keys()
-    .filter(((place, time)) => routes.section_of(place) == ends.to and time <= request.deadline)
-    .min_by(((place, time)) => (time, place))
+  arrival = try departures.keys()
+    .filter_map(((state, time)) => if state.made == request.visits.size { time } else { none })
+    .min()
+  var state = try visit_states(track, request, request.visits.size)
+    .first_where(last => departures.has((last, arrival)))
 
-  from_origin = routes.times_from(track, ends.from)
-  var stays = Stays(), place = last_place, leaves = arrival
-  while routes.section_of(place) != ends.from {
-    section = routes.section_of(place)
-    running_time = routes.running_time(track, place)
-    var ways = List<(Place, Int)>()
-    routes.each_previous(track, place, previous => {
-      var enters = leaves - running_time
-      while departures.has((place, enters + running_time)) {
-        if departures.has((previous, enters)) { ways.push((previous, enters)) }
-        if not track.sections[section].may_wait { break }
-        enters -= 1
+  (from_origin, is_direct) = (empty_line_times(track, request), request.direct_ends() is not none)
+  var traced = List<(State, Stay)>(), leaves = arrival
+  loop {
+    section = routes.section_of(state.place)
+    may_wait = track.sections[section].may_wait
+    var last_entry = leaves - state.least_stay(track, request)
+
+    // It stands here until its return, if it could have made the visits in between by now.
+    if may_wait
+        and not is_direct
+        and traced.find_last_where(later => later.1.section == section) is some(at) {
+      (later, stay) = traced[at]
+      (entry, length) =
+        (leaves - routes.running_time(track, state.place), later.least_stay(track, request))
+      if every time in entry + length..Int(stay.leaves) { departures.has((later, time)) } {
+        (state, leaves, last_entry) = (later, stay.leaves, entry)
+        traced.truncate(at)
+      }
+    }
+
+    if state.is_visit and state.made == 1 {
+      traced.push((state, Stay { section, enters: u32(last_entry), leaves: u32(leaves) }))
+      break
+    }
+
+    var ways = List<(State, Int)>()
+    routes.each_previous(track, state.place, place => {
+      for is_visit in [true, false] {
+        previous = State { place, made: state.made - Int(state.is_visit), is_visit }
+        var enters = last_entry
+        while departures.has((state, enters + state.least_stay(track, request))) {
+          if departures.has((previous, enters)) { ways.push((previous, enters)) }
+          if not may_wait { break }
+          enters -= 1
+        }
       }
     })
 
     (previous, enters) = ways.min_by(((from, time)) => (from_origin[from], -time))
       else panic("the train came from somewhere")
-    stays.insert(0, Stay { section, enters: u32(enters), leaves: u32(leaves) })
-    (place, leaves) = (previous, enters)
+    traced.push((state, Stay { section, enters: u32(enters), leaves: u32(leaves) }))
+    (state, leaves) = (previous, enters)
   }
 
-  start = u32(leaves - routes.running_time(track, place))
-  stays.insert(0, Stay { section: ends.from, enters: start, leaves: u32(leaves) })
-  standing_still(track, others, gap, stays)
+  stays = traced.reversed().map(((_, stay)) => stay)
+  if is_direct { standing_still(track, others, gap, stays) } else { stays }
 }
 
-// Each time at which the train can leave each place, up to its first arrival.
-fn find_departures(track: Layout, others: [Stay], gap: Int, request: Request) -> Set<(Place, Int)> {
-  ends = request.direct_ends() else panic("a request only names two sections")
-  held = others.group_by(stay => stay.section)
-  var entries = Map<Int, List<Place>>(), departures = Set<(Place, Int)>()
+// Each time at which the train can leave each state, up to its first arrival.
+fn find_departures(track: Layout, others: [Stay], gap: Int, request: Request) -> Set<(State, Int)> {
+  (held, starts) = (others.group_by(stay => stay.section), visit_states(track, request, 1))
+  var entries = Map<Int, List<State>>(), departures = Set<(State, Int)>()
   var time = Int(request.ready), last_arrival = Int(request.deadline)
   while time < last_arrival {
-    for place in (entries.swap_remove(time) else []) + routes.places_of(track, ends.from) {
-      section = routes.section_of(place)
-      leaves = time + routes.running_time(track, place)
-      if leaves > last_arrival or departures.has((place, leaves)) { continue }
+    for state in (entries.swap_remove(time) else []) + starts {
+      section = routes.section_of(state.place)
+      leaves = time + state.least_stay(track, request)
+      if leaves > last_arrival or departures.has((state, leaves)) { continue }
       own = Stay { section, enters: u32(time), leaves: u32(leaves) }
       if held.get(section) is some(stays) and stays.any(other => are_too_close(own, other, gap)) {
         continue
       }
 
-      departures.add((place, leaves))
-      if section == ends.to { last_arrival = leaves }
-      if track.sections[section].may_wait { entries.get_or_insert(time + 1, []).push(place) }
-      routes.each_next(track, place, next => entries.get_or_insert(leaves, []).push(next))
+      departures.add((state, leaves))
+      if state.made == request.visits.size { last_arrival = leaves }
+      if track.sections[section].may_wait { entries.get_or_insert(time + 1, []).push(state) }
+      state.each_next(track, request, next => entries.get_or_insert(leaves, []).push(next))
     }
 
     time += 1

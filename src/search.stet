@@ -10,11 +10,12 @@
 import ./approach { Approach, Step, StepId }
 import ./atlas { Atlas }
 import ./clock { Time }
+import ./course { Course }
 import ./directory
 import ./history { History }
 import ./journey { Journey, Stay, Stays }
 import ./layout { Layout, SectionId }
-import ./request { Request, is_on_track, is_well_timed }
+import ./request { Ends, Request, is_on_track, is_well_timed }
 import ./routes
 import ./timetable { Timetable }
 import ./window { Window, width }
@@ -27,7 +28,11 @@ const lookahead = 8
 // For how many steps the table's slots are loaded as a search begins.
 const slot_lookahead = 300
 
-pub type Outcome = found(Stays) | no_route | too_late
+// `visit` is the first that can't be reached by way of those before it.
+pub type Outcome = found(Stays) | no_route(visit: Size) | too_late
+
+// The train leaves the step `delay` seconds after it would have arrived on an empty line.
+data Arrival { step: StepId, undelayed: Int, delay: Int }
 
 // Moments at which the train can come to a step, in a round that's yet to come.
 data Deferred { round: Int, step: StepId, moments: Window }
@@ -62,17 +67,52 @@ pub fn Search.earliest_path(
     request.is_served_by(track, stays) and is_well_timed(track, stays) and is_on_track(track, stays)
   }
 
-  ends = request.direct_ends() else panic("a request only names two sections")
+  outcome = match request.direct_ends() {
+    some(ends) => @direct_path(track, maps, trains, request, ends)
+    none => @path_with_calls(track, trains, request)
+  }
+
+  if outcome is :found(stays) and not request.allows(track, stays) {
+    panic("the search found a path that breaks the rules")
+  }
+
+  outcome
+}
+
+fn Search.direct_path(
+  edit self,
+  track: Layout,
+  maps: Atlas,
+  trains: Timetable,
+  request: Request,
+  ends: Ends,
+) -> Outcome {
+  proved require trains.runs_on(track) and maps.suits(track)
+
   way = maps.approach(ends)
   starts = way.steps_at(routes.places_of(track, ends.from))
-  first_arrival = empty_line_arrival(way, starts, request) else return :no_route
-  (last_step, delay) = @run(way, starts, trains, request, first_arrival) else return :too_late
-  (traced, may_loop) =
-    @trace_back(way, maps.from_origin(ends), starts, last_step, first_arrival, delay)
-  @had_loop = may_loop
-  stays = if may_loop { without_needless_loops(track, trains, traced) } else { traced }
-  if not request.allows(track, stays) { panic("the search found a path that breaks the rules") }
-  :found(stays)
+  first_arrival = empty_line_arrival(way, starts, request) else return :no_route(1)
+  arrival = @run(way, starts, trains, request, first_arrival) else return :too_late
+  traced = @trace_back(way, maps.from_origin(ends), starts, arrival, cuts_loops: false)
+  :found(if @had_loop { without_needless_loops(track, trains, traced) } else { traced })
+}
+
+// Such requests are seldom alike, so their routes aren't kept in the atlas.
+fn Search.path_with_calls(
+  edit self,
+  track: Layout,
+  trains: Timetable,
+  request: Request,
+) -> Outcome {
+  proved require trains.runs_on(track)
+
+  stages = Course.new(track, request.visits) catch e { return :no_route(e.visit) }
+  way = Approach.over(track, stages, stages.last_nodes)
+  starts = way.steps_at(stages.first_nodes)
+  first_arrival = empty_line_arrival(way, starts, request) else panic("a course has a route")
+  arrival = @run(way, starts, trains, request, first_arrival) else return :too_late
+  from_origin = routes.least_times(track, stages, stages.first_nodes, is_backward: false)
+  :found(@trace_back(way, from_origin, starts, arrival, cuts_loops: true))
 }
 
 fn empty_line_arrival(way: Approach, starts: [StepId], request: Request) -> Int? {
@@ -80,7 +120,7 @@ fn empty_line_arrival(way: Approach, starts: [StepId], request: Request) -> Int?
   way.steps[quickest].to_go + request.ready
 }
 
-// Returns the step and the delay of the earliest arrival, unless that's after the deadline.
+// Returns the earliest arrival, unless that's after the deadline.
 // `first_arrival` is when the train would arrive on an empty line.
 simd fn Search.run(
   edit self,
@@ -89,11 +129,12 @@ simd fn Search.run(
   trains: Timetable,
   request: Request,
   first_arrival: Int,
-) -> (StepId, Int)? {
+) -> Arrival? {
   proved require every step in way.steps { is_quickest_through(step, trains) }
 
   @history.restart(way.steps.size)
   @offered.grow_to(way.steps.size, window.empty)
+  @has_offer.clear()
   @has_offer.grow_to(way.steps.size.ceil_div(64), 0)
   for edit entries in @calendar { entries.clear() }
   @distant.clear()
@@ -122,7 +163,10 @@ simd fn Search.run(
       }
     }
 
-    if delay <= request.deadline - first_arrival { return (best, delay) }
+    if delay <= request.deadline - first_arrival {
+      return Arrival { step: best, undelayed: first_arrival, delay }
+    }
+
     round += 1
     round_start += width
   }
@@ -180,7 +224,12 @@ inline fn Search.follow(
     }
 
     step = steps[id]
-    blocked = blocked_in(trains, step, round_start)
+    blocked = if step.stop == 0 {
+      blocked_in(trains, step, round_start)
+    } else {
+      blocked_from_stopping(trains, step, round_start)
+    }
+
     moments = window.without(window.either(moments, @take_offer(id)), blocked)
     if window.is_empty(moments) { return }
     if step.may_wait {
@@ -239,6 +288,15 @@ inline fn blocked_in(trains: Timetable, step: Step, round_start: Size) -> Window
   )
 }
 
+// The same, for a step with a stop. Another train could come and go between its two ends.
+inline fn blocked_from_stopping(trains: Timetable, step: Step, round_start: Size) -> Window {
+  trains.occupancy.reserved_within(
+    routes.section_of(step.place),
+    round_start - step.to_go,
+    step.least_stay() + trains.gap,
+  )
+}
+
 inline fn Search.send(edit self, round: Int, to: StepId, detour: Int, moments: Window) {
   if detour == 0 { return @offer(to, moments) }
 
@@ -271,31 +329,55 @@ inline fn Search.offer_deferred(edit self, round: Int) {
   }
 }
 
+// A stay that's been traced, whose step the train could have entered at any time from `since` on
+// and then stood in. `at` counts the stays that come after it.
+data Halt { at: Size, step: StepId, since: Int }
+
 // Works back from the arrival to the origin, where the train can always start just when it needs
-// to. Also returns whether the path may come to some place twice.
+// to. Notes in `had_loop` whether the path may have come to some place twice.
+//
+// A loop with a visit in it is needless only if the visit could have been made before the loop, and
+// that takes the search's history to tell. So `cuts_loops` has them cut as they're found.
 simd fn Search.trace_back(
   edit self,
   way: Approach,
   from_origin: [Int],
   starts: [StepId],
-  last_step: StepId,
-  first_arrival: Int,
-  delay: Int,
-) -> (Stays, Bool) {
-  var stays = Stays(), id = last_step, moment = delay, leaves = Time(first_arrival + delay)
-  var may_loop = false
+  arrival: Arrival,
+  cuts_loops: Bool,
+) -> Stays {
+  var stays = Stays(), id = arrival.step, moment = arrival.delay
+  var leaves = Time(arrival.undelayed + moment), may_loop = false, halts = Map<SectionId, Halt>()
   stays.reserve(160)
   loop {
+    section = routes.section_of(way.steps[id].place)
+    if cuts_loops and way.steps[id].may_wait {
+      last_entry = Int(leaves) - way.steps[id].running_time
+
+      // A halt may have been cut since it was noted.
+      if halts.get(section) is some(halt)
+          and halt.since <= last_entry
+          and stays.get(halt.at)?.section == section {
+        (id, leaves, may_loop) = (halt.step, stays[halt.at].leaves, true)
+        moment = last_entry + way.steps[id].to_go - arrival.undelayed
+        stays.truncate(halt.at)
+      } else {
+        @history.forget_after(id, moment)
+        since = arrival.undelayed + @history.run_start(id, moment) - way.steps[id].to_go
+        halts[section] = Halt { at: stays.size, step: id, since }
+      }
+    }
+
     step = way.steps[id]
-    section = routes.section_of(step.place)
     if starts.has(id) {
       stays.push(Stay { section, enters: Time(leaves - step.least_stay()), leaves })
       stays.reverse()
-      return (stays, may_loop)
+      @had_loop = may_loop
+      return stays
     }
 
     (previous, entered) = @best_way_in(way, from_origin, id, moment)
-    enters = Time(first_arrival + entered - step.to_go)
+    enters = Time(arrival.undelayed + entered - step.to_go)
     stays.push(Stay { section, enters, leaves })
     may_loop = may_loop or previous > id
     (id, moment, leaves) = (previous, entered - way.detour(previous, id), enters)
@@ -364,6 +446,7 @@ fn without_needless_loops(track: Layout, trains: Timetable, stays: [Stay]) -> St
 
 // Whether the journey holds any track at a time when the request's train could be there, on its way
 // to arriving by the given time. If not, adding or canceling it can't change the search's answer.
+// The atlas doesn't show where a train with calls could be, so any journey may be in its way.
 pub fn depends_on(maps: Atlas, request: Request, arrival: Int, other: Journey, gap: Int) -> Bool {
   ends = request.direct_ends() else return true
   (way, from_origin) = (maps.approach(ends), maps.from_origin(ends))

@@ -1,6 +1,7 @@
 import random
 import ./layout { Heading }
 import ./plain
+import ./request { Visit }
 import ./timetable { Clash }
 
 fn earliest_path(track: Layout, trains: Timetable, request: Request) -> Outcome {
@@ -17,28 +18,39 @@ fn Search.path_on(edit self, track: Layout, trains: Timetable, request: Request)
 // The plain version. It tries each second in turn, and compares the train with the others directly,
 // without the table.
 fn plain_arrival(track: Layout, trains: Timetable, request: Request) -> Int? {
-  ends = try request.direct_ends()
   others = trains.trains.values().flat_map(other => other.stays())
-  var entries = Set<(u32, Heading, Int)>(), standing = Set<(u32, Int)>(), best: Int? = none
+
+  // Each has the number of visits that the train made before it came to the section.
+  var entries = Set<(Int, u32, Heading, Int)>(), standing = Set<(Int, u32, Int)>()
+  var best: Int? = none
   for time in Int(request.ready)..=request.deadline {
     if best is some(arrival) and arrival <= time { break }
-    for heading in Heading.all { entries.add((ends.from, heading, time)) }
-    for index, section in track.sections {
-      id = u32(index)
-      headings = Heading.all.filter(heading => entries.has((id, heading, time)))
-      if headings.is_empty() and not standing.has((id, time)) { continue }
-      leaves = time + section.running_time
-      if others.any(
-        other => other.section == id and are_too_close(other, time, leaves, trains.gap)
-      ) {
-        continue
-      }
+    for made, visit in request.visits {
+      for index, section in track.sections {
+        id = u32(index)
+        may_start = made == 0 and visit.sections.has(id)
+        headings =
+          Heading.all.filter(heading => may_start or entries.has((made, id, heading, time)))
+        if headings.is_empty() and not standing.has((made, id, time)) { continue }
+        for is_visit in [false, true] {
+          if not (if is_visit { visit.sections.has(id) } else { made > 0 }) { continue }
+          leaves = time + section.running_time + if is_visit { visit.stop } else { 0 }
+          if others.any(
+            other => other.section == id and are_too_close(other, time, leaves, trains.gap)
+          ) {
+            continue
+          }
 
-      if id == ends.to and leaves <= request.deadline { best = min(best else leaves, leaves) }
-      if section.may_wait { standing.add((id, time + 1)) }
-      for link in section.exits {
-        if section.may_wait or headings.has(link.heading) {
-          entries.add((link.section, link.heading, leaves))
+          if is_visit and made + 1 == request.visits.size and leaves <= request.deadline {
+            best = min(best else leaves, leaves)
+          }
+
+          if section.may_wait { standing.add((made, id, time + 1)) }
+          for link in section.exits {
+            if section.may_wait or headings.has(link.heading) {
+              entries.add((made + Int(is_visit), link.section, link.heading, leaves))
+            }
+          }
         }
       }
     }
@@ -120,6 +132,113 @@ test "it arrives when the plain version does, where sections take less than a ro
 
 test "it arrives when the plain version does, where sections can take much of a round" {
   for seed in 0..60 { check_random_world(seed, longest: 150) }
+}
+
+// Mostly single track with places to wait, so that a train can go out and back in many ways.
+fn shunting_layout(edit rng: random.Rng, longest: Int) -> Layout {
+  var track = Layout.new()
+  for i in 0..rng.between(4, 6) {
+    track.add_section("{i}", u32(rng.between(1, longest)), rng.chance(0.75))
+    for _ in 0..min(i, rng.between(1, 2)) {
+      from = u32(rng.below(i))
+      track.add_link(from, u32(i), :down)
+      if rng.chance(0.8) { track.add_link(u32(i), from, :up) }
+    }
+  }
+
+  track
+}
+
+// A stop may be long enough for other trains to come and go within it.
+fn random_visits(edit rng: random.Rng, track: Layout, longest: Int) -> List<Visit> {
+  var visits = List<Visit>()
+  for _ in 0..rng.between(2, 5) {
+    var free = List.filled_by(track.sections.size, i => u32(i))
+    if visits.last() is some(last) { free.retain(id => not last.sections.has(id)) }
+    rng.shuffle(edit free)
+    platforms = free.filter(id => track.sections[id].may_wait).first_items(rng.between(1, 2)).list()
+    if platforms.is_empty() or rng.chance(0.3) {
+      visits.push(Visit { sections: free.first_items(1).list() })
+    } else {
+      visits.push(Visit { sections: platforms, stop: u32(rng.below(4) * rng.below(2 * longest)) })
+    }
+  }
+
+  visits
+}
+
+// Leaving out a trip that comes back to where the train could have stood always loses a visit.
+fn expect_no_needless_loop(track: Layout, trains: Timetable, request: Request, stays: [Stay]) {
+  for back, later in stays {
+    for out, earlier in stays[..back] {
+      standing = Stay { ..later, enters: earlier.enters }
+      if earlier.section == later.section and trains.has_room(standing) {
+        expect not request.allows(track, stays[..out] + [standing] + stays[back + 1..])
+      }
+    }
+  }
+}
+
+fn check_world_with_calls(seed: Int, longest: Int) {
+  var rng = random.new(seed)
+  track = shunting_layout(edit rng, longest)
+  size = track.sections.size
+  var trains = Timetable.new(u32(rng.between(1, longest)))
+  for i in 0..rng.below(6 * size) {
+    (section, enters) = (u32(rng.below(size)), u32(rng.below(30 * longest)))
+    extra = rng.below(if rng.chance(0.2) { 30 * longest } else { 2 })
+    stay = Stay {
+      section,
+      enters,
+      leaves: enters + track.sections[section].running_time + u32(extra),
+    }
+
+    trains.add("booked {i}", Journey.of([stay])) catch Clash(_) {}
+  }
+
+  var search = Search.new()
+  for i in 0..4 {
+    ready = u32(rng.below(4 * longest))
+    visits = random_visits(edit rng, track, longest)
+    request = Request { visits, ready, deadline: ready + u32(rng.between(10, 80) * longest) }
+    (outcome, reached) =
+      (search.path_on(track, trains, request), plain.reachable_visits(track, request))
+    arrival = plain_arrival(track, trains, request) else {
+      expect outcome == if reached < visits.size { :no_route(reached) } else { :too_late }
+      continue
+    }
+
+    others = trains.trains.values().flat_map(other => other.stays())
+    stays = plain.path(track, others, trains.gap, request) else panic("the plain versions disagree")
+    expect outcome == :found(stays) and stays[stays.size - 1].leaves == arrival
+    expect stays[0].leaves
+      == stays[0].enters + track.sections[stays[0].section].running_time + visits[0].stop
+    expect_no_needless_loop(track, trains, request, stays)
+
+    // No platform that's listed before the one it ends at would do as well.
+    last = visits[visits.size - 1]
+    chosen = last.sections.find(stays[stays.size - 1].section) else panic("it ends at a platform")
+    sections = last.sections[..chosen].list()
+    rivals = Request {
+      visits: visits[..visits.size - 1] + [Visit { ..last, sections }],
+      ready,
+      deadline: u32(arrival),
+    }
+
+    expect sections.is_empty() or plain_arrival(track, trains, rivals) is none
+
+    trains.add("extra {i}", Journey.of(stays))
+  }
+}
+
+test "a train with calls arrives when the plain versions do, and runs no needless loop" (
+  seed: u32,
+) {
+  check_world_with_calls(seed, longest: 5)
+}
+
+test "a train with calls arrives when the plain versions do, where a stop can outlast a round" {
+  check_world_with_calls(each(0..25), longest: 90)
 }
 
 // A short main line, whose last section is the given one. Each diversion leaves it, takes from one
@@ -246,7 +365,7 @@ test "a detour is timed exactly, even past the end of the calendar" {
 test "it stops at once if there's no route, or at the end of the clock" {
   (track, trains) = (two_routes(100), Timetable.new(clock.max_gap))
   request = plain.direct(from: 3, to: 0, ready: 0, deadline: clock.last_time)
-  expect earliest_path(track, trains, request) == :no_route
+  expect earliest_path(track, trains, request) == :no_route(1)
   late = plain.direct(from: 0, to: 3, ready: clock.last_time - 30, deadline: clock.last_time)
   expect earliest_path(track, Timetable.new(60), late) is :found(_)
   expect earliest_path(track, trains, Request { ..late, ready: late.ready + 1 }) == :too_late
@@ -272,4 +391,26 @@ test "a train waits in a spur instead of shuttling in and out" {
       Stay { section: 1, enters: 500, leaves: 510 },
       Stay { section: 2, enters: 510, leaves: 520 },
     ])
+}
+
+// It has to clear the platform for another train, and then wait in the loop. The shortest waits
+// would have it start at the last moment, and come back from the loop to make its stop.
+test "a train makes its stop the first time round, rather than go back for it" {
+  var track = Layout.new(), trains = Timetable.new(10)
+  for name in ["start", "platform", "loop", "end"] {
+    track.add_section(name, 10, name == "platform" or name == "loop")
+  }
+
+  for from in u32(0)..3 { track.add_link(from, from + 1, :down) }
+  track.add_link(2, 1, :up)
+  trains.add("works", Journey.of([Stay { section: 3, enters: 0, leaves: 890 }]))
+  trains.add("behind", Journey.of([Stay { section: 0, enters: 100, leaves: 2000 }]))
+  trains.add("through", Journey.of([Stay { section: 1, enters: 110, leaves: 120 }]))
+  visits = [Visit { sections: [0] }, Visit { sections: [1], stop: 30 }, Visit { sections: [3] }]
+  expect earliest_path(track, trains, Request { visits, ready: 0, deadline: 1000 }) == :found([
+    Stay { section: 0, enters: 50, leaves: 60 },
+    Stay { section: 1, enters: 60, leaves: 100 },
+    Stay { section: 2, enters: 100, leaves: 900 },
+    Stay { section: 3, enters: 900, leaves: 910 },
+  ])
 }
