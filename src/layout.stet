@@ -104,6 +104,8 @@ pub fn Layout.find(self, name: Str) -> SectionId {
   fail LayoutError.unknown(name)
 }
 
+pub fn Layout.has_section(self, name: Str) -> Bool { @ids.has(name) }
+
 // The section with that name, or the station's platforms in the order that they were listed.
 pub fn Layout.find_place(self, name: Str) -> List<SectionId> {
   if @ids.get(name) is some(id) { return [id] }

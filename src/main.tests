@@ -158,6 +158,44 @@ test "each mistake with a station is explained" with scenarios {
   })
 }
 
+test "each mistake in a request's places is explained" with scenarios {
+  with_tool(() => {
+    (places, message) = each(
+      ("a", "expected extra TRAIN TIME PLACE[+SECONDS] PLACE[+SECONDS]... [by TIME]"),
+      ("a x c", "there's no section or station named x"),
+      ("a c by", "there's no section or station named by"),
+      ("a by 9:00", "there's no section or station named by"),
+      ("a c+86401", "c+86401 isn't a place with a stop of 0 to 86400 seconds"),
+      ("a b+1 c", "an extra train can't stop in b, as it isn't a wait section"),
+      ("a b+0", "an extra train can't stop in b, as it isn't a wait section"),
+      ("b c Both", "Both can't come straight after c, as they share the section c"),
+      ("One Both", "Both can't come straight after One, as they share the section a"),
+      ("One One", "One can't come straight after One, as they share the section a"),
+      ("a a c", "a can't come straight after a, as they share the section a"),
+      ("a a+5", "a can't come straight after a, as they share the section a"),
+      ("a+0 a+0", "a can't come straight after a, as they share the section a"),
+    )
+
+    expect run_on_line("station One a\nstation Both c a\nextra x 8:00 {places}")
+      == refusal("<stdin>:8: {message}")
+  })
+}
+
+test "a train stops at a station, and a route that doesn't exist is named" with scenarios {
+  with_tool(() => {
+    expected = """
+      x: starts 08:00:00, arrives 32:01:45, no waits
+        08:00:00-08:00:25  a  stops 5 s
+        08:00:25-08:01:25  b
+        08:01:25-32:01:45  c  stops 86400 s
+      y: no route leads from a to b by way of End
+
+      """
+    expect run_on_line("station End c\nextra x 8:00 a+5 End+86400\nextra y 8:00 a End+5 b c")
+      == CommandResult { exit_code: 1, stdout: expected }
+  })
+}
+
 test "a gap of more than a day is refused" with scenarios {
   with_tool(() => {
     gap = each(86401, 900_000_000)

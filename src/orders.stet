@@ -14,7 +14,7 @@ import ./padding { Padding, blank_padding }
 import ./report { Printout, Printouts }
 import ./request { Request, is_on_track, is_well_timed }
 import ./search { Search }
-import ./statement { Extra }
+import ./statement { Extra, Waypoint }
 import ./timetable { Timetable }
 
 // A larger batch has more wrong guesses, and a smaller one keeps cores waiting for each other.
@@ -302,11 +302,21 @@ fn print_all(edit out: Printouts, track: Layout, orders: [Order], answers: [Answ
 fn print(edit page: Printout, track: Layout, order: Order, answer: Answer) {
   match order {
     :cancel(train) => page.add("{train}: canceled\n")
-    :place(extra, _) => match answer {
-      :found(journey, _) => page.add_path(track, extra.train, journey.stays())
-      :no_route(_) => page.add("{extra.train}: no route leads from {extra.from} to {extra.to}\n")
+    :place(extra, wanted) => match answer {
+      :found(journey, _) => {
+        stays = journey.stays()
+        page.add_path(track, extra.train, stays, wanted.stops_in(track, stays))
+      }
+      :no_route(visit) => page.add("{extra.train}: no route leads {way_to(extra.places, visit)}\n")
       :too_late => page.add("{extra.train}: no path arrives by {clock.format(extra.deadline)}\n")
       :canceled => panic("only a cancellation has this answer")
     }
   }
+}
+
+// Names the places as they were requested, as far as the given one.
+fn way_to(places: [Waypoint], last: Size) -> Text {
+  ends = "from {places[0].name} to {places[last].name}"
+  if last == 1 { return ends }
+  "{ends} by way of {places[1..last].map(place => place.name).join(", ")}"
 }

@@ -165,17 +165,24 @@ fn standing_still(track: Layout, others: [Stay], gap: Int, stays: [Stay]) -> Sta
   kept
 }
 
-pub fn path_text(track: Layout, train: Str, stays: [Stay]) -> Text {
-  (start, arrival) = (stays[0].enters, stays[stays.size - 1].leaves)
-  total_wait = stays.sum(stay => request.wait_in(track, stay))
-  waits = if total_wait == 0 { "no waits" } else { "waits {total_wait} s" }
-  var text = "{train}: starts {clock.format(start)}, arrives {clock.format(arrival)}, {waits}\n"
+// Each visit is made in the first stay that will do.
+pub fn path_text(track: Layout, train: Str, stays: [Stay], visits: [Visit]) -> Text {
+  var lines = "", total_wait = 0, made = 0
   for stay in stays {
-    text.add("  {clock.format(stay.enters)}-{clock.format(stay.leaves)}")
-    text.add("  {track.sections[stay.section].name}")
-    wait = request.wait_in(track, stay)
-    text.add(if wait > 0 { "  waits {wait} s\n" } else { "\n" })
+    var wait = request.wait_in(track, stay), notes = List<Text>()
+    if visits.get(made) is some(visit) and visit.sections.has(stay.section) and wait >= visit.stop {
+      if visit.stop > 0 { notes.push("stops {visit.stop} s") }
+      (wait, made) = (wait - visit.stop, made + 1)
+    }
+
+    if wait > 0 { notes.push("waits {wait} s") }
+    total_wait += wait
+    lines.add("  {clock.format(stay.enters)}-{clock.format(stay.leaves)}")
+    lines.add("  {track.sections[stay.section].name}")
+    lines.add(if notes.is_empty() { "\n" } else { "  {notes.join(", ")}\n" })
   }
 
-  text
+  (start, arrival) = (stays[0].enters, stays[stays.size - 1].leaves)
+  waits = if total_wait == 0 { "no waits" } else { "waits {total_wait} s" }
+  "{train}: starts {clock.format(start)}, arrives {clock.format(arrival)}, {waits}\n{lines}"
 }

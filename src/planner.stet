@@ -8,7 +8,7 @@ import ./orders { Desk, Order }
 import ./report { Printouts }
 import ./request { Request, Visit }
 import ./script { Booking, Extent, Line, Script }
-import ./statement { Call, Extra }
+import ./statement { Call, Extra, Waypoint }
 import ./timetable { Clash, Repeat, Timetable, TrainError }
 
 // A shorter run of bookings isn't worth sharing among cores.
@@ -18,6 +18,8 @@ pub type PlanError =
   | no_gap
   | second_gap
   | not_linked(from: Text, to: Text)
+  | no_stopping(section: Text)
+  | shared_section(place: Text, next_place: Text, section: Text)
   | clock_runs_out
   | clash(section: Text, Clash)
 
@@ -27,6 +29,9 @@ PlanError is Shown {
       :no_gap => "a gap line has to come before the first train"
       :second_gap => "the gap has been given already"
       :not_linked(from, to) => "no track leads from {from} to {to}"
+      :no_stopping(section) => "an extra train can't stop in {section}, as it isn't a wait section"
+      :shared_section(place, next_place, section) =>
+        "{next_place} can't come straight after {place}, as they share the section {section}"
       :clock_runs_out => "the train would run past {clock.format(clock.last_time)}"
       :clash(section, Clash { wanted, holder, held }) => "{section} at {report.times_of(wanted)} is too close to {holder}, which is there at {report.times_of(held)}"
     }
@@ -263,11 +268,34 @@ fn order_of(track: Layout, line: [u8]) -> Order? {
 }
 
 fn request_of(track: Layout, extra: Extra) -> Request {
-  var visits = [extra.from, extra.to].map(name => Visit { sections: [track.find(name)] })
+  var visits = extra.places.map(place => visit_to(track, place))
 
-  // A request for one section twice is for a single run through it.
-  visits.dedup()
+  // A request for just one section twice is for a single run through it.
+  if extra.places is [one, other]
+      and one == other
+      and one.stop is none
+      and track.has_section(one.name) {
+    visits.truncate(1)
+  }
+
+  for i in 1..visits.size {
+    if visits[i].sections.first_where(id => visits[i - 1].sections.has(id)) is some(id) {
+      fail PlanError.shared_section(
+        extra.places[i - 1].name,
+        extra.places[i].name,
+        track.sections[id].name,
+      )
+    }
+  }
+
   Request { visits, ready: extra.ready, deadline: extra.deadline }
+}
+
+fn visit_to(track: Layout, place: Waypoint) -> Visit {
+  sections = track.find_place(place.name)
+  stop = place.stop else return Visit { sections }
+  if not sections.all(id => track.sections[id].may_wait) { fail PlanError.no_stopping(place.name) }
+  Visit { sections, stop }
 }
 
 // A booked train has to follow the track, but it may stand or turn back anywhere.

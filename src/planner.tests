@@ -45,8 +45,9 @@ fn PlainPlanner.run(edit self, line: Str) {
     }
     :extra(extra) => {
       if @trains.has(extra.train) { fail TrainError.duplicate(extra.train) }
-      if plain.path(@track, others, @gap, request_of(@track, extra)) is some(stays) {
-        @printed.add(plain.path_text(@track, extra.train, stays))
+      wanted = request_of(@track, extra)
+      if plain.path(@track, others, @gap, wanted) is some(stays) {
+        @printed.add(plain.path_text(@track, extra.train, stays, wanted.visits))
         @trains[extra.train] = stays
       } else {
         @printed.add("{extra.train}: no path arrives by {clock.format(extra.deadline)}\n")

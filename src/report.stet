@@ -3,7 +3,7 @@ import ./clock { Time }
 import ./journey { Stay }
 import ./layout { Layout, short_name }
 import ./padding { Padding, blank_padding }
-import ./request
+import ./request { PathStop }
 
 // The most that a stay's line writes to, unless its section has a long name.
 const line_room = 64 + short_name
@@ -46,7 +46,13 @@ inline fn Printout.make_room(edit self, room: Size) {
 }
 
 // Adds a summary, and then a line for each section.
-pub simd fn Printout.add_path(edit self, track: Layout, train: Str, stays: [Stay]) {
+pub simd fn Printout.add_path(
+  edit self,
+  track: Layout,
+  train: Str,
+  stays: [Stay],
+  stops: [PathStop],
+) {
   require stays.size > 0
 
   var enters = Stamp.new(stays[0].enters)
@@ -55,10 +61,12 @@ pub simd fn Printout.add_path(edit self, track: Layout, train: Str, stays: [Stay
   @add_stamp(enters)
   @add(", arrives ")
   @add_stamp(Stamp.new(stays[stays.size - 1].leaves))
-  total_wait = stays.sum(stay => request.wait_in(track, stay))
+  total_wait =
+    stays.sum(stay => request.wait_in(track, stay)) - stops.sum(stop => Int(stop.seconds))
   if total_wait == 0 { @add(", no waits") } else { @add(", waits {total_wait} s") }
 
-  for stay in stays {
+  var stops_made = 0
+  for at, stay in stays {
     section = track.sections[stay.section]
     enters = enters.moved_to(stay.enters)
     leaves = enters.moved_to(stay.leaves)
@@ -74,11 +82,24 @@ pub simd fn Printout.add_path(edit self, track: Layout, train: Str, stays: [Stay
     if section.name.size <= short_name { @size += section.name.size } else { @add(section.name) }
 
     wait = request.wait_in(track, stay)
-    if wait > 0 { @add_wait(wait) }
+    if wait > 0 {
+      if stops.get(stops_made) is some(stop) and stop.at == at {
+        @add_stop(stop.seconds, wait - stop.seconds)
+        stops_made += 1
+      } else {
+        @add_wait(wait)
+      }
+    }
+
     enters = leaves
   }
 
   @add("\n")
+}
+
+fn Printout.add_stop(edit self, seconds: Int, wait: Int) {
+  @add("  stops {seconds} s")
+  if wait > 0 { @add(", waits {wait} s") }
 }
 
 inline fn Printout.add_wait(edit self, seconds: Int) {

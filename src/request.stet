@@ -98,6 +98,20 @@ pub fn Request.allows(self, track: Layout, stays: [Stay]) -> Bool {
     and follows_track(track, stays)
 }
 
+// The train stops for that long in stay `at` of its path.
+pub data PathStop { at: Size, seconds: Stop }
+
+// The stops of a path that the request allows, in order.
+pub fn Request.stops_in(self, track: Layout, stays: [Stay]) -> List<PathStop> {
+  var stops = List<PathStop>()
+  if @visits.all(visit => visit.stop == 0) { return stops }
+  for k, at in @find_visits(track, stays) {
+    if @visits[k].stop > 0 { stops.push(PathStop { at, seconds: @visits[k].stop }) }
+  }
+
+  stops
+}
+
 // Which stay each visit is made in, for as many as are made. Each takes the first stay that it can.
 fn Request.find_visits(self, track: Layout, stays: [Stay]) -> List<Size> {
   claim (result.size == @visits.size) == @has_visited(track, stays, @visits.size, stays.size)
@@ -121,7 +135,8 @@ inline fn Visit.fits(self, track: Layout, stay: Stay) -> Bool {
   @sections.has(stay.section) and wait_in(track, stay) >= @stop
 }
 
-// How long the train stands in the section. It's negative if the train runs too fast.
+// How long the train stands in the section, including any stop. It's negative if the train runs too
+// fast.
 pub fn wait_in(track: Layout, stay: Stay) -> Int {
   Int(stay.leaves) - stay.enters - track.sections[stay.section].running_time
 }

@@ -1,11 +1,14 @@
 // Reads one line of input. README.md describes the format.
-import ./clock { Gap, Seconds, Time }
+import ./clock { Gap, Seconds, Stop, Time }
 import ./layout { Heading }
 
 // A booked train stands in a section for `dwell` seconds beyond its running time.
 pub data Call { section: Str, dwell: u32 }
 
-pub data Extra { train: Str, from: Str, to: Str, ready: Time, deadline: Time }
+// A section or a station that a request names, and the stop that's written after it, if any.
+pub data Waypoint { name: Str, stop: Stop? = none }
+
+pub data Extra { train: Str, places: List<Waypoint>, ready: Time, deadline: Time }
 
 pub type Statement =
   | blank
@@ -26,6 +29,7 @@ pub type SyntaxError =
   | bad_gap(Text)
   | bad_seconds(Text)
   | bad_dwell(Text)
+  | bad_stop(Text)
   | bad_time(Text)
 
 SyntaxError is Shown {
@@ -39,6 +43,7 @@ SyntaxError is Shown {
       :bad_gap(word) => "{word} isn't a number of seconds from 1 to {clock.max_gap}"
       :bad_seconds(word) => "{word} isn't a number of seconds from 1 to {u32.max_value()}"
       :bad_dwell(word) => "{word} needs a number of seconds up to {u32.max_value()} after its +"
+      :bad_stop(word) => "{word} isn't a place with a stop of 0 to {clock.max_stop} seconds"
       :bad_time(word) =>
         "{word} isn't a time as HH:MM or HH:MM:SS, up to {clock.format(clock.last_time)}"
     }
@@ -53,7 +58,7 @@ pub table Keyword | operands: Str {
   down            | "SECTION SECTION..."
   both            | "SECTION SECTION..."
   book            | "TRAIN TIME SECTION[+SECONDS]..."
-  extra           | "TRAIN TIME FROM TO [by TIME]"
+  extra           | "TRAIN TIME PLACE[+SECONDS] PLACE[+SECONDS]... [by TIME]"
   cancel          | "TRAIN"
 }
 
@@ -72,20 +77,7 @@ pub fn parse(line: [u8]) -> Statement {
     (:both, [_, _, ..]) => :both_ways(copy words[1..])
     (:book, [train, start, _, ..]) =>
       :book(new_name(train), parse_time(start), words[3..].map(parse_call))
-    (:extra, [train, ready, from, to]) => :extra(Extra {
-      train: new_name(train),
-      from,
-      to,
-      ready: parse_time(ready),
-      deadline: clock.last_time,
-    })
-    (:extra, [train, ready, from, to, "by", deadline]) => :extra(Extra {
-      train: new_name(train),
-      from,
-      to,
-      ready: parse_time(ready),
-      deadline: parse_time(deadline),
-    })
+    (:extra, [train, ready, _, _, ..]) => :extra(parse_extra(train, ready, words[3..]))
     (:cancel, [train]) => :cancel(train)
     else => fail SyntaxError.bad_shape(keyword)
   }
@@ -103,6 +95,25 @@ fn parse_call(word: Str) -> Call {
   (section, suffix) = word.cut('+')
   digits = suffix else return Call { section, dwell: 0 }
   Call { section, dwell: parse_u32(digits) else fail SyntaxError.bad_dwell(word) }
+}
+
+// A place may be named `by`, so that word only begins a deadline after two places.
+fn parse_extra(train: Str, ready: Str, rest: [Str]) -> Extra {
+  has_deadline = rest.size >= 4 and rest[rest.size - 2] == "by"
+  Extra {
+    train: new_name(train),
+    ready: parse_time(ready),
+    places: rest[..if has_deadline { rest.size - 2 } else { rest.size }].map(parse_waypoint),
+    deadline: if has_deadline { parse_time(rest[rest.size - 1]) } else { clock.last_time },
+  }
+}
+
+fn parse_waypoint(word: Str) -> Waypoint {
+  (name, suffix) = word.cut('+')
+  digits = suffix else return Waypoint { name }
+  if name.is_empty() { fail SyntaxError.bad_stop(word) }
+  number = parse_u32(digits) else fail SyntaxError.bad_stop(word)
+  Waypoint { name, stop: Stop.of(number) else fail SyntaxError.bad_stop(word) }
 }
 
 fn parse_gap(word: Str) -> Gap {

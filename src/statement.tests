@@ -14,10 +14,30 @@ test "each kind of line is read" {
   expect parse("both a b") == :both_ways(["a", "b"])
   expect parse("book 91 0:01 a b+20")
     == :book("91", 60, [Call { section: "a", dwell: 0 }, Call { section: "b", dwell: 20 }])
-  extra = Extra { train: "r", from: "a", to: "b", ready: 60, deadline: 120 }
+  places = [Waypoint { name: "a" }, Waypoint { name: "b" }]
+  extra = Extra { train: "r", places, ready: 60, deadline: 120 }
   expect parse("extra r 0:01 a b by 0:02") == :extra(extra)
   expect parse("extra r 0:01 a b") == :extra(Extra { ..extra, deadline: clock.last_time })
   expect parse("cancel 91") == :cancel("91")
+}
+
+// The places of a request, as they'd be written, and its deadline.
+fn request_in(rest: Str) -> (Text, Time) {
+  line = "extra r 0:00 {rest}"
+  :extra(extra) = parse(line) else panic("it's a request")
+  words = extra.places.map(place => if place.stop is some(stop) {
+    "{place.name}+{stop}"
+  } else {
+    "{place.name}"
+  })
+
+  (words.join(" "), extra.deadline)
+}
+
+test "a request has any number of places, and `by` is one unless two come before it" {
+  places = each("a+0 b c+86400", "by b", "a by", "a by 0:02", "a b by", "a b by c d", "a b by+0 c")
+  expect request_in(places) == (places, clock.last_time)
+  expect request_in("{places} by 0:02") == (places, 120)
 }
 
 test "a malformed line is refused" {
@@ -31,7 +51,7 @@ test "a malformed line is refused" {
       "station S",
       "up a",
       "book t 1:00",
-      "extra r 1:00 a b by",
+      "extra r 1:00 a",
       "cancel",
     )
   ) fails :bad_shape(_)
@@ -39,5 +59,7 @@ test "a malformed line is refused" {
   expect parse(each("gap 0", "gap -1", "gap 86401", "gap 4294967296", "gap x")) fails :bad_gap(_)
   expect parse(each("section a 0", "section a -1", "section a 4294967296")) fails :bad_seconds(_)
   expect parse(each("book t 1:00 a+", "book t 1:00 a+4294967296")) fails :bad_dwell(_)
+  expect parse("extra r 1:00 a {each("b+", "b+86401", "b+-1", "b+1+1", "+1")}") fails :bad_stop(_)
+  expect parse("extra r 1:00 a b by c") fails :bad_time("c")
   expect parse("book t 100 a") fails :bad_time("100")
 }
