@@ -102,6 +102,234 @@ test "an extra train takes a slow diversion, timed to come in behind another" wi
   })
 }
 
+// A slow line and a fast one, with three stations.
+const suburb = """
+  gap 60
+  section Churchgate-1 30 wait
+  section Churchgate-2 30 wait
+  section slow-1 90
+  section fast-1 60
+  section Central-1 30 wait
+  section Central-2 30 wait
+  section slow-2 90
+  section fast-2 60
+  section Dadar-1 30 wait
+  section Dadar-2 30 wait
+  down Churchgate-1 slow-1 Central-1 slow-2 Dadar-1
+  down Churchgate-2 fast-1 Central-2 fast-2 Dadar-2
+  station Churchgate Churchgate-1 Churchgate-2
+  station Central Central-1 Central-2
+  station Dadar Dadar-1 Dadar-2
+
+  """
+
+test "a train stops at whichever platforms get it there soonest" with scenarios {
+  with_tool(() => {
+    input = """
+      extra relief 8:00 Churchgate+20 Central+30 Dadar+40
+      extra second 8:00 Churchgate+20 Central+30 Dadar+40
+      extra empty 9:00 Churchgate slow-2 Dadar+0
+
+      """
+    expected = """
+      relief: starts 08:00:00, arrives 08:05:00, no waits
+        08:00:00-08:00:50  Churchgate-2  stops 20 s
+        08:00:50-08:01:50  fast-1
+        08:01:50-08:02:50  Central-2  stops 30 s
+        08:02:50-08:03:50  fast-2
+        08:03:50-08:05:00  Dadar-2  stops 40 s
+      second: starts 08:00:00, arrives 08:06:00, no waits
+        08:00:00-08:00:50  Churchgate-1  stops 20 s
+        08:00:50-08:02:20  slow-1
+        08:02:20-08:03:20  Central-1  stops 30 s
+        08:03:20-08:04:50  slow-2
+        08:04:50-08:06:00  Dadar-1  stops 40 s
+      empty: starts 09:00:00, arrives 09:04:30, no waits
+        09:00:00-09:00:30  Churchgate-1
+        09:00:30-09:02:00  slow-1
+        09:02:00-09:02:30  Central-1
+        09:02:30-09:04:00  slow-2
+        09:04:00-09:04:30  Dadar-1
+
+      """
+    expect run_command("", input: suburb + input) == CommandResult { stdout: expected }
+  })
+}
+
+test "a train takes the platform that leads on soonest, and not the one that it can reach first"
+    with scenarios {
+  with_tool(() => {
+    input = """
+      book works 8:00 fast-2+1800
+      extra relief 8:00 Churchgate Central+30 Dadar
+
+      """
+    expected = """
+      relief: starts 08:00:00, arrives 08:05:00, no waits
+        08:00:00-08:00:30  Churchgate-1
+        08:00:30-08:02:00  slow-1
+        08:02:00-08:03:00  Central-1  stops 30 s
+        08:03:00-08:04:30  slow-2
+        08:04:30-08:05:00  Dadar-1
+
+      """
+    expect run_command("", input: suburb + input) == CommandResult { stdout: expected }
+  })
+}
+
+test "a stop is never made around another train" with scenarios {
+  with_tool(() => {
+    input = """
+      book fast 8:05 Central-2
+      extra relief 8:00 Churchgate Central-2+600 Dadar
+
+      """
+    expected = """
+      relief: starts 08:05:00, arrives 08:18:30, no waits
+        08:05:00-08:05:30  Churchgate-2
+        08:05:30-08:06:30  fast-1
+        08:06:30-08:17:00  Central-2  stops 600 s
+        08:17:00-08:18:00  fast-2
+        08:18:00-08:18:30  Dadar-2
+
+      """
+    expect run_command("", input: suburb + input) == CommandResult { stdout: expected }
+  })
+}
+
+test "a wait beyond a stop is shown after it, and only the wait is in the total" with scenarios {
+  with_tool(() => {
+    input = """
+      book behind 8:02:30 fast-1+3600
+      book ahead 8:01:15 fast-2
+      extra relief 8:00 Churchgate-2 Central+30 Dadar
+
+      """
+    expected = """
+      relief: starts 08:00:00, arrives 08:04:45, waits 45 s
+        08:00:00-08:00:30  Churchgate-2
+        08:00:30-08:01:30  fast-1
+        08:01:30-08:03:15  Central-2  stops 30 s, waits 45 s
+        08:03:15-08:04:15  fast-2
+        08:04:15-08:04:45  Dadar-2
+
+      """
+    expect run_command("", input: suburb + input) == CommandResult { stdout: expected }
+  })
+}
+
+test "a train passes its last place out of turn, and canceling it frees its stops" with scenarios {
+  with_tool(() => {
+    input = """
+      gap 120
+      section a 30 wait
+      section ab 60
+      section b 30 wait
+      section bc 20
+      section c 30 wait
+      both a ab b bc c
+      extra shuttle 8:00 a c+15 b+10
+      extra follower 8:00 a b by 8:06:34
+      cancel shuttle
+      book local 8:00 a ab b bc c+15 bc b+10
+
+      """
+    expected = """
+      shuttle: starts 08:00:00, arrives 08:04:05, no waits
+        08:00:00-08:00:30  a
+        08:00:30-08:01:30  ab
+        08:01:30-08:02:00  b
+        08:02:00-08:02:20  bc
+        08:02:20-08:03:05  c  stops 15 s
+        08:03:05-08:03:25  bc
+        08:03:25-08:04:05  b  stops 10 s
+      follower: no path arrives by 08:06:34
+      shuttle: canceled
+
+      """
+    expect run_command("", input: input) == CommandResult { exit_code: 1, stdout: expected }
+  })
+}
+
+test "a refusal names the first place that can't be reached, and a deadline counts the last stop"
+    with scenarios {
+  with_tool(() => {
+    input = """
+      extra x 8:00 Dadar+20 Central Churchgate
+      extra x 8:00 Churchgate slow-1 Central+30 fast-2 Dadar
+      extra x 8:00 Churchgate Central+30 Dadar+40 by 8:04:39
+      extra x 8:00 Churchgate Central+30 Dadar+40 by 8:04:40
+
+      """
+    expected = """
+      x: no route leads from Dadar to Central
+      x: no route leads from Churchgate to fast-2 by way of slow-1, Central
+      x: no path arrives by 08:04:39
+      x: starts 08:00:00, arrives 08:04:40, no waits
+        08:00:00-08:00:30  Churchgate-2
+        08:00:30-08:01:30  fast-1
+        08:01:30-08:02:30  Central-2  stops 30 s
+        08:02:30-08:03:30  fast-2
+        08:03:30-08:04:40  Dadar-2  stops 40 s
+
+      """
+    expect run_command("", input: suburb + input)
+      == CommandResult { exit_code: 1, stdout: expected }
+  })
+}
+
+test "of equally early paths, one ends at the platform that's listed first" with scenarios {
+  with_tool(() => {
+    input = """
+      gap 60
+      section yard 30
+      section Bandra-1 30 wait
+      section Bandra-2 30 wait
+      down yard Bandra-1
+      down yard Bandra-2
+      station Bandra Bandra-2 Bandra-1
+      extra first 8:00 yard Bandra+300
+      extra second 8:00 yard Bandra+300
+      extra third 8:00 yard yard
+
+      """
+    expected = """
+      first: starts 08:00:00, arrives 08:06:00, no waits
+        08:00:00-08:00:30  yard
+        08:00:30-08:06:00  Bandra-2  stops 300 s
+      second: starts 08:01:30, arrives 08:07:30, no waits
+        08:01:30-08:02:00  yard
+        08:02:00-08:07:30  Bandra-1  stops 300 s
+      third: starts 08:03:00, arrives 08:03:30, no waits
+        08:03:00-08:03:30  yard
+
+      """
+    expect run_command("", input: input) == CommandResult { stdout: expected }
+  })
+}
+
+test "a stop where trains may not wait ends the run" with scenarios {
+  with_tool(() => {
+    input = """
+      extra x 8:00 Central Dadar
+      extra y 9:00 Churchgate fast-1+30 Dadar
+      extra z 10:00 Central Dadar
+
+      """
+    expected = """
+      x: starts 08:00:00, arrives 08:02:00, no waits
+        08:00:00-08:00:30  Central-2
+        08:00:30-08:01:30  fast-2
+        08:01:30-08:02:00  Dadar-2
+
+      """
+    expect run_command("", input: suburb + input) == CommandResult {
+      ..refusal("<stdin>:18: an extra train can't stop in fast-1, as it isn't a wait section"),
+      stdout: expected,
+    }
+  })
+}
+
 test "a request that can't be met reserves nothing, and the rest go on" with scenarios {
   with_tool(() => {
     expect run_on_line("extra x 8:00 c a\nextra x 8:00 a c by 8:01:39\nbook x 8:00 a b c")
