@@ -33,6 +33,7 @@ fn PlainPlanner.run(edit self, line: Str) {
   match statement.parse(line) {
     :gap(gap) => @gap = gap
     :section(name, running_time, may_wait) => @track.add_section(name, running_time, may_wait)
+    :station(name, platforms) => @track.add_station(name, platforms)
     :one_way(heading, [from, to]) => @track.add_link(@track.find(from), @track.find(to), heading)
     :book(train, start, stops) => {
       stays = booked_stays(@track, start, stops)
@@ -63,7 +64,13 @@ fn PlainPlanner.run(edit self, line: Str) {
 
 // Trains come in a few rushes, each at the end of a slice or an era, so that some lines of a batch
 // affect each other and some don't. Requests go down the line, so each has a route.
-fn random_line(edit rng: random.Rng, is_booking: Bool, name: Str, model: PlainPlanner) -> Text {
+fn random_line(
+  edit rng: random.Rng,
+  is_booking: Bool,
+  has_calls: Bool,
+  name: Str,
+  model: PlainPlanner,
+) -> Text {
   size = model.track.sections.size
   time = u32(rng.between(1, 4) * 8192 - rng.below(150))
   from = rng.below(size)
@@ -75,10 +82,33 @@ fn random_line(edit rng: random.Rng, is_booking: Bool, name: Str, model: PlainPl
 
   if rng.chance(0.02) and from != to { return "up s{to} s{from}" }
   if rng.chance(0.25) and rng.choice(model.trains.keys()) is some(train) { return "cancel {train}" }
-  "extra {name} {clock.format(time)} s{from} s{to} by {clock.format(time + u32(rng.below(200)))}"
+  places = if has_calls and rng.chance(0.7) {
+    random_calls(edit rng, model.track)
+  } else {
+    "s{from} s{to}"
+  }
+
+  "extra {name} {clock.format(time)} {places} by {clock.format(time + u32(rng.below(200)))}"
 }
 
-test "batches give the answers of a plain planner that takes a line at a time" (seed: u32) {
+// From the first section to the last, by way of some others or of the station Middle.
+fn random_calls(edit rng: random.Rng, track: Layout) -> Text {
+  var places: List<Text> = ["s0", "s1", "s2", "s3", "s4"]
+  if (track.find_place("Middle") catch _ { [] }).size > 0 and rng.chance(0.5) {
+    places = ["s0", "Middle", "s4"]
+  }
+
+  var text = ""
+  for i, place in places {
+    if 0 < i < places.size - 1 and rng.chance(0.3) { continue }
+    may_stop = track.sections[track.find_place(place)[0]].may_wait
+    text.add(if may_stop and rng.chance(0.6) { " {place}+{rng.below(50)}" } else { " {place}" })
+  }
+
+  text
+}
+
+fn check_against_plain_planner(seed: Int, has_calls: Bool) {
   var rng = random.new(seed), model = PlainPlanner { track: Layout.new() }
   var lines: List<Text> = ["gap {rng.between(1, 20)}"]
   for i in 0..5 {
@@ -89,11 +119,17 @@ test "batches give the answers of a plain planner that takes a line at a time" (
   lines.push("down s0 s{rng.between(2, 4)}")
   for line in lines { model.run(line) }
 
+  platforms = [3, 1, 2].filter(i => model.track.sections[i].may_wait).map(i => "s{i}")
+  if has_calls and not platforms.is_empty() {
+    lines.push("station Middle {platforms.join(" ")}")
+    model.run(lines[lines.size - 1])
+  }
+
   // Now and then a name is used twice or a clash is left in, and the run has to stop there.
   var bad_line: Int? = none
   for i in 0..70 {
     name = if rng.chance(0.005) { "t0" } else { "t{i}" }
-    line = random_line(edit rng, is_booking: i < 25 or rng.chance(0.03), name, model)
+    line = random_line(edit rng, is_booking: i < 25 or rng.chance(0.03), has_calls, name, model)
     if bad_line is none {
       model.run(line) catch _ {
         if rng.chance(0.95) { continue }
@@ -106,6 +142,14 @@ test "batches give the answers of a plain planner that takes a line at a time" (
 
   expect run_all(lines.join("\n") + "\n", rng.between(20, 2000))
     == Outcome { printed: model.printed, bad_line }
+}
+
+test "batches give the answers of a plain planner that takes a line at a time" (seed: u32) {
+  check_against_plain_planner(seed, has_calls: false)
+}
+
+test "batches with calls and stops give the plain planner's answers too" (seed: u32) {
+  check_against_plain_planner(seed, has_calls: true)
 }
 
 // Each guess but the first is wrong, so the second batch goes without any.
@@ -216,6 +260,45 @@ test "cutting every batch down to one line changes no answer" (seed: u32) {
   expect together == run_all(apart.join(""), 1000)
 }
 
+// Single track with branches, and requests that go back and forth on it. Closures make some trains
+// pass the time on the line, so their paths have loops to cut.
+fn shuttle_lines(edit rng: random.Rng, unit: Int) -> List<Text> {
+  var lines: List<Text> = ["gap {unit}"], running = List<Text>()
+  for i in 0..6 {
+    lines.push("section s{i} {unit * rng.between(1, 3)} wait")
+    if i > 0 { lines.push("both s{rng.below(i)} s{i}") }
+    lines.push("book b{i} {clock.format(u32(unit * rng.below(40)))} s{i}+{unit * rng.below(60)}")
+    running.push("b{i}")
+  }
+
+  for i in 0..20 {
+    if rng.chance(0.2) and not running.is_empty() {
+      lines.push("cancel {running.swap_remove(rng.below(running.size))}")
+      continue
+    }
+
+    var wanted = "extra x{i} {clock.format(u32(unit * rng.below(200)))}", at = rng.below(6)
+    for _ in 0..rng.between(2, 4) {
+      at = (at + rng.between(1, 5)) % 6
+      wanted.add(" s{at}+{unit * rng.below(2) * rng.below(10)}")
+    }
+
+    lines.push(wanted)
+    running.push("x{i}")
+  }
+
+  lines
+}
+
+test "cutting every batch down to one line changes no answer for a train with calls" (seed: u32) {
+  var rng = random.new(seed)
+  lines = shuttle_lines(edit rng, unit: [1, 70, 900][seed % 3])
+  apart = List.filled_by(lines.size, i => "{lines[i]}\nsection unused{i} 1\n")
+  together = run_all(lines.join("\n") + "\n", 1000)
+  expect together.bad_line is none
+  expect together == run_all(apart.join(""), 1000)
+}
+
 // Returns the first line that's printed, and fails if that takes too long. A test counts CPU time
 // in steps, so the machine's speed doesn't matter.
 fn first_line_in_time(text: Str, limit: Duration = 5s) -> Text {
@@ -242,6 +325,25 @@ test "a train waits out a year's closure in a spur" {
 
     """
   expect first_line_in_time(input) == "x: starts 00:00:00, arrives 8760:00:30, waits 31535980 s"
+}
+
+// The search's first path goes back to the platform for its stop, again and again.
+test "a train makes its stop and then waits out a year's closure in a spur" {
+  input = """
+    gap 10
+    section start 10
+    section platform 10 wait
+    section loop 10 wait
+    section end 10
+    down start platform loop end
+    up loop platform
+    book works 0:00 end+31536000
+    book behind 0:01:40 start+31536000
+    book through 0:01:50 platform
+    extra x 0:00 start platform+30 end
+
+    """
+  expect first_line_in_time(input) == "x: starts 00:00:50, arrives 8760:00:30, waits 31535910 s"
 }
 
 test "a train waits out a long closure beside a route that takes as long" {
