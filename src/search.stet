@@ -290,6 +290,14 @@ inline fn blocked_in(trains: Timetable, step: Step, round_start: Size) -> Window
 
 // The same, for a step with a stop. Another train could come and go between its two ends.
 inline fn blocked_from_stopping(trains: Timetable, step: Step, round_start: Size) -> Window {
+  // Two runs through the section, one at each end of a short stop, reserve all that it does.
+  if step.stop <= Int(step.running_time) + trains.gap {
+    return window.either(
+      blocked_in(trains, step, round_start),
+      blocked_in(trains, step, round_start + step.stop),
+    )
+  }
+
   trains.occupancy.reserved_within(
     routes.section_of(step.place),
     round_start - step.to_go,
