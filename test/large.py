@@ -3,12 +3,13 @@
 
 Usage: large.py [DAYS]. It checks every path for that many days, and leaves its input in large.txt.
 With no DAYS it does so for a week, and then compares a month's output with its known digest,
-for each kind of line ending.
+for each kind of line ending. It also checks and times a day of trains that call at stations.
 """
 import bisect
 import hashlib
 import os
 import random
+import re
 import subprocess
 import sys
 import time
@@ -20,6 +21,7 @@ HEADWAY = 270
 EXTRAS_A_DAY = 1500
 DAY = 24 * 3600
 MONTH_DIGEST = "44387e3aca2dd25376bc309029ab86164acdd9a197cf9f098ae27ede3325ad1f"
+CALLS_TIME_LIMIT = 30  # seconds, which is about ten times what it needs
 TRACKS = [(heading, speed) for heading in ("down", "up") for speed in ("slow", "fast")]
 
 
@@ -33,7 +35,7 @@ def seconds_of(text):
 
 
 class Railway:
-    def __init__(self, days):
+    def __init__(self, days, fewest_calls=None):
         self.rng = random.Random(1)
         self.lines = [f"gap {GAP}"]
         self.running, self.platforms, self.links, self.tracks = {}, set(), set(), {}
@@ -41,7 +43,10 @@ class Railway:
         self.events = []
         self.lay_track()
         self.book_trains(days)
-        self.request_extras(days)
+        if fewest_calls:
+            self.request_calls(days, fewest_calls)
+        else:
+            self.request_extras(days)
 
     def link(self, heading, sections):
         self.lines.append(f"{heading} {' '.join(sections)}")
@@ -86,8 +91,19 @@ class Railway:
             names = self.tracks[self.rng.choice(TRACKS)]
             start, end = (names[BLOCKS * at] for at in sorted(self.rng.sample(range(STATIONS), 2)))
             ready = self.rng.randrange(days * DAY)
-            self.events.append(("extra", f"x{i}", start, end, ready))
+            self.events.append(("extra", f"x{i}", [([start], 0), ([end], 0)], ready))
             self.lines.append(f"extra x{i} {clock(ready)} {start} {end}")
+
+    def request_calls(self, days, fewest_calls):
+        stations = [[names[BLOCKS * at] for names in self.tracks.values()] for at in range(STATIONS)]
+        for at, platforms in enumerate(stations):
+            self.lines.append(f"station S{at} {' '.join(platforms)}")
+        for i in range(days * EXTRAS_A_DAY):
+            chosen = sorted(self.rng.sample(range(STATIONS), self.rng.randint(fewest_calls, STATIONS)))
+            calls = [(at, self.rng.choice([0, 20, 30, 45, 120])) for at in chosen]
+            ready = self.rng.randrange(days * DAY)
+            self.events.append(("extra", f"x{i}", [(stations[at], stop) for at, stop in calls], ready))
+            self.lines.append(f"extra x{i} {clock(ready)} " + " ".join(f"S{at}+{stop}" for at, stop in calls))
 
 
 def read_answers(output):
@@ -95,7 +111,8 @@ def read_answers(output):
     for line in output.splitlines():
         if line.startswith(" "):
             times, section = line.split()[:2]
-            answers[-1][1].append((section, *map(seconds_of, times.split("-"))))
+            stop = re.search(r"  stops (\d+) s", line)
+            answers[-1][1].append((section, *map(seconds_of, times.split("-")), int(stop[1]) if stop else 0))
         else:
             answers.append((line.split(":")[0], []))
     return answers
@@ -115,12 +132,16 @@ def check(railway, output):
                 held[section].pop(bisect.bisect_left(held[section], (enters, leaves)))
             continue
 
-        _, _, start, end, ready = event
-        assert stays[0][0] == start and stays[0][1] >= ready and stays[-1][0] == end, train
+        _, _, visits, ready = event
+        assert stays[0][0] in visits[0][0] and stays[0][1] >= ready and stays[-1][0] in visits[-1][0], train
+        ahead = iter(stays)
+        for sections, stop in visits:
+            assert any(stay[0] in sections and stay[3] == stop for stay in ahead), (train, sections)
+        assert sum(stay[3] for stay in stays) == sum(stop for _, stop in visits), train
         for before, after in zip(stays, stays[1:]):
             assert (before[0], after[0]) in railway.links and before[2] == after[1], train
-        for section, enters, leaves in stays:
-            wait = leaves - enters - railway.running[section]
+        for section, enters, leaves, stop in stays:
+            wait = leaves - enters - railway.running[section] - stop
             assert wait == 0 or (wait > 0 and section in railway.platforms), (train, section)
             others = held[section]
             at = bisect.bisect_left(others, (enters, leaves))
@@ -129,8 +150,8 @@ def check(railway, output):
             others.insert(at, (enters, leaves))
 
 
-def run(days, ending="\n"):
-    railway = Railway(days)
+def run(days, ending="\n", fewest_calls=None):
+    railway = Railway(days, fewest_calls)
     with open("large.txt", "w", newline=ending) as file:
         file.write("\n".join(railway.lines) + "\n")
 
@@ -138,6 +159,7 @@ def run(days, ending="\n"):
     output = subprocess.run([os.environ["PROGRAM"], "large.txt"], stdout=subprocess.PIPE, check=True).stdout
     elapsed = time.monotonic() - started
     print(f"{len(railway.booked)} booked trains and {days * EXTRAS_A_DAY} extra ones in {elapsed:.2f} s")
+    assert not fewest_calls or elapsed < CALLS_TIME_LIMIT
     return railway, output
 
 
@@ -145,6 +167,10 @@ def main():
     railway, output = run(int(sys.argv[1]) if len(sys.argv) > 1 else 7)
     check(railway, output.decode())
     if len(sys.argv) == 1:
+        for fewest_calls in (2, STATIONS):
+            railway, output = run(1, fewest_calls=fewest_calls)
+            check(railway, output.decode())
+
         # The digest is from the planner that took one line at a time, on one core.
         for ending in ("\r", "\r\n", "\n"):
             assert hashlib.sha256(run(30, ending)[1]).hexdigest() == MONTH_DIGEST, repr(ending)
