@@ -17,3 +17,14 @@ relief: starts 08:02:00, arrives 08:08:15, no waits
   08:05:15-08:06:30  fast-3
   08:06:30-08:07:45  fast-4
   08:07:45-08:08:15  Dadar-2
+pickup: starts 08:06:35, arrives 08:16:45, no waits
+  08:06:35-08:07:25  Churchgate-1  stops 20 s
+  08:07:25-08:08:45  slow-1
+  08:08:45-08:09:15  Charni-Road-1
+  08:09:15-08:10:45  slow-2
+  08:10:45-08:11:45  Central-1  stops 30 s
+  08:11:45-08:13:10  slow-3
+  08:13:10-08:14:00  Lower-Parel-1  stops 20 s
+  08:14:00-08:15:35  slow-4
+  08:15:35-08:16:45  Dadar-1  stops 40 s
+back: no route leads from Churchgate to Central by way of Dadar

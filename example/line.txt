@@ -33,3 +33,10 @@ down slow-4 Dadar-2
 
 # A dead end, which trains back out of
 both Central-1 siding
+
+# A request may name a station, where any of its platforms will do.
+station Churchgate   Churchgate-1 Churchgate-2
+station Charni-Road  Charni-Road-1
+station Central      Central-1 Central-2
+station Lower-Parel  Lower-Parel-1
+station Dadar        Dadar-1 Dadar-2
