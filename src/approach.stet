@@ -1,5 +1,5 @@
 // The track that leads to one destination, laid out in the order that a search goes over it.
-import ./clock { Stop }
+import ./clock { Seconds, Stop }
 import ./layout { Layout, SectionId }
 import ./routes { Network, Node, Place, unreachable }
 
@@ -11,7 +11,7 @@ const no_step: StepId = u32.max_value()
 // A node from which the destination can be reached.
 pub data Step {
   place: Place,
-  running_time: u32,
+  running_time: Seconds,
   stop: Stop,
   to_go: Size,  // the least time from entering it to leaving the destination
   may_wait: Bool,

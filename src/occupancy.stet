@@ -62,6 +62,10 @@ pub spec fn Occupancy.holds(self, section: u32, time: Int) -> Bool {
   @shards[shard_of(time)].holds(section, time)
 }
 
+pub spec fn Occupancy.holds_any(self, section: u32, start: Int, end: Int) -> Bool {
+  any second in start..end { @holds(section, second) }
+}
+
 pub spec fn Shard.holds(self, section: u32, time: Int) -> Bool {
   opaque
 
@@ -151,18 +155,38 @@ pub inline fn Occupancy.reserved_at_either(
 // Moment i of the result is set if the section is reserved in any of the `length` seconds from
 // `first + i` on.
 pub simd fn Occupancy.reserved_within(self, section: u32, first: Int, length: Second) -> Window {
-  require length > 0
+  require length > 0, first.abs() <= 1 << 60
+  claim every i in 0..window.width {
+    window.has(result, i) == @holds_any(section, first + i, first + i + length)
+  }
 
   var found = window.empty, done = 0
   while done < window.width + length - 1 and found != window.full {
-    var rest = @reserved_from(section, first + done)
-    while window.first(rest) is some(start) {
-      end = window.first(window.without(window.between(start, window.width), rest))
-        else window.width
-      found = window.either(found, window.between(done + start - length + 1, done + end))
-      rest = window.without(rest, window.between(0, end))
+    invariant done >= 0 and every i in 0..window.width {
+      window.has(found, i) == @holds_any(section, first + i, first + min(i + length, done))
     }
 
+    var rest = @reserved_from(section, first + done)
+    spec var seen = 0
+    while window.first(rest) is some(start) {
+      invariant 0 <= seen <= window.width and every i in 0..window.width {
+        window.has(rest, i) == (i >= seen and @holds(section, first + done + i))
+      }
+
+      invariant every i in 0..window.width {
+        window.has(found, i) == @holds_any(section, first + i, first + min(i + length, done + seen))
+      }
+
+      end = window.first(window.without(window.between(start, window.width), rest))
+        else window.width
+      proof what_a_run_adds(self, section, first, length, done + seen, done + start, done + end)
+      found = window.either(found, window.between(done + start - length + 1, done + end))
+      rest = window.without(rest, window.between(0, end))
+      spec seen = end
+    }
+
+    spec next = done + window.width
+    proof what_a_run_adds(self, section, first, length, done + seen, next, next)
     done += window.width
   }
 

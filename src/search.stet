@@ -265,6 +265,12 @@ spec fn is_run_through(stay: Stay, step: Step, enters: Int) -> Bool {
     and stay.leaves == enters + step.running_time
 }
 
+spec fn is_stop_in(stay: Stay, step: Step, enters: Int) -> Bool {
+  stay.section == routes.section_of(step.place)
+    and stay.enters == enters
+    and stay.leaves == enters + step.running_time + step.stop
+}
+
 // The moments of the round at which the train has no room to run through the step. No reservation
 // of a section is shorter than this train's would be, so any that's in the way covers its first
 // second or its last.
@@ -290,6 +296,26 @@ inline fn blocked_in(trains: Timetable, step: Step, round_start: Size) -> Window
 
 // The same, for a step with a stop. Another train could come and go between its two ends.
 inline fn blocked_from_stopping(trains: Timetable, step: Step, round_start: Size) -> Window {
+  proved require is_quickest_through(step, trains)
+  claim every i in 0..width {
+    every stay: Stay {
+      if is_stop_in(stay, step, round_start - step.to_go + i)
+          and trains.is_settled_between(stay.enters, stay.leaves + trains.gap) {
+        window.has(result, i) == trains.is_too_close(stay)
+      }
+    }
+  } by {
+    if is_stop_in(stay, step, round_start - step.to_go + i)
+        and trains.is_settled_between(stay.enters, stay.leaves + trains.gap) {
+      timetable.room_is_distance_from_every_train(trains, stay)
+      if step.stop <= step.running_time + trains.gap {
+        spec first = Stay { ..stay, leaves: Time(stay.leaves - step.stop) }
+        spec last = Stay { ..stay, enters: Time(stay.enters + step.stop) }
+        prove trains.is_too_close(stay) == (trains.is_too_close(first) or trains.is_too_close(last))
+      }
+    }
+  }
+
   // Two runs through the section, one at each end of a short stop, reserve all that it does.
   if step.stop <= Int(step.running_time) + trains.gap {
     return window.either(

@@ -78,3 +78,30 @@ proof fn what_a_piece_finds(shard: Shard, section: u32, start: Int, end: Int, pi
     window.has(mask, i) == shard.holds(section, start - offset_of(start) + i)
   }
 }
+
+// Counting from `first`, the section is free from `seen` to `start`, and then reserved until `end`.
+// That run is in the way of just the stays that begin before its end and reach its start.
+proof fn what_a_run_adds(
+  occupancy: Occupancy,
+  section: u32,
+  first: Int,
+  length: Int,
+  seen: Int,
+  start: Int,
+  end: Int,
+) {
+  require -(1 << 60) <= first <= 1 << 60, 0 < length < 1 << 40, 0 <= seen <= start <= end < 1 << 40
+  require every second in first + seen..first + end {
+    occupancy.holds(section, second) == (second >= first + start)
+  }
+
+  claim every i in 0..window.width {
+    occupancy.holds_any(section, first + i, first + min(i + length, end))
+      == (occupancy.holds_any(section, first + i, first + min(i + length, seen))
+        or (start < end and start - length < i < end))
+  } by {
+    if start < end and start - length < i < end {
+      prove occupancy.holds(section, first + max(i, start))
+    }
+  }
+}

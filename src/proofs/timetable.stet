@@ -92,7 +92,7 @@ proof fn a_settled_second_is_exact(timetable: Timetable, section: u32, second: S
   prove every step in effects(timetable.changes, timetable.gap, section, second) { step == 0 }
 }
 
-proof fn room_is_distance_from_every_train(timetable: Timetable, stay: Stay) {
+pub proof fn room_is_distance_from_every_train(timetable: Timetable, stay: Stay) {
   spec end = stay.leaves + timetable.gap
 
   require timetable.is_settled_between(stay.enters, end)
