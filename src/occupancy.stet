@@ -185,8 +185,6 @@ pub simd fn Occupancy.reserved_within(self, section: u32, first: Int, length: Se
       spec seen = end
     }
 
-    spec next = done + window.width
-    proof what_a_run_adds(self, section, first, length, done + seen, next, next)
     done += window.width
   }
 

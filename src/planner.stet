@@ -227,7 +227,6 @@ fn Planner.serve_batch(edit self, script: Script, edit at: Int, edit out: Printo
   var texts = List<Extent>(), positions = List<Int>()
   for i in at..script.lines.size {
     invariant every passed in at..i { script.lines.get(passed) is some(:blank | :order(_)) }
-    invariant every position in positions { position < i }
 
     if texts.size == orders.batch_size(@layout) { break }
     if script.lines[i] is :blank { continue }

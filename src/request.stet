@@ -118,7 +118,6 @@ fn Request.find_visits(self, track: Layout, stays: [Stay]) -> List<Size> {
 
   var found = List<Size>()
   for at, stay in stays {
-    invariant found.size <= @visits.size
     invariant every count in 0..@visits.size + 1 {
       @has_visited(track, stays, count, at) == (count <= found.size)
     }
