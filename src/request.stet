@@ -30,11 +30,21 @@ spec fn Visit.is_made_in(self, track: Layout, stay: Stay) -> Bool {
 
 // The first `count` visits are made in order, each in a stay of its own that's before stay `end`.
 spec fn Request.has_visited(self, track: Layout, stays: [Stay], count: Int, end: Int) -> Bool {
+  claim if result and count > 0 { count <= end }
+
   if count <= 0 { return true }
   if count > @visits.size or end <= 0 or end > stays.size { return false }
   @has_visited(track, stays, count, end - 1)
     or (@visits[count - 1].is_made_in(track, stays[end - 1])
       and @has_visited(track, stays, count - 1, end - 1))
+}
+
+proof fn a_start_is_the_first_visit(request: Request, track: Layout, stays: [Stay], end: Int) {
+  claim if 0 < end <= stays.size and request.visits[0].is_made_in(track, stays[0]) {
+    request.has_visited(track, stays, 1, end)
+  }
+
+  if end > 1 { a_start_is_the_first_visit(request, track, stays, end - 1) }
 }
 
 // The path has the ends, visits and times that were asked for.
@@ -88,11 +98,13 @@ pub fn Request.allows(self, track: Layout, stays: [Stay]) -> Bool {
 
   first = stays.first() else return false
   last = stays[stays.size - 1]
+  proof a_start_is_the_first_visit(self, track, stays, stays.size - 1)
   @visits[0].fits(track, first)
     and first.enters >= @ready
     and @visits[@visits.size - 1].fits(track, last)
     and last.leaves <= @deadline
-    and @find_visits(track, stays).size == @visits.size
+    and stays.size >= @visits.size
+    and (@visits.size <= 2 or @find_visits(track, stays).size == @visits.size)
     and stays.all(stay => has_allowed_length(track, stay))
     and every i in 1..stays.size { stays[i].enters == stays[i - 1].leaves }
     and follows_track(track, stays)

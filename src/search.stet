@@ -79,7 +79,7 @@ pub fn Search.earliest_path(
   outcome
 }
 
-fn Search.direct_path(
+simd fn Search.direct_path(
   edit self,
   track: Layout,
   maps: Atlas,
@@ -98,7 +98,7 @@ fn Search.direct_path(
 }
 
 // Such requests are seldom alike, so their routes aren't kept in the atlas.
-fn Search.path_with_calls(
+simd fn Search.path_with_calls(
   edit self,
   track: Layout,
   trains: Timetable,
@@ -372,7 +372,7 @@ data Halt { at: Size, step: StepId, since: Int }
 //
 // A loop with a visit in it is needless only if the visit could have been made before the loop, and
 // that takes the search's history to tell. So `cuts_loops` has them cut as they're found.
-simd fn Search.trace_back(
+inline fn Search.trace_back(
   edit self,
   way: Approach,
   from_origin: [Int],
