@@ -209,6 +209,32 @@ test "a guess is dropped if a new train is in the way of a loop that was cut fro
     .contains("relief: starts 00:00:20, arrives 00:03:30, waits 100 s\n")
 }
 
+// The same, where the trip is from the loop to the near platform and back, to make the stop there.
+test "a guess is dropped if a new train is in the way of a visit that was cut from it" {
+  input = """
+    gap 10
+    section start 10
+    section quick 10
+    section slow 60
+    section near 10 wait
+    section far 10 wait
+    section loop 10 wait
+    section end 10
+    down start quick near loop end
+    down start slow far loop near
+    station Middle near far
+    book works 0:00 quick+2000
+    book parked 0:00 near+820
+    book ahead 0:00 end+880
+
+    """
+  shunter = "extra shunter 0:14:20 near near\n"
+  relief = "extra relief 0:00 start Middle+30 end\n"
+  expect run_all(input + relief, 1000).printed.starts_with("relief: starts 00:12:10,")
+  expect run_all(input + shunter + each("", "section unused 1\n") + relief, 1000).printed
+    .contains("relief: starts 00:12:00, arrives 00:15:10, waits 60 s\n")
+}
+
 test "a request may name a section that was added after earlier requests" {
   before = "gap 60\nsection a 40\nextra x 0:00 a a\nsection b 40\n"
   expect run_all(before + "extra y 0:00 b a\n", 1000).printed
