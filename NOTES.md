@@ -1,14 +1,13 @@
 # Notes
 
 ## Open questions
-- Does `+0` count as writing a stop? For now it does: it needs a station or a `wait` section, like
-  any other `+SECONDS`, and `extra x 8:00 a+0 a` isn't the request for one section twice. Both are
-  mistakes in the input, so allowing them later would change no valid input's answers.
+None.
 
 ## Rules that must always hold
 1. No two trains hold the same section at once, and the gap passes between one leaving a section
-   and the next entering it, however long a stop is.
-2. A booked train never moves, and nor does an extra one once it's placed.
+   and the next entering it, however long a stop is and whatever running time each was given.
+2. A booked train never moves, and nor does an extra one once it's placed, even if a section on its
+   path is retimed.
 3. An extra train follows the track, and waits only where waiting is allowed.
 4. Canceling a train frees exactly the moments that it had reserved.
 5. An extra train arrives as early as it can over all platforms and routes, and is only refused if
@@ -17,6 +16,8 @@
    CR.
 7. An extra train visits every place that was asked for, in order, and stands there for its whole
    stop.
+8. A train that's booked or requested below a `retime` line is given that running time, until the
+   section's next one.
 
 ## Other rules
 - A train is a point: it leaves one section in the second that it enters the next.
@@ -28,7 +29,11 @@
   line once it has run through its last section.
 - A later booking never pushes out an extra train. The booking is refused.
 - A booked train can be canceled.
-- All extra trains run at the sections' own speeds, and stand only for their stops and waits.
+- All extra trains run at the sections' latest speeds, and stand only for their stops and waits.
+- A `retime` goes by its place in the input, and not by the clock. A train above it keeps the old
+  time however late in the day it runs, and one below it gets the new time however early.
+- `+0` counts as writing a stop. So it needs a station or a `wait` section, and
+  `extra x 8:00 a+0 a` isn't the request for one section twice.
 - A booked train has to follow the track, but may stop or turn back anywhere.
 - Requests are served one at a time, so an early one may take a path that a later one needed.
 - Of the paths that arrive equally early, one that ends at the platform listed first is taken. Then
