@@ -15,10 +15,11 @@ pub data Step {
   stop: Stop,
   to_go: Size,  // the least time from entering it to leaving the destination
   may_wait: Bool,
+  is_slowed: Bool,
   leads_on: Bool,  // whether a quickest route goes from here to the very next step
 
-  // It has one way in and one way out, and the time that a train leaves it follows from the next
-  // step's. So a search needn't keep any record of it.
+  // It isn't slowed, it has one way in and one way out, and the time that a train leaves it follows
+  // from the next step's. So a search needn't keep any record of it.
   is_passed_through: Bool = false,
 
   // Its links end where the next step's begin.
@@ -41,7 +42,10 @@ pub type Approach {
 
 pub spec fn has_running_times(steps: [Step], track: Layout) -> Bool {
   every step in steps {
-    track.sections.get(routes.section_of(step.place))?.running_time == step.running_time
+    track.sections.get(routes.section_of(step.place)) is some(section)
+      and step.running_time == section.running_time
+      and step.is_slowed == section.is_slowed()
+      and not (step.is_slowed and step.is_passed_through)
   }
 }
 
@@ -73,6 +77,7 @@ pub fn Approach.over(track: Layout, network: any Network, last_nodes: [Node]) ->
       stop: network.stop_in(node),
       to_go: to_go[node],
       may_wait: section.may_wait,
+      is_slowed: section.is_slowed(),
       leads_on: false,
       first_exit: u32(exits.size),
       first_entry: u32(entries.size),
@@ -97,6 +102,7 @@ pub fn Approach.over(track: Layout, network: any Network, last_nodes: [Node]) ->
     steps[id].is_passed_through = before.leads_on
       and step.leads_on
       and not step.may_wait
+      and not step.is_slowed
       and not after.may_wait
       and after.first_exit == step.first_exit
       and after.first_entry == step.first_entry + 1

@@ -18,6 +18,15 @@ pub spec fn is_never_too_fast(track: Layout, stays: [Stay]) -> Bool {
   }
 }
 
+// The same, by the shortest running time that each section has ever had. That stays true of a train
+// when a section is retimed.
+pub spec fn was_never_too_fast(track: Layout, stays: [Stay]) -> Bool {
+  every stay in stays {
+    stay.section < track.sections.size
+      and stay.leaves - stay.enters >= track.sections[stay.section].shortest_time
+  }
+}
+
 // A stay that goes straight on into the section with the next id is one byte, which is its length.
 // Any other is this byte, and then its section, its start from the last stay's end, and its length.
 const spelled_out: u8 = 0

@@ -17,10 +17,14 @@ pub data Section {
   name: Text,
   padded_name: [u8; short_name],
   running_time: Seconds,
+  shortest_time: Seconds,  // the least running time that it has ever had
   may_wait: Bool,
   exits: List<Link> = [],
   entries: List<Link> = [],
-}
+} where shortest_time <= running_time
+
+// Whether an earlier train may run through it in less time than a new one can.
+pub inline fn Section.is_slowed(self) -> Bool { @shortest_time < @running_time }
 
 pub type LayoutError =
   | duplicate(Text)
@@ -56,8 +60,10 @@ pub type Layout {
 pub fn Layout.new() -> Layout { Layout { sections: [], ids: Map(), stations: Map() } }
 
 spec fn Layout.keeps_times_of(self, earlier: Layout) -> Bool {
-  @sections.size >= earlier.sections.size
-    and every i, section in earlier.sections { @sections[i].running_time == section.running_time }
+  @sections.size >= earlier.sections.size and every i, section in earlier.sections {
+    @sections[i].running_time == section.running_time
+      and @sections[i].shortest_time == section.shortest_time
+  }
 }
 
 pub fn Layout.add_section(edit self, name: Str, running_time: Seconds, may_wait: Bool) {
@@ -67,7 +73,13 @@ pub fn Layout.add_section(edit self, name: Str, running_time: Seconds, may_wait:
   @ids[name] = SectionId(@sections.size)
   var padded_name = [u8(0); short_name]
   if name.size <= short_name { padded_name[..name.size].copy_from(name) }
-  @sections.push(Section { name, padded_name, running_time, may_wait })
+  @sections.push(Section { name, padded_name, running_time, shortest_time: running_time, may_wait })
+}
+
+pub fn Layout.retime(edit self, name: Str, running_time: Seconds) {
+  edit section = @sections[@find(name)]
+  section.shortest_time = min(section.shortest_time, running_time)
+  section.running_time = running_time
 }
 
 pub fn Layout.add_station(edit self, name: Str, platform_names: [Str]) {

@@ -30,3 +30,19 @@ test "a place is a section, or a station's platforms in the order that they were
   expect layout.find_place("b") == [1]
   expect layout.find_place("North") fails :unknown_place("North")
 }
+
+test "a section that's retimed keeps all else, and is slowed while it has ever been quicker" {
+  var layout = two_sections()
+  layout.add_link(0, 1, :down)
+  layout.add_station("East", ["a"])
+  before = copy layout.sections
+  for (running_time, shortest_time) in [(u32(90), u32(30)), (30, 30), (20, 20), (30, 20)] {
+    layout.retime("a", running_time)
+    expect layout.sections == [Section { ..before[0], running_time, shortest_time }, before[1]]
+    expect layout.sections[0].is_slowed() == (running_time != shortest_time)
+  }
+
+  expect layout.find_place("East") == [0]
+  expect layout.retime("East", 1) fails :not_a_section("East")
+  expect layout.retime("c", 1) fails :unknown("c")
+}

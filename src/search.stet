@@ -130,7 +130,7 @@ simd fn Search.run(
   request: Request,
   first_arrival: Int,
 ) -> Arrival? {
-  proved require every step in way.steps { is_quickest_through(step, trains) }
+  proved require every step in way.steps { knows_of_quicker_trains(step, trains) }
 
   @history.restart(way.steps.size)
   @offered.grow_to(way.steps.size, window.empty)
@@ -204,7 +204,7 @@ inline fn Search.follow(
   round_start: Size,
   edit loaded: Int,
 ) {
-  proved require every step in way.steps { is_quickest_through(step, trains) }
+  proved require every step in way.steps { knows_of_quicker_trains(step, trains) }
 
   steps = way.steps[..]
   var id = first_id, moments = @take_offer(first_id)
@@ -224,7 +224,9 @@ inline fn Search.follow(
     }
 
     step = steps[id]
-    blocked = if step.stop == 0 {
+    blocked = if step.is_slowed {
+      blocked_at_any_second(trains, step, round_start)
+    } else if step.stop == 0 {
       blocked_in(trains, step, round_start)
     } else {
       blocked_from_stopping(trains, step, round_start)
@@ -257,6 +259,11 @@ inline fn Search.take_offer(edit self, id: Size) -> Window {
 // No train is in the step's section for less time than this one needs.
 spec fn is_quickest_through(step: Step, trains: Timetable) -> Bool {
   trains.has_no_stay_under(routes.section_of(step.place), step.running_time)
+}
+
+// A step where some train is quicker is marked as slowed, and so is never just passed through.
+spec fn knows_of_quicker_trains(step: Step, trains: Timetable) -> Bool {
+  is_quickest_through(step, trains) or (step.is_slowed and not step.is_passed_through)
 }
 
 spec fn is_run_through(stay: Stay, step: Step, enters: Int) -> Bool {
@@ -306,13 +313,11 @@ inline fn blocked_from_stopping(trains: Timetable, step: Step, round_start: Size
     }
   } by {
     if is_stop_in(stay, step, round_start - step.to_go + i)
-        and trains.is_settled_between(stay.enters, stay.leaves + trains.gap) {
-      timetable.room_is_distance_from_every_train(trains, stay)
-      if step.stop <= step.running_time + trains.gap {
-        spec first = Stay { ..stay, leaves: Time(stay.leaves - step.stop) }
-        spec last = Stay { ..stay, enters: Time(stay.enters + step.stop) }
-        prove trains.is_too_close(stay) == (trains.is_too_close(first) or trains.is_too_close(last))
-      }
+        and trains.is_settled_between(stay.enters, stay.leaves + trains.gap)
+        and step.stop <= step.running_time + trains.gap {
+      spec first = Stay { ..stay, leaves: Time(stay.leaves - step.stop) }
+      spec last = Stay { ..stay, enters: Time(stay.enters + step.stop) }
+      prove trains.is_too_close(stay) == (trains.is_too_close(first) or trains.is_too_close(last))
     }
   }
 
@@ -322,6 +327,25 @@ inline fn blocked_from_stopping(trains: Timetable, step: Step, round_start: Size
       blocked_in(trains, step, round_start),
       blocked_in(trains, step, round_start + step.stop),
     )
+  }
+
+  blocked_at_any_second(trains, step, round_start)
+}
+
+// The same, for any step, however short the other trains' stays are.
+inline fn blocked_at_any_second(trains: Timetable, step: Step, round_start: Size) -> Window {
+  claim every i in 0..width {
+    every stay: Stay {
+      if is_stop_in(stay, step, round_start - step.to_go + i)
+          and trains.is_settled_between(stay.enters, stay.leaves + trains.gap) {
+        window.has(result, i) == trains.is_too_close(stay)
+      }
+    }
+  } by {
+    if is_stop_in(stay, step, round_start - step.to_go + i)
+        and trains.is_settled_between(stay.enters, stay.leaves + trains.gap) {
+      timetable.room_is_distance_from_every_train(trains, stay)
+    }
   }
 
   trains.occupancy.reserved_within(

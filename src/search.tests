@@ -82,9 +82,19 @@ fn random_layout(edit rng: random.Rng, longest: Int) -> Layout {
   track
 }
 
-fn check_random_world(seed: Int, longest: Int) {
+// Some sections become quicker, and some so slow that a train which is there already could come and
+// go while a new one runs through.
+fn retime_some(edit rng: random.Rng, edit track: Layout, longest: Int) {
+  for i in 0..track.sections.size {
+    if rng.chance(0.3) {
+      track.retime("{i}", u32(rng.between(1, rng.between(1, 6) * longest)))
+    }
+  }
+}
+
+fn check_random_world(seed: Int, longest: Int, has_retimes: Bool = false) {
   var rng = random.new(seed)
-  track = random_layout(edit rng, longest)
+  var track = random_layout(edit rng, longest)
   size = track.sections.size
   var trains = Timetable.new(u32(rng.between(1, longest)))
   for i in 0..5 * size {
@@ -98,6 +108,7 @@ fn check_random_world(seed: Int, longest: Int) {
 
   var search = Search.new()
   for i in 0..4 {
+    if has_retimes { retime_some(edit rng, edit track, longest) }
     ready = u32(rng.below(4 * longest))
     (from, to) = if i < 2 { (0, size - 1) } else { (rng.below(size), rng.below(size)) }
     request = plain.direct(u32(from), u32(to), ready, ready + u32(rng.below(30 * longest)))
@@ -132,6 +143,16 @@ test "it arrives when the plain version does, where sections take less than a ro
 
 test "it arrives when the plain version does, where sections can take much of a round" {
   for seed in 0..60 { check_random_world(seed, longest: 150) }
+}
+
+test "it arrives when the plain version does, where sections are retimed between trains" (
+  seed: u32,
+) {
+  check_random_world(seed, longest: 8, has_retimes: true)
+}
+
+test "it arrives when the plain version does, where a retimed section can outlast a round" {
+  check_random_world(each(0..40), longest: 150, has_retimes: true)
 }
 
 // Mostly single track with places to wait, so that a train can go out and back in many ways.
@@ -179,9 +200,9 @@ fn expect_no_needless_loop(track: Layout, trains: Timetable, request: Request, s
   }
 }
 
-fn check_world_with_calls(seed: Int, longest: Int) {
+fn check_world_with_calls(seed: Int, longest: Int, has_retimes: Bool = false) {
   var rng = random.new(seed)
-  track = shunting_layout(edit rng, longest)
+  var track = shunting_layout(edit rng, longest)
   size = track.sections.size
   var trains = Timetable.new(u32(rng.between(1, longest)))
   for i in 0..rng.below(6 * size) {
@@ -198,6 +219,7 @@ fn check_world_with_calls(seed: Int, longest: Int) {
 
   var search = Search.new()
   for i in 0..4 {
+    if has_retimes { retime_some(edit rng, edit track, longest) }
     ready = u32(rng.below(4 * longest))
     visits = random_visits(edit rng, track, longest)
     request = Request { visits, ready, deadline: ready + u32(rng.between(10, 80) * longest) }
@@ -239,6 +261,12 @@ test "a train with calls arrives when the plain versions do, and runs no needles
 
 test "a train with calls arrives when the plain versions do, where a stop can outlast a round" {
   check_world_with_calls(each(0..25), longest: 90)
+}
+
+test "a train with calls arrives when the plain versions do, where sections are retimed" (
+  seed: u32,
+) {
+  check_world_with_calls(seed, longest: 4, has_retimes: true)
 }
 
 // A short main line, whose last section is the given one. Each diversion leaves it, takes from one
@@ -360,6 +388,18 @@ test "a detour is timed exactly, even past the end of the calendar" {
 
   expect earliest_path(two_routes(detour), trains, Request { ..request, deadline: 29 + detour })
     == :too_late
+}
+
+// The slowed section is the origin, plain running line or the destination.
+test "a slowed train is never run around a quicker one that was there before" {
+  var track = Layout.new(), trains = Timetable.new(10)
+  for name in ["0", "1", "2"] { track.add_section(name, 10, false) }
+  for from in u32(0)..2 { track.add_link(from, from + 1, :down) }
+  slowed = u32(each(0..3))
+  trains.add("quick", Journey.of([Stay { section: slowed, enters: 100, leaves: 110 }]))
+  track.retime("{slowed}", u32(each(200, 20_000)))
+  outcome = earliest_path(track, trains, plain.direct(from: 0, to: 2, ready: 0, deadline: 30_000))
+  expect outcome is :found(stays) and stays[slowed].enters == 120
 }
 
 test "it stops at once if there's no route, or at the end of the clock" {
