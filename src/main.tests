@@ -330,6 +330,178 @@ test "a stop where trains may not wait ends the run" with scenarios {
   })
 }
 
+// Two routes to B1, and one to B2.
+const monsoon = """
+  gap 30
+  section A 20 wait
+  section fast 60
+  section slow 90
+  section B1 20 wait
+  section B2 25 wait
+  down A fast B1
+  down A slow B1
+  down fast B2
+  station B B1 B2
+
+  """
+
+test "a request goes by a section's latest running time, and so does its choice of route"
+    with scenarios {
+  with_tool(() => {
+    expected = """
+      x: starts 08:00:00, arrives 08:02:00, no waits
+        08:00:00-08:00:20  A
+        08:00:20-08:01:40  fast
+        08:01:40-08:02:00  B1
+
+      """
+    expect run_command("", input: monsoon + "retime fast 80\nextra x 8:00 A B1\n")
+      == CommandResult { stdout: expected }
+
+    input = "retime fast 150\nextra x 8:00 A B1\nretime fast 60\nextra y 9:00 A B1\n"
+    lifted = """
+      x: starts 08:00:00, arrives 08:02:10, no waits
+        08:00:00-08:00:20  A
+        08:00:20-08:01:50  slow
+        08:01:50-08:02:10  B1
+      y: starts 09:00:00, arrives 09:01:40, no waits
+        09:00:00-09:00:20  A
+        09:00:20-09:01:20  fast
+        09:01:20-09:01:40  B1
+
+      """
+    expect run_command("", input: monsoon + input) == CommandResult { stdout: lifted }
+  })
+}
+
+test "a booking goes by the new running time" with scenarios {
+  with_tool(() => {
+    input = "retime fast 120\nretime slow 300\nbook k 8:00 A fast B1+10\nextra x 8:00 A B1\n"
+    expected = """
+      x: starts 08:02:30, arrives 08:05:10, no waits
+        08:02:30-08:02:50  A
+        08:02:50-08:04:50  fast
+        08:04:50-08:05:10  B1
+
+      """
+    expect run_command("", input: monsoon + input) == CommandResult { stdout: expected }
+  })
+}
+
+test "a retimed platform may lose its trains, and stops and waits are on top of the new time"
+    with scenarios {
+  with_tool(() => {
+    input = "retime B1 40\nextra x 8:00 A+10 B+30\nextra y 9:00 A B1+30\n"
+    expected = """
+      x: starts 08:00:00, arrives 08:02:25, no waits
+        08:00:00-08:00:30  A  stops 10 s
+        08:00:30-08:01:30  fast
+        08:01:30-08:02:25  B2  stops 30 s
+      y: starts 09:00:00, arrives 09:02:30, no waits
+        09:00:00-09:00:20  A
+        09:00:20-09:01:20  fast
+        09:01:20-09:02:30  B1  stops 30 s
+
+      """
+    expect run_command("", input: monsoon + input) == CommandResult { stdout: expected }
+
+    squeezed = """
+      section a 10
+      section p 20 wait
+      section c 10
+      retime p 45
+      down a p c
+      gap 10
+      book k1 8:00:20 a+100
+      book k2 8:00 c+80
+      extra x 8:00 a p+15 c
+
+      """
+    waited = """
+      x: starts 08:00:00, arrives 08:01:50, waits 30 s
+        08:00:00-08:00:10  a
+        08:00:10-08:01:40  p  stops 15 s, waits 30 s
+        08:01:40-08:01:50  c
+
+      """
+    expect run_command("", input: squeezed) == CommandResult { stdout: waited }
+  })
+}
+
+test "a new running time lasts into the next file, and counts toward a deadline" with scenarios {
+  with_tool(() => {
+    request = "extra x 8:00 A B1 by 8:01:40\n"
+    scenarios.write_file("monsoon", monsoon + "retime fast 61\n")
+    scenarios.write_file("today", request + "retime fast 500\nretime fast 45  # relaid\n" + request)
+    expected = """
+      x: no path arrives by 08:01:40
+      x: starts 08:00:00, arrives 08:01:25, no waits
+        08:00:00-08:00:20  A
+        08:00:20-08:01:05  fast
+        08:01:05-08:01:25  B1
+
+      """
+    expect run_command("monsoon today") == CommandResult { exit_code: 1, stdout: expected }
+  })
+}
+
+test "a train above a restriction keeps its times, and canceling it frees just those"
+    with scenarios {
+  with_tool(() => {
+    input = """
+      book early 8:02 b
+      retime b 600
+      extra x 8:00 b b
+      cancel early
+      retime b 150
+      extra y 8:00:30 b b
+      book close 8:13:59 b
+
+      """
+    expected = """
+      x: starts 08:03:30, arrives 08:13:30, no waits
+        08:03:30-08:13:30  b
+      early: canceled
+      y: starts 08:00:30, arrives 08:03:00, no waits
+        08:00:30-08:03:00  b
+
+      """
+    clash = "b at 08:13:59-08:16:29 is too close to x, which is there at 08:03:30-08:13:30"
+    expect run_on_line(input)
+      == CommandResult { ..refusal("<stdin>:12: {clash}"), stdout: expected }
+  })
+}
+
+test "a section can be slowed until no train gets through before the clock ends" with scenarios {
+  with_tool(() => {
+    expect run_on_line("retime b 4294967295\nextra x 0:00 a c\nbook t 0:00 a b") == CommandResult {
+      ..refusal("<stdin>:8: the train would run past 1193046:28:15"),
+      stdout: "x: no path arrives by 1193046:28:15\n",
+    }
+  })
+}
+
+test "each mistake in a retime line is explained, and ends the run" with scenarios {
+  with_tool(() => {
+    (operands, message) = each(
+      ("x 40", "there's no section named x"),
+      ("B 40", "B is a station, and this line takes only sections"),
+      ("fast 0", "0 isn't a number of seconds from 1 to 4294967295"),
+      ("fast -1", "-1 isn't a number of seconds from 1 to 4294967295"),
+      ("fast 4294967296", "4294967296 isn't a number of seconds from 1 to 4294967295"),
+      ("", "expected retime SECTION SECONDS"),
+      ("fast", "expected retime SECTION SECONDS"),
+      ("fast 40 wait", "expected retime SECTION SECONDS"),
+    )
+
+    input = "extra x 8:00 A A\nretime {operands}\nextra y 9:00 A B1\n"
+    expect run_command("", input: monsoon + input) == CommandResult {
+      ..refusal("<stdin>:12: {message}"),
+      stdout: "x: starts 08:00:00, arrives 08:00:20, no waits\n  08:00:00-08:00:20  A\n",
+    }
+  })
+}
+
 test "a request that can't be met reserves nothing, and the rest go on" with scenarios {
   with_tool(() => {
     expect run_on_line("extra x 8:00 c a\nextra x 8:00 a c by 8:01:39\nbook x 8:00 a b c")

@@ -174,6 +174,10 @@ fn Planner.run(edit self, line: [u8]) {
       @layout.add_section(name, running_time, may_wait)
       @desk = Desk.new()
     }
+    :retime(name, running_time) => {
+      @layout.retime(name, running_time)
+      @desk = Desk.new()
+    }
     :station(name, platforms) => @layout.add_station(name, platforms)
     :one_way(heading, sections) => @lay_track(sections, heading)
     :both_ways(sections) => {

@@ -14,6 +14,7 @@ pub type Statement =
   | blank
   | gap(Gap)
   | section(name: Str, running_time: Seconds, may_wait: Bool)
+  | retime(section: Str, running_time: Seconds)
   | station(name: Str, platforms: List<Str>)
   | one_way(Heading, sections: List<Str>)
   | both_ways(sections: List<Str>)
@@ -53,6 +54,7 @@ SyntaxError is Shown {
 pub table Keyword | operands: Str {
   gap             | "SECONDS"
   section         | "NAME SECONDS [wait]"
+  retime          | "SECTION SECONDS"
   station         | "NAME SECTION..."
   up              | "SECTION SECTION..."
   down            | "SECTION SECTION..."
@@ -71,6 +73,7 @@ pub fn parse(line: [u8]) -> Statement {
     (:gap, [seconds]) => :gap(parse_gap(seconds))
     (:section, [name, seconds]) => :section(new_name(name), parse_seconds(seconds), false)
     (:section, [name, seconds, "wait"]) => :section(new_name(name), parse_seconds(seconds), true)
+    (:retime, [name, seconds]) => :retime(name, parse_seconds(seconds))
     (:station, [name, _, ..]) => :station(new_name(name), copy words[2..])
     (:up, [_, _, ..]) => :one_way(:up, copy words[1..])
     (:down, [_, _, ..]) => :one_way(:down, copy words[1..])

@@ -8,6 +8,8 @@ test "each kind of line is read" {
   expect parse("gap 86400") == :gap(86400)
   expect parse("section दादर 40 wait") == :section("दादर", 40, true)
   expect parse("section a 40") == :section("a", 40, false)
+  expect parse("retime a 1") == :retime("a", 1)
+  expect parse("retime a 4294967295") == :retime("a", 4294967295)
   expect parse("station S b a") == :station("S", ["b", "a"])
   expect parse("up a b c") == :one_way(:up, ["a", "b", "c"])
   expect parse("down a b") == :one_way(:down, ["a", "b"])
