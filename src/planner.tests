@@ -26,12 +26,26 @@ type PlainPlanner {
   gap: Int = 0,
   trains: Map<Text, Stays> = Map(),
   printed: Text = "",
+  layout_lines: List<Text> = [],
+}
+
+// Lays all the track again, as if the section's own line had given the new time.
+fn PlainPlanner.retime(edit self, name: Str, running_time: Int) {
+  @track = Layout.new()
+  for line in replace(edit @layout_lines, []) {
+    var words = line.words().map(word => copy word)
+    if words[0] == "section" and words[1] == name { words[2] = "{running_time}" }
+    @run(words.join(" "))
+  }
 }
 
 fn PlainPlanner.run(edit self, line: Str) {
   others = @trains.values().flatten()
-  match statement.parse(line) {
+  parsed = statement.parse(line)
+  if parsed is :section(_, _, _) | :station(_, _) | :one_way(_, _) { @layout_lines.push(line) }
+  match parsed {
     :gap(gap) => @gap = gap
+    :retime(name, running_time) => @retime(name, running_time)
     :section(name, running_time, may_wait) => @track.add_section(name, running_time, may_wait)
     :station(name, platforms) => @track.add_station(name, platforms)
     :one_way(heading, [from, to]) => @track.add_link(@track.find(from), @track.find(to), heading)
@@ -108,7 +122,7 @@ fn random_calls(edit rng: random.Rng, track: Layout) -> Text {
   text
 }
 
-fn check_against_plain_planner(seed: Int, has_calls: Bool) {
+fn check_against_plain_planner(seed: Int, has_calls: Bool, has_retimes: Bool = false) {
   var rng = random.new(seed), model = PlainPlanner { track: Layout.new() }
   var lines: List<Text> = ["gap {rng.between(1, 20)}"]
   for i in 0..5 {
@@ -129,7 +143,12 @@ fn check_against_plain_planner(seed: Int, has_calls: Bool) {
   var bad_line: Int? = none
   for i in 0..70 {
     name = if rng.chance(0.005) { "t0" } else { "t{i}" }
-    line = random_line(edit rng, is_booking: i < 25 or rng.chance(0.03), has_calls, name, model)
+    line = if has_retimes and rng.chance(0.12) {
+      "retime s{rng.below(5)} {rng.between(1, if rng.chance(0.5) { 15 } else { 90 })}"
+    } else {
+      random_line(edit rng, is_booking: i < 25 or rng.chance(0.03), has_calls, name, model)
+    }
+
     if bad_line is none {
       model.run(line) catch _ {
         if rng.chance(0.95) { continue }
@@ -150,6 +169,23 @@ test "batches give the answers of a plain planner that takes a line at a time" (
 
 test "batches with calls and stops give the plain planner's answers too" (seed: u32) {
   check_against_plain_planner(seed, has_calls: true)
+}
+
+test "trains below a retime line get the plain planner's answers for the new time" (seed: u32) {
+  check_against_plain_planner(seed, has_calls: true, has_retimes: true)
+}
+
+// There are enough of them to be booked in bulk, and they all have the same calls.
+test "bookings that are written alike each get the running time of their own line" {
+  var input = "gap 10\nsection a 10\n"
+  for hour in 0..2 * few_bookings {
+    if hour == few_bookings { input.add("retime a 100\n") }
+    input.add("book t{hour} {hour}:00 a+5\n")
+  }
+
+  hour = each(0..2 * few_bookings)
+  start = clock.format(u32(3600 * hour + if hour < few_bookings { 25 } else { 115 }))
+  expect run_all(input + "extra x {hour}:00 a a\n", 1000).printed.starts_with("x: starts {start},")
 }
 
 // Each guess but the first is wrong, so the second batch goes without any.
@@ -319,6 +355,25 @@ fn shuttle_lines(edit rng: random.Rng, unit: Int) -> List<Text> {
 test "cutting every batch down to one line changes no answer for a train with calls" (seed: u32) {
   var rng = random.new(seed)
   lines = shuttle_lines(edit rng, unit: [1, 70, 900][seed % 3])
+  apart = List.filled_by(lines.size, i => "{lines[i]}\nsection unused{i} 1\n")
+  together = run_all(lines.join("\n") + "\n", 1000)
+  expect together.bad_line is none
+  expect together == run_all(apart.join(""), 1000)
+}
+
+// No booking follows a retime line, so none can clash because of it.
+test "cutting every batch down to one line changes no answer where sections are retimed" (
+  seed: u32,
+) {
+  var rng = random.new(seed), lines = List<Text>()
+  unit = [1, 70, 900][seed % 3]
+  for line in shuttle_lines(edit rng, unit) {
+    lines.push(line)
+    if line.starts_with("extra") and rng.chance(0.25) {
+      lines.push("retime s{rng.below(6)} {unit * rng.between(1, 20)}")
+    }
+  }
+
   apart = List.filled_by(lines.size, i => "{lines[i]}\nsection unused{i} 1\n")
   together = run_all(lines.join("\n") + "\n", 1000)
   expect together.bad_line is none
