@@ -443,6 +443,25 @@ test "a train waits out a long closure beside a route that takes as long" {
   expect first_line_in_time(input) == "x: starts 49997:13:30, arrives 49997:14:00, no waits"
 }
 
+// The search tries the slowed section in every round. It may be free for as far as the train would
+// hold it, or have one quick train near the end of that.
+test "a train waits out a long closure behind a section that's been slowed for years" {
+  (booking, start) = each(("", "2777:46:50"), ("book quick 17000:00 slow\n", "17000:00:10"))
+  input = """
+    gap 10
+    section start 10
+    section slow 10
+    section end 10
+    down start slow end
+    book works 0:00 end+73000000
+    {booking}
+    retime slow 63000000
+    extra x 0:00 start end
+
+    """
+  expect first_line_in_time(input).starts_with("x: starts {start},")
+}
+
 // Track with loops and sidings. The last section is closed, and the first soon is too, so the train
 // has to pass that time on the line. Some sections take nearly as long to run through.
 fn closed_line(edit rng: random.Rng, closure: Int) -> Text {

@@ -15,6 +15,7 @@ import ./directory
 import ./history { History }
 import ./journey { Journey, Stay, Stays }
 import ./layout { Layout, SectionId }
+import ./lookout { Lookout }
 import ./request { Ends, Request, is_on_track, is_well_timed }
 import ./routes
 import ./timetable { Timetable }
@@ -146,7 +147,7 @@ simd fn Search.run(
     }
   }
 
-  var round: i32 = 0, round_start = first_arrival, loaded = 0
+  var round: i32 = 0, round_start = first_arrival, loaded = 0, lookout = Lookout.new()
   while round_start <= request.deadline {
     @first_offer = way.steps.size
     for id in starts {
@@ -154,7 +155,9 @@ simd fn Search.run(
     }
 
     @offer_deferred(round)
-    while @next_offer() is some(id) { @follow(way, trains, id, round, round_start, edit loaded) }
+    while @next_offer() is some(id) {
+      @follow(way, trains, id, round, round_start, edit loaded, edit lookout)
+    }
 
     var best: StepId = 0, delay = Int.max_value()
     for id in way.ends {
@@ -203,8 +206,11 @@ inline fn Search.follow(
   round: i32,
   round_start: Size,
   edit loaded: Int,
+  edit lookout: Lookout,
 ) {
   proved require every step in way.steps { knows_of_quicker_trains(step, trains) }
+  proved require lookout.suits(trains.occupancy)
+  claim lookout.suits(trains.occupancy)
 
   steps = way.steps[..]
   var id = first_id, moments = @take_offer(first_id)
@@ -225,11 +231,11 @@ inline fn Search.follow(
 
     step = steps[id]
     blocked = if step.is_slowed {
-      blocked_at_any_second(trains, step, round_start)
+      blocked_at_any_second(trains, step, id, round_start, edit lookout)
     } else if step.stop == 0 {
       blocked_in(trains, step, round_start)
     } else {
-      blocked_from_stopping(trains, step, round_start)
+      blocked_from_stopping(trains, step, id, round_start, edit lookout)
     }
 
     moments = window.without(window.either(moments, @take_offer(id)), blocked)
@@ -302,8 +308,15 @@ inline fn blocked_in(trains: Timetable, step: Step, round_start: Size) -> Window
 }
 
 // The same, for a step with a stop. Another train could come and go between its two ends.
-inline fn blocked_from_stopping(trains: Timetable, step: Step, round_start: Size) -> Window {
-  proved require is_quickest_through(step, trains)
+inline fn blocked_from_stopping(
+  trains: Timetable,
+  step: Step,
+  id: Int,
+  round_start: Size,
+  edit lookout: Lookout,
+) -> Window {
+  proved require is_quickest_through(step, trains) and lookout.suits(trains.occupancy)
+  claim lookout.suits(trains.occupancy)
   claim every i in 0..width {
     every stay: Stay {
       if is_stop_in(stay, step, round_start - step.to_go + i)
@@ -329,11 +342,19 @@ inline fn blocked_from_stopping(trains: Timetable, step: Step, round_start: Size
     )
   }
 
-  blocked_at_any_second(trains, step, round_start)
+  blocked_at_any_second(trains, step, id, round_start, edit lookout)
 }
 
 // The same, for any step, however short the other trains' stays are.
-inline fn blocked_at_any_second(trains: Timetable, step: Step, round_start: Size) -> Window {
+inline fn blocked_at_any_second(
+  trains: Timetable,
+  step: Step,
+  id: Int,
+  round_start: Size,
+  edit lookout: Lookout,
+) -> Window {
+  proved require lookout.suits(trains.occupancy)
+  claim lookout.suits(trains.occupancy)
   claim every i in 0..width {
     every stay: Stay {
       if is_stop_in(stay, step, round_start - step.to_go + i)
@@ -348,7 +369,9 @@ inline fn blocked_at_any_second(trains: Timetable, step: Step, round_start: Size
     }
   }
 
-  trains.occupancy.reserved_within(
+  lookout.reserved_within(
+    trains.occupancy,
+    id,
     routes.section_of(step.place),
     round_start - step.to_go,
     step.least_stay() + trains.gap,
