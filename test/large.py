@@ -4,6 +4,7 @@
 Usage: large.py [DAYS]. It checks every path for that many days, and leaves its input in large.txt.
 With no DAYS it does so for a week, and then compares a month's output with its known digest,
 for each kind of line ending. It also checks and times a day of trains that call at stations.
+With speed restrictions, it checks four days and times a month.
 """
 import bisect
 import hashlib
@@ -22,6 +23,8 @@ EXTRAS_A_DAY = 1500
 DAY = 24 * 3600
 MONTH_DIGEST = "44387e3aca2dd25376bc309029ab86164acdd9a197cf9f098ae27ede3325ad1f"
 CALLS_TIME_LIMIT = 30  # seconds, which is about ten times what it needs
+RETIMES = 48
+RETIMES_TIME_LIMIT = 10  # seconds, which is over ten times what it needs
 TRACKS = [(heading, speed) for heading in ("down", "up") for speed in ("slow", "fast")]
 
 
@@ -35,7 +38,7 @@ def seconds_of(text):
 
 
 class Railway:
-    def __init__(self, days, fewest_calls=None):
+    def __init__(self, days, fewest_calls=None, retimes=0):
         self.rng = random.Random(1)
         self.lines = [f"gap {GAP}"]
         self.running, self.platforms, self.links, self.tracks = {}, set(), set(), {}
@@ -47,6 +50,8 @@ class Railway:
             self.request_calls(days, fewest_calls)
         else:
             self.request_extras(days)
+        if retimes:
+            self.add_retimes(retimes)
 
     def link(self, heading, sections):
         self.lines.append(f"{heading} {' '.join(sections)}")
@@ -105,6 +110,19 @@ class Railway:
             self.events.append(("extra", f"x{i}", [(stations[at], stop) for at, stop in calls], ready))
             self.lines.append(f"extra x{i} {clock(ready)} " + " ".join(f"S{at}+{stop}" for at, stop in calls))
 
+    def add_retimes(self, count):
+        """Spreads them among the requests. Of every three, one floods a section, one gives another a
+        new time for good, and one lifts the flood."""
+        spacing = len(self.events) // count
+        for i in range(count):
+            if i % 3 == 0:
+                flooded, changed = self.rng.sample(sorted(self.running), 2)
+                lines = [(flooded, 240), (changed, self.rng.randint(10, 90)), (flooded, self.running[flooded])]
+            section, seconds = lines[i % 3]
+            from_end = (count - i) * spacing
+            self.events.insert(-from_end, ("retime", section, seconds))
+            self.lines.insert(-from_end, f"retime {section} {seconds}")
+
 
 def read_answers(output):
     answers = []
@@ -125,8 +143,14 @@ def check(railway, output):
             held[section].append((enters, leaves))
 
     answers = read_answers(output)
-    assert [train for train, _ in answers] == [event[1] for event in railway.events]
-    for event, (train, stays) in zip(railway.events, answers):
+    assert [train for train, _ in answers] == [event[1] for event in railway.events if event[0] != "retime"]
+    running, unread = dict(railway.running), iter(answers)
+    for event in railway.events:
+        if event[0] == "retime":
+            running[event[1]] = event[2]
+            continue
+
+        train, stays = next(unread)
         if event[0] == "cancel":
             for section, enters, leaves in railway.booked[train]:
                 held[section].pop(bisect.bisect_left(held[section], (enters, leaves)))
@@ -141,7 +165,7 @@ def check(railway, output):
         for before, after in zip(stays, stays[1:]):
             assert (before[0], after[0]) in railway.links and before[2] == after[1], train
         for section, enters, leaves, stop in stays:
-            wait = leaves - enters - railway.running[section] - stop
+            wait = leaves - enters - running[section] - stop
             assert wait == 0 or (wait > 0 and section in railway.platforms), (train, section)
             others = held[section]
             at = bisect.bisect_left(others, (enters, leaves))
@@ -150,8 +174,8 @@ def check(railway, output):
             others.insert(at, (enters, leaves))
 
 
-def run(days, ending="\n", fewest_calls=None):
-    railway = Railway(days, fewest_calls)
+def run(days, ending="\n", fewest_calls=None, retimes=0):
+    railway = Railway(days, fewest_calls, retimes)
     with open("large.txt", "w", newline=ending) as file:
         file.write("\n".join(railway.lines) + "\n")
 
@@ -160,6 +184,7 @@ def run(days, ending="\n", fewest_calls=None):
     elapsed = time.monotonic() - started
     print(f"{len(railway.booked)} booked trains and {days * EXTRAS_A_DAY} extra ones in {elapsed:.2f} s")
     assert not fewest_calls or elapsed < CALLS_TIME_LIMIT
+    assert not retimes or elapsed < RETIMES_TIME_LIMIT
     return railway, output
 
 
@@ -170,6 +195,10 @@ def main():
         for fewest_calls in (2, STATIONS):
             railway, output = run(1, fewest_calls=fewest_calls)
             check(railway, output.decode())
+
+        railway, output = run(4, retimes=RETIMES)
+        check(railway, output.decode())
+        run(30, retimes=RETIMES)
 
         # The digest is from the planner that took one line at a time, on one core.
         for ending in ("\r", "\r\n", "\n"):
