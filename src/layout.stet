@@ -77,6 +77,19 @@ pub fn Layout.add_section(edit self, name: Str, running_time: Seconds, may_wait:
 }
 
 pub fn Layout.retime(edit self, name: Str, running_time: Seconds) {
+  claim fails == not (old self).has_section(name)
+  claim identical(self, Layout { ..old self, sections: @sections })
+
+  // The section that's named has the new time, and nothing else about any section changes.
+  claim @sections.size == old @sections.size and every id, before in old @sections {
+    @sections[id]
+      == if @ids.get(name) is some(named) and named == id {
+        Section { ..before, running_time, shortest_time: min(before.shortest_time, running_time) }
+      } else {
+        before
+      }
+  }
+
   edit section = @sections[@find(name)]
   section.shortest_time = min(section.shortest_time, running_time)
   section.running_time = running_time
