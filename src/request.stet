@@ -167,6 +167,8 @@ fn follows_track(track: Layout, stays: [Stay]) -> Bool {
 
     invariant stays.size == 0 or may_be_up == is_one_way(track, stays, turn, i - 1, :up)
     invariant stays.size == 0 or may_be_down == is_one_way(track, stays, turn, i - 1, :down)
+
+    // The path so far is on track.
     invariant every k in 1..i {
       is_one_way(track, stays, last_turn(track, stays, k), k, :up)
         or is_one_way(track, stays, last_turn(track, stays, k), k, :down)
