@@ -1,7 +1,10 @@
 # Notes
 
 ## Open questions
-None.
+- Does "a few seconds" for the month with `retime` lines cover restrictions that are never lifted
+  and leave no room between the booked trains? For now it's taken not to. Trains then queue for
+  weeks, and the answers are right but take minutes (README.md has the times). Mending that would
+  take a search that can skip over a hold-up.
 
 ## Rules that must always hold
 1. No two trains hold the same section at once, and the gap passes between one leaving a section
