@@ -46,3 +46,65 @@ These are as NOTES.md and README.md describe, but could hurt a user.
 - The month from a file, a link, a pipe and on one core, which all gave the same output. Also a file
   given twice, cut short or emptied during the run, a folder, and the program piped into itself.
 - test/large.py's check of every path passes on bug 2's output for T = 3600.
+
+## 2027-01-07, second review: ties, and other shapes of input
+I found one bug, in the choice between routes. The program hasn't changed since the review above, so
+its two bugs still stand.
+
+### Bug
+1. **A train takes a needless detour if it ends in a section without `wait` that it can enter from
+   either end.** The track that it holds can get a later request refused.
+   - Input:
+
+         gap 60
+         section A 30 wait
+         section main 60
+         section loop 600
+         section B 30 wait
+         both A main B
+         both A loop B
+         book works 8:00 main+1800
+         extra x 8:00 A main
+         extra y 8:20 A loop by 8:35
+
+   - Right: x starts at 08:31:30 and runs straight from A into main, to arrive at 08:33:00. NOTES.md
+     says that of the paths that arrive equally early, direct routes are favored. Then y runs from
+     08:20:00 to 08:30:30, and the exit code is 0. The program gives just that if the track is
+     written as `both B main A` and `both B loop A`, or if main is a `wait` section.
+   - Seen: x starts at 08:21:00 and goes A, loop, B, main, to arrive at the same 08:33:00. Then comes
+     `y: no path arrives by 08:35:00`, and the exit code is 1.
+   - Requests with calls and stops do it too. It was 405 of the 127,000 random paths below.
+
+### For the owner to decide
+- A train that has to go out and back for a call, and is held up later, makes the call at once and
+  then stands on the line for the whole hold-up, where it could have started late. On
+  example/line.txt:
+
+      book works 8:00 Dadar-1+14400
+      extra x 8:00 Central-1 siding Dadar-1
+      extra y 9:00 Churchgate-1 Charni-Road-1 Central-1 by 10:00
+
+  x starts at 08:01:00, waits 14,175 seconds in Central-1 and arrives at 12:02:00, and y is refused.
+  Asked for at 11:57:15, x takes the same route with no waits and arrives as early, and y runs. On
+  single track, a return trip stood for 21 hours in this way. NOTES.md favors short waits, but its
+  rule about running out and back can be read to require this, so I don't count it as a bug. Should
+  that rule apply where it saves no trip?
+
+### What I tried
+- 127,000 paths on 20,000 random layouts, with stations, stops and `retime` lines, against a planner
+  that I wrote from NOTES.md's rule for ties. Apart from the bug, they differed only where its path
+  came back to a `wait` section, since it lacks the rule about running out and back. In 407 of those
+  the program's path had fewer sections, and in 922 it didn't, as in the case above.
+- The same inputs with all times shifted, the sections declared in another order, the track laid
+  twice, the platforms reversed at all but the last place, and `by` set to each arrival. No path
+  changed. Swapping `up` and `down` changed some, each first at a train that ended without `wait`.
+- The month with no `retime`, against the build from before the ticket. Both take 0.33 seconds.
+- The month with bookings and requests interleaved, in reverse order, with deadlines, with each
+  request canceled, with a `retime` after each, between stations, on a ring, with single track, and
+  with one section slowed to as much as 11 days and then restored. Each took under 4 seconds.
+- 10,000 short requests on a line of 10,000 sections take 4.5 seconds, and on one of 50,000 take 29.
+  That's far larger than any suburban line.
+- Three busy days with restrictions, stops and deadlines gave the same output in batches as singly.
+- Names in Devanagari, over 32 bytes long, or like keywords. Standard input that's closed or partly
+  read, a pipe among the files, a conversation over non-blocking pipes, and a reader that stalls for
+  15 seconds. All gave the right output or a clean error.
