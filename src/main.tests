@@ -308,6 +308,107 @@ test "of equally early paths, one ends at the platform that's listed first" with
   })
 }
 
+test "a return trip on single track starts late, and leaves the line free" with scenarios {
+  with_tool(() => {
+    input = """
+      gap 60
+      section A 30 wait
+      section ab 120
+      section B 30 wait
+      section bc 120
+      section C 30 wait
+      both A ab B bc C
+      book works 8:05 A+7200
+      extra x 8:00 B C+60 A
+      extra y 9:00 C B by 9:30
+
+      """
+    expected = """
+      x: starts 09:58:00, arrives 10:07:00, no waits
+        09:58:00-09:58:30  B
+        09:58:30-10:00:30  bc
+        10:00:30-10:02:00  C  stops 60 s
+        10:02:00-10:04:00  bc
+        10:04:00-10:04:30  B
+        10:04:30-10:06:30  ab
+        10:06:30-10:07:00  A
+      y: starts 09:00:00, arrives 09:03:00, no waits
+        09:00:00-09:00:30  C
+        09:00:30-09:02:30  bc
+        09:02:30-09:03:00  B
+
+      """
+    expect run_command("", input: input) == CommandResult { stdout: expected }
+  })
+}
+
+test "a return trip starts as late as its call allows, and waits for the rest" with scenarios {
+  with_tool(() => {
+    input = """
+      gap 60
+      section A 30 wait
+      section ab 120
+      section B 30 wait
+      section bc 120
+      section C 30 wait
+      both A ab B bc C
+      book works 8:05 A+7200
+      book stabled 8:30 C+10800
+      extra x 8:00 B C+60 A
+
+      """
+    expected = """
+      x: starts 08:25:00, arrives 10:07:00, waits 5580 s
+        08:25:00-08:25:30  B
+        08:25:30-08:27:30  bc
+        08:27:30-08:29:00  C  stops 60 s
+        08:29:00-08:31:00  bc
+        08:31:00-10:04:30  B  waits 5580 s
+        10:04:30-10:06:30  ab
+        10:06:30-10:07:00  A
+
+      """
+    expect run_command("", input: input) == CommandResult { stdout: expected }
+  })
+}
+
+test "a train starts late, rather than run a lap of a ring" with scenarios {
+  with_tool(() => {
+    input = """
+      gap 10
+      section A 30 wait
+      section ab 20
+      section B 30 wait
+      section bc 20
+      section C 30 wait
+      section cd 20
+      section D 30 wait
+      section back 60
+      down A ab B bc C cd D back A
+      book k1 8:00:40 A+250
+      book k2 8:02 B+220
+      book k3 8:02:50 C+250
+      book k4 8:03:10 cd+380
+      book k5 8:07:30 B
+      book k6 8:08:50 B
+      extra x 8:00 A B+30 C+30 D
+
+      """
+    expected = """
+      x: starts 08:05:30, arrives 08:10:50, waits 80 s
+        08:05:30-08:06:00  A
+        08:06:00-08:06:20  ab
+        08:06:20-08:07:20  B  stops 30 s
+        08:07:20-08:07:40  bc
+        08:07:40-08:10:00  C  stops 30 s, waits 80 s
+        08:10:00-08:10:20  cd
+        08:10:20-08:10:50  D
+
+      """
+    expect run_command("", input: input) == CommandResult { stdout: expected }
+  })
+}
+
 test "a stop where trains may not wait ends the run" with scenarios {
   with_tool(() => {
     input = """
@@ -679,6 +780,35 @@ test "the example in README.md" with scenarios {
   with_tool(() => {
     expect run_command("", input: example_input().utf8_lossy())
       == CommandResult { exit_code: 1, stdout: example_answers.utf8_lossy() }
+  })
+}
+
+test "a train that goes out and back starts late, and leaves the platform free" with scenarios {
+  with_tool(() => {
+    input = """
+      book works 8:00 Dadar-1+14400
+      extra x 8:00 Central-1 siding Dadar-1
+      extra y 9:00 Churchgate-1 Charni-Road-1 Central-1 by 10:00
+
+      """
+    expected = """
+      x: starts 11:57:15, arrives 12:02:00, no waits
+        11:57:15-11:57:45  Central-1
+        11:57:45-11:58:30  siding
+        11:58:30-11:59:00  Central-1
+        11:59:00-12:00:15  fast-3
+        12:00:15-12:01:30  fast-4
+        12:01:30-12:02:00  Dadar-1
+      y: starts 09:00:00, arrives 09:04:20, no waits
+        09:00:00-09:00:30  Churchgate-1
+        09:00:30-09:01:50  slow-1
+        09:01:50-09:02:20  Charni-Road-1
+        09:02:20-09:03:50  slow-2
+        09:03:50-09:04:20  Central-1
+
+      """
+    expect run_command("", input: example_line.utf8_lossy() + input)
+      == CommandResult { stdout: expected }
   })
 }
 
