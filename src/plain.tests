@@ -61,8 +61,26 @@ pub fn reachable_visits(track: Layout, request: Request) -> Int {
   empty_line_times(track, request).keys().map(state => state.made).max() else 0
 }
 
+pub fn comes_back(stays: [Stay]) -> Bool {
+  Set.of(stays.map(stay => stay.section)).size < stays.size
+}
+
 // The path that the planner has to choose, out of all those that arrive earliest.
 pub fn path(track: Layout, others: [Stay], gap: Int, request: Request) -> Stays? {
+  stays = try favored_path(track, others, gap, request)
+  if not comes_back(stays) { return stays }
+
+  last = stays[stays.size - 1]
+  starts = find_departures(track, others, gap, request).filter_map(((state, time), start) => {
+    is_last = state.made == request.visits.size and routes.section_of(state.place) == last.section
+    if is_last and time == last.leaves { start } else { none }
+  })
+
+  favored_path(track, others, gap, Request { ..request, ready: u32(try starts.max()) })
+}
+
+// The one that the rules for ties lead to, however early it starts.
+fn favored_path(track: Layout, others: [Stay], gap: Int, request: Request) -> Stays? {
   departures = find_departures(track, others, gap, request)
   arrival = try departures.keys()
     .filter_map(((state, time)) => if state.made == request.visits.size { time } else { none })
@@ -118,13 +136,20 @@ pub fn path(track: Layout, others: [Stay], gap: Int, request: Request) -> Stays?
   if is_direct { standing_still(track, others, gap, stays) } else { stays }
 }
 
-// Each time at which the train can leave each state, up to its first arrival.
-fn find_departures(track: Layout, others: [Stay], gap: Int, request: Request) -> Set<(State, Int)> {
+// Each time at which the train can leave each state, up to its first arrival, and the latest start
+// from which it can.
+fn find_departures(
+  track: Layout,
+  others: [Stay],
+  gap: Int,
+  request: Request,
+) -> Map<(State, Int), Int> {
   (held, starts) = (others.group_by(stay => stay.section), visit_states(track, request, 1))
-  var entries = Map<Int, List<State>>(), departures = Set<(State, Int)>()
+  var entries = Map<Int, List<(State, Int)>>(), departures = Map<(State, Int), Int>()
   var time = Int(request.ready), last_arrival = Int(request.deadline)
   while time < last_arrival {
-    for state in (entries.swap_remove(time) else []) + starts {
+    entering = (entries.swap_remove(time) else []) + starts.map(state => (state, time))
+    for (state, start) in entering.sorted_by(((_, started)) => -started) {
       section = routes.section_of(state.place)
       leaves = time + state.least_stay(track, request)
       if leaves > last_arrival or departures.has((state, leaves)) { continue }
@@ -133,10 +158,13 @@ fn find_departures(track: Layout, others: [Stay], gap: Int, request: Request) ->
         continue
       }
 
-      departures.add((state, leaves))
+      departures[(state, leaves)] = start
       if state.made == request.visits.size { last_arrival = leaves }
-      if track.sections[section].may_wait { entries.get_or_insert(time + 1, []).push(state) }
-      state.each_next(track, request, next => entries.get_or_insert(leaves, []).push(next))
+      if track.sections[section].may_wait {
+        entries.get_or_insert(time + 1, []).push((state, start))
+      }
+
+      state.each_next(track, request, next => entries.get_or_insert(leaves, []).push((next, start)))
     }
 
     time += 1

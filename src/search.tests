@@ -63,6 +63,17 @@ fn are_too_close(other: Stay, enters: Int, leaves: Int, gap: Int) -> Bool {
   enters < other.leaves + gap and other.enters < leaves + gap
 }
 
+// A train that comes to a section twice would arrive later, or at another platform, if it started a
+// second later. Asking for it at the time that it starts changes nothing.
+fn expect_no_needless_start(track: Layout, trains: Timetable, request: Request, stays: [Stay]) {
+  if not plain.comes_back(stays) { return }
+  (start, last) = (stays[0].enters, stays[stays.size - 1])
+  var later = Request { ..request, ready: start + 1, deadline: last.leaves }
+  later.visits[later.visits.size - 1].sections = [last.section]
+  expect plain_arrival(track, trains, later) is none
+  expect earliest_path(track, trains, Request { ..request, ready: start }) == :found(stays)
+}
+
 // A line from the first section to the last, with random links that make loops and sidings.
 fn random_layout(edit rng: random.Rng, longest: Int) -> Layout {
   var track = Layout.new()
@@ -119,6 +130,7 @@ fn check_random_world(seed: Int, longest: Int, has_retimes: Bool = false) {
     }
 
     expect expected == Int(stays[stays.size - 1].leaves)
+    expect_no_needless_start(track, trains, request, stays)
     others = trains.trains.values().flat_map(other => other.stays())
     expect plain.path(track, others, trains.gap, request) == stays
     for other in others {
@@ -230,6 +242,7 @@ fn check_world_with_calls(seed: Int, longest: Int, has_retimes: Bool = false) {
       continue
     }
 
+    if outcome is :found(found) { expect_no_needless_start(track, trains, request, found) }
     others = trains.trains.values().flat_map(other => other.stays())
     stays = plain.path(track, others, trains.gap, request) else panic("the plain versions disagree")
     expect outcome == :found(stays) and stays[stays.size - 1].leaves == arrival
