@@ -21,6 +21,8 @@
    stop.
 8. A train that's booked or requested below a `retime` line is given that running time, until the
    section's next one.
+9. An extra train whose path comes to a section twice couldn't have started later for the same
+   arrival and last platform.
 
 ## Other rules
 - A train is a point: it leaves one section in the second that it enters the next.
@@ -46,6 +48,9 @@
   the order of a station's platforms only matters at the last place.
 - An extra train never runs out and back to a section where it could have kept waiting, unless it
   makes a call on the way that it couldn't have made by the time it left.
+- If the path that those rules give would come to any section twice, the train starts as late as it
+  can for the same arrival and last platform. It gets the path that it would get if it were asked for
+  at that time, which may no longer come back to a section.
 - If several of a train's stays could be the visit to a place, the stop is shown on the first.
 - A call in a section without `wait` doesn't let a train turn back there.
 - A station can't be changed once it's named.

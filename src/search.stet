@@ -49,6 +49,7 @@ pub type Search {
   first_offer: Int = 0,  // no step before this one has an offer
   calendar: [List<Deferred>; calendar_size],  // by round, modulo its size
   distant: Heap<Deferred> = Heap(),  // those that were too far ahead for the calendar
+  is_on_path: List<Bool> = [],  // by section, and all false between calls
 }
 
 pub fn Search.new() -> Search {
@@ -80,7 +81,7 @@ pub fn Search.earliest_path(
   outcome
 }
 
-simd fn Search.direct_path(
+fn Search.direct_path(
   edit self,
   track: Layout,
   maps: Atlas,
@@ -92,14 +93,13 @@ simd fn Search.direct_path(
 
   way = maps.approach(ends)
   starts = way.steps_at(routes.places_of(track, ends.from))
-  first_arrival = empty_line_arrival(way, starts, request) else return :no_route(1)
-  arrival = @run(way, starts, trains, request, first_arrival) else return :too_late
-  traced = @trace_back(way, maps.from_origin(ends), starts, arrival, cuts_loops: false)
-  :found(if @had_loop { without_needless_loops(track, trains, traced) } else { traced })
+  if starts.is_empty() { return :no_route(1) }
+  trip = Trip { way, starts, from_origin: maps.from_origin(ends), has_calls: false }
+  @best_path(track, trains, trip, request)
 }
 
 // Such requests are seldom alike, so their routes aren't kept in the atlas.
-simd fn Search.path_with_calls(
+fn Search.path_with_calls(
   edit self,
   track: Layout,
   trains: Timetable,
@@ -110,29 +110,110 @@ simd fn Search.path_with_calls(
   stages = Course.new(track, request.visits) catch e { return :no_route(e.visit) }
   way = Approach.over(track, stages, stages.last_nodes)
   starts = way.steps_at(stages.first_nodes)
-  first_arrival = empty_line_arrival(way, starts, request) else panic("a course has a route")
-  arrival = @run(way, starts, trains, request, first_arrival) else return :too_late
   from_origin = routes.least_times(track, stages, stages.first_nodes, is_backward: false)
-  :found(@trace_back(way, from_origin, starts, arrival, cuts_loops: true))
+  @best_path(track, trains, Trip { way, starts, from_origin, has_calls: true }, request)
 }
 
-fn empty_line_arrival(way: Approach, starts: [StepId], request: Request) -> Int? {
-  quickest = try starts.min_by(id => way.steps[id].to_go)
-  way.steps[quickest].to_go + request.ready
+// The track that a request's train may take. `from_origin` is by node.
+data Trip { way: read Approach, starts: [StepId], from_origin: [Int], has_calls: Bool }
+
+spec fn Trip.suits(self, trains: Timetable) -> Bool {
+  every step in @way.steps { knows_of_quicker_trains(step, trains) }
+}
+
+// How long it takes on an empty line.
+fn Trip.least_time(self) -> Int {
+  @starts.map(id => @way.steps[id].to_go).min() else panic("a trip has a route")
+}
+
+// A train whose path would come to a section twice gets the one for its latest start.
+fn Search.best_path(
+  edit self,
+  track: Layout,
+  trains: Timetable,
+  trip: Trip,
+  request: Request,
+) -> Outcome {
+  proved require trip.suits(trains)
+
+  var stays =
+    @favored_path(track, trains, trip, request.ready, request.deadline) else return :too_late
+  if not @comes_back(track, stays) { return :found(stays) }
+
+  start = @latest_start(track, trains, trip, stays)
+  if start > request.ready {
+    stays = @favored_path(track, trains, trip, start, stays[stays.size - 1].leaves)
+      else panic("the train can start then")
+  }
+
+  @had_loop = true
+  :found(stays)
+}
+
+inline fn Search.comes_back(edit self, track: Layout, stays: [Stay]) -> Bool {
+  @is_on_path.grow_to(track.sections.size, false)
+  result = stays.any(stay => replace(edit @is_on_path[stay.section], true))
+  for stay in stays { @is_on_path[stay.section] = false }
+  result
+}
+
+// The latest start for the arrival and last platform of a path that arrives as early as any. This
+// is a binary search. It first tries a second later than the path, which often settles it, and then
+// works back from the arrival, since a later start is quicker to try.
+fn Search.latest_start(
+  edit self,
+  track: Layout,
+  trains: Timetable,
+  trip: Trip,
+  stays: [Stay],
+) -> Time {
+  proved require trip.suits(trains)
+
+  last = stays[stays.size - 1]
+  var possible = Int(stays[0].enters), limit = last.leaves - trip.least_time()
+  var ready = possible + 1, stride = 0
+  while possible < limit {
+    if @favored_path(track, trains, trip, Time(ready), last.leaves) is some(later)
+        and later[later.size - 1].section == last.section {
+      possible = later[0].enters
+    } else {
+      (limit, stride) = (ready - 1, 2 * stride + width)
+    }
+
+    ready = max(limit - stride, (possible + limit + 1) / 2)
+  }
+
+  Time(possible)
+}
+
+// Of the paths that arrive earliest, the one that the rules for ties lead to.
+simd fn Search.favored_path(
+  edit self,
+  track: Layout,
+  trains: Timetable,
+  trip: Trip,
+  ready: Time,
+  deadline: Time,
+) -> Stays? {
+  proved require trip.suits(trains)
+
+  arrival = try @run(trip, trains, ready, deadline)
+  traced = @trace_back(trip.way, trip.from_origin, trip.starts, arrival, trip.has_calls)
+  if trip.has_calls or not @had_loop { return traced }
+  without_needless_loops(track, trains, traced)
 }
 
 // Returns the earliest arrival, unless that's after the deadline.
-// `first_arrival` is when the train would arrive on an empty line.
 simd fn Search.run(
   edit self,
-  way: Approach,
-  starts: [StepId],
+  trip: Trip,
   trains: Timetable,
-  request: Request,
-  first_arrival: Int,
+  ready: Time,
+  deadline: Time,
 ) -> Arrival? {
-  proved require every step in way.steps { knows_of_quicker_trains(step, trains) }
+  proved require trip.suits(trains)
 
+  (way, starts, first_arrival) = (trip.way, trip.starts, ready + trip.least_time())
   @history.restart(way.steps.size)
   @offered.grow_to(way.steps.size, window.empty)
   @has_offer.clear()
@@ -148,10 +229,10 @@ simd fn Search.run(
   }
 
   var round: i32 = 0, round_start = first_arrival, loaded = 0, lookout = Lookout.new()
-  while round_start <= request.deadline {
+  while round_start <= deadline {
     @first_offer = way.steps.size
     for id in starts {
-      @offer(id, window.between(way.steps[id].to_go + request.ready - round_start, width))
+      @offer(id, window.between(way.steps[id].to_go + ready - round_start, width))
     }
 
     @offer_deferred(round)
@@ -166,7 +247,7 @@ simd fn Search.run(
       }
     }
 
-    if delay <= request.deadline - first_arrival {
+    if delay <= deadline - first_arrival {
       return Arrival { step: best, undelayed: first_arrival, delay }
     }
 
