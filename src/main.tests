@@ -409,6 +409,62 @@ test "a train starts late, rather than run a lap of a ring" with scenarios {
   })
 }
 
+test "a train takes the direct way into its last section, and leaves the loop free" with scenarios {
+  with_tool(() => {
+    input = """
+      gap 60
+      section A 30 wait
+      section main 60
+      section loop 600
+      section B 30 wait
+      both A main B
+      both A loop B
+      book works 8:00 main+1800
+      extra x 8:00 A main
+      extra y 8:20 A loop by 8:35
+
+      """
+    expected = """
+      x: starts 08:31:30, arrives 08:33:00, no waits
+        08:31:30-08:32:00  A
+        08:32:00-08:33:00  main
+      y: starts 08:20:00, arrives 08:30:30, no waits
+        08:20:00-08:20:30  A
+        08:20:30-08:30:30  loop
+
+      """
+    expect run_command("", input: input) == CommandResult { stdout: expected }
+  })
+}
+
+test "a train with calls takes the direct way into its last section" with scenarios {
+  with_tool(() => {
+    input = """
+      gap 60
+      section O 30 wait
+      section oa 60
+      section A 30 wait
+      section main 60
+      section loop 600
+      section B 30 wait
+      both O oa A main B
+      both A loop B
+      book works 8:00 main+1800
+      extra x 8:00 O A+45 main
+
+      """
+    expected = """
+      x: starts 08:29:15, arrives 08:33:00, no waits
+        08:29:15-08:29:45  O
+        08:29:45-08:30:45  oa
+        08:30:45-08:32:00  A  stops 45 s
+        08:32:00-08:33:00  main
+
+      """
+    expect run_command("", input: input) == CommandResult { stdout: expected }
+  })
+}
+
 test "a stop where trains may not wait ends the run" with scenarios {
   with_tool(() => {
     input = """
