@@ -2,7 +2,7 @@
 // second at a time, and compare trains with each other directly, without the table.
 import ./clock
 import ./journey { Stay, Stays }
-import ./layout { Layout }
+import ./layout { Layout, Link }
 import ./request { Request, Visit }
 import ./routes { Place }
 
@@ -85,10 +85,29 @@ fn favored_path(track: Layout, others: [Stay], gap: Int, request: Request) -> St
   arrival = try departures.keys()
     .filter_map(((state, time)) => if state.made == request.visits.size { time } else { none })
     .min()
-  var state = try visit_states(track, request, request.visits.size)
-    .first_where(last => departures.has((last, arrival)))
-
   (from_origin, is_direct) = (empty_line_times(track, request), request.direct_ends() is not none)
+  ends = visit_states(track, request, request.visits.size)
+    .filter(last => departures.has((last, arrival)))
+  var state = ends[0]
+
+  // The ways into a last section without `wait` are compared, whichever heading they give.
+  last_id = routes.section_of(state.place)
+  if request.visits.size > 1 and not track.sections[last_id].may_wait {
+    var ways = List<(State, Int)>()
+    for link in track.sections[last_id].entries {
+      (end, from) = (place_in(track, last_id, link), place_in(track, link.section, link))
+      for is_visit in [true, false] {
+        previous = State { place: from, made: state.made - 1, is_visit }
+        if departures.has((previous, arrival - state.least_stay(track, request)))
+            and ends.has(State { ..state, place: end }) {
+          ways.push((State { ..state, place: end }, from_origin[previous]))
+        }
+      }
+    }
+
+    state = (ways.min_by(((_, time)) => time) else panic("the train came from somewhere")).0
+  }
+
   var traced = List<(State, Stay)>(), leaves = arrival
   loop {
     section = routes.section_of(state.place)
@@ -134,6 +153,12 @@ fn favored_path(track: Layout, others: [Stay], gap: Int, request: Request) -> St
 
   stays = traced.reversed().map(((_, stay)) => stay)
   if is_direct { standing_still(track, others, gap, stays) } else { stays }
+}
+
+// Where a train is in the section, when it has the link's heading.
+fn place_in(track: Layout, section: u32, link: Link) -> Place {
+  places = routes.places_of(track, section)
+  if link.heading == :up { places[0] } else { places[places.size - 1] }
 }
 
 // Each time at which the train can leave each state, up to its first arrival, and the latest start

@@ -282,6 +282,49 @@ test "a train with calls arrives when the plain versions do, where sections are 
   check_world_with_calls(seed, longest: 4, has_retimes: true)
 }
 
+// The same track, with `up` and `down` swapped.
+fn written_backward(track: Layout) -> Layout {
+  var swapped = Layout.new()
+  for section in track.sections {
+    swapped.add_section(section.name, section.running_time, section.may_wait)
+  }
+
+  for to, section in track.sections {
+    for link in section.entries {
+      swapped.add_link(link.section, u32(to), if link.heading == :up { :down } else { :up })
+    }
+  }
+
+  swapped
+}
+
+// Running times are so alike that many routes are equally direct.
+test "a path is the same whichever way is called up, and is the plain version's" (seed: u32) {
+  var rng = random.new(seed), trains = Timetable.new(1)
+  var track = shunting_layout(edit rng, longest: 3)
+  (last, size) = (u32(track.sections.size), track.sections.size)
+  track.add_section("last", 2, may_wait: false)
+  for _ in 0..rng.between(2, 4) {
+    track.add_link(u32(rng.below(size)), last, if rng.chance(0.5) { :up } else { :down })
+  }
+
+  closure = Stay { section: last, enters: 0, leaves: u32(rng.between(2, 30)) }
+  trains.add("works", Journey.of([closure]))
+  visits = random_visits(edit rng, track, longest: 3).filter(visit => not visit.sections.has(last))
+  for request in [
+    plain.direct(0, last, ready: 0, deadline: 100),
+    Request {
+      visits: visits.first_items(1) + [Visit { sections: [last] }],
+      ready: 0,
+      deadline: 100,
+    },
+  ] {
+    outcome = earliest_path(track, trains, request)
+    expect outcome == earliest_path(written_backward(track), trains, request)
+    if outcome is :found(stays) { expect plain.path(track, [closure], 1, request) == stays }
+  }
+}
+
 // A short main line, whose last section is the given one. Each diversion leaves it, takes from one
 // to five hours, and joins it again. That may be further back, or by way of another diversion.
 fn layout_with_diversions(edit rng: random.Rng, last: Int, hour: Int) -> Layout {
