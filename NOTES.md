@@ -44,8 +44,9 @@
 - Of the paths that arrive equally early, one that ends at the platform listed first is taken. Then
   direct routes and short waits are favored, section by section from the destination back, and then
   the track that was laid first. A route is more direct if it's quicker on an empty line, from the
-  start and by way of the calls so far. That isn't always the latest start or the least waiting, and
-  the order of a station's platforms only matters at the last place.
+  start and by way of the calls so far. All the ways into the last section are compared, from either
+  end. That isn't always the latest start or the least waiting, and the order of a station's
+  platforms only matters at the last place.
 - An extra train never runs out and back to a section where it could have kept waiting, unless it
   makes a call on the way that it couldn't have made by the time it left.
 - If the path that those rules give would come to any section twice, the train starts as late as it

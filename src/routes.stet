@@ -30,6 +30,14 @@ pub inline fn each_previous(track: Layout, place: Place, visit: fn(Place)) {
   each_neighbor(track, place, track.sections[section_of(place)].entries, visit)
 }
 
+// How many links into the second place's section were laid before the one from the first place.
+pub fn entry_number(track: Layout, from: Place, to: Place) -> Int {
+  track.sections[section_of(to)].entries.find_where(link => {
+    place_at(track, link.section, link.heading) == from
+      and place_at(track, section_of(to), link.heading) == to
+  }) else panic("track leads from one place to the other")
+}
+
 inline fn each_neighbor(track: Layout, place: Place, links: [Link], visit: fn(Place)) {
   for link in links {
     if place_at(track, section_of(place), link.heading) == place {

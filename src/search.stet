@@ -197,7 +197,8 @@ simd fn Search.favored_path(
 ) -> Stays? {
   proved require trip.suits(trains)
 
-  arrival = try @run(trip, trains, ready, deadline)
+  var arrival = try @run(trip, trains, ready, deadline)
+  arrival.step = @best_end(track, trip, arrival)
   traced = @trace_back(trip.way, trip.from_origin, trip.starts, arrival, trip.has_calls)
   if trip.has_calls or not @had_loop { return traced }
   without_needless_loops(track, trains, traced)
@@ -489,6 +490,27 @@ inline fn Search.offer_deferred(edit self, round: Int) {
     @offer(due.step, due.moments)
     @distant.pop(is_due_sooner)
   }
+}
+
+// A last section without `wait` has a step for each heading. If the train can arrive in both, this
+// takes the one with the more direct way in, and then the one whose track was laid first.
+inline fn Search.best_end(edit self, track: Layout, trip: Trip, arrival: Arrival) -> StepId {
+  (way, round) = (trip.way, i32(arrival.delay / width))
+  if way.steps[arrival.step].may_wait or trip.starts.has(arrival.step) { return arrival.step }
+
+  var best = arrival.step, best_rank = (routes.unreachable, 0)
+  for id in way.ends {
+    if @history.first_in(id, round) != arrival.delay { continue }
+    (previous, _) = @best_way_in(way, trip.from_origin, id, arrival.delay)
+    rank = (
+      trip.from_origin[way.nodes[previous]],
+      routes.entry_number(track, way.steps[previous].place, way.steps[id].place),
+    )
+
+    if rank < best_rank { (best, best_rank) = (id, rank) }
+  }
+
+  best
 }
 
 // A stay that's been traced, whose step the train could have entered at any time from `since` on
