@@ -491,3 +491,46 @@ test "on any track, a search's time only grows in step with how long its train i
   input = closed_line(edit rng, closure: 4 * 365 * 24 * 3600)
   expect first_line_in_time(input, limit: 15s).starts_with("x: starts ")
 }
+
+// Two tracks of 40 sections, with crossovers, which may be single track or a ring. Returns the
+// layout, and some places on the way from the first station to the last.
+fn long_line(edit rng: random.Rng) -> (Text, Text) {
+  var text = "gap {rng.between(1, 60)}\n"
+  shape = ["down", "both", "ring"][rng.below(3)]
+  for track in ["a", "b"] {
+    for i in 0..=40 {
+      text.add("section {track}{i} {rng.between(20, 40)}{if i % 4 == 0 { " wait" } else { "" }}\n")
+    }
+
+    names = List.filled_by(41, i => "{track}{i}").join(" ")
+    text.add(if shape == "ring" { "down {names} {track}0\n" } else { "{shape} {names}\n" })
+  }
+
+  for i in 0..40 by 8 { text.add("down a{i} b{i + 1}\ndown b{i} a{i + 1}\n") }
+  for i in 0..=40 by 4 { text.add("station S{i} a{i} b{i}\n") }
+  choices = ["a0 b40", "S0+20 S12+30 S40", "S8+20 S16+30 S8+30 S40"]
+  (text, choices[rng.below(if shape == "down" { 2 } else { 3 })])
+}
+
+// The limit is a small part of what it takes to search the track before the blockage all that time.
+test "on any line, a search passes over the time for which the line is blocked" {
+  set_time_limit(120s)
+  var rng = random.new(each(0..16))
+  (layout, places) = long_line(edit rng)
+  (at, year) = (rng.between(26, 40), 365 * 24 * 3600)
+  var input = layout + "book early 9:00 a0 a1 a2 a3 a4 a5 a6 a7 a8 b9 b10 b11 b12\n"
+  for track in ["a", "b"] {
+    if rng.chance(0.5) {
+      input.add("book shut-{track} 0:00 {track}{at}+{year}\n")
+      continue
+    }
+
+    // The trains of a queue leave gaps, but none that's long enough.
+    input.add("retime {track}{at} 86400\n")
+    for day in 0..365 {
+      input.add("book {track}-{day} {clock.format(u32(day * (86400 + 3600)))} {track}{at}\n")
+    }
+  }
+
+  expect first_line_in_time(input + "extra x 8:00 {places}\n", limit: 1s).starts_with("x: starts ")
+}
