@@ -191,6 +191,51 @@ pub simd fn Occupancy.reserved_within(self, section: u32, first: Int, length: Se
   found
 }
 
+// The first time from `first` on at which the section is free for `length` seconds. If there's none
+// before the limit, it returns a time from the limit on, before which there's none.
+pub inline fn Occupancy.first_room(
+  self,
+  section: u32,
+  first: Int,
+  limit: Int,
+  length: Second,
+) -> Int {
+  require length > 0, first.abs() <= 1 << 60, limit <= 1 << 60
+  claim result >= first and every time in first..result { @holds_any(section, time, time + length) }
+  claim result >= limit or not @holds_any(section, result, result + length)
+
+  var start = first
+  while start < limit {
+    invariant first <= start <= 1 << 61
+    invariant every time in first..start { @holds_any(section, time, time + length) }
+
+    last = @last_reserved(section, start, start + length) else break
+    free = window.without(window.full, @reserved_from(section, last))
+    start = last + (window.first(free) else window.width)
+  }
+
+  start
+}
+
+inline fn Occupancy.last_reserved(self, section: u32, start: Int, end: Int) -> Int? {
+  claim if result is some(last) { start <= last < end and @holds(section, last) }
+  claim result is not none or not @holds_any(section, start, end)
+
+  var unseen_end = end
+  while unseen_end > start {
+    invariant unseen_end <= end and not @holds_any(section, unseen_end, end)
+
+    first = max(unseen_end - window.width, start)
+    if window.last_up_to(@reserved_from(section, first), unseen_end - first - 1) is some(found) {
+      return first + found
+    }
+
+    unseen_end = first
+  }
+
+  none
+}
+
 // The window may reach into the next slice.
 inline fn Occupancy.reserved_from(self, section: u32, first: Int) -> Window {
   claim every i in 0..window.width { window.has(result, i) == @holds(section, first + i) }

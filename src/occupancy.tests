@@ -30,6 +30,24 @@ test "the earliest starts and the largest keys work" {
   expect not occupancy.is_free(u32.max_value(), last) and occupancy.is_free(0, last)
 }
 
+test "the first room is the first that a plain search finds" (seed: u32) {
+  var rng = random.new(seed), occupancy = Occupancy.new()
+  (base, length) = (rng.below(2) * (slice_seconds - 1000), rng.between(1, 700))
+  spans = List.filled_by(rng.below(12), _ => {
+    start = base + rng.below(3000)
+    Span { start, end: start + rng.between(1, rng.between(1, 700)) }
+  })
+
+  for span in spans { occupancy.reserve(0, span) }
+  first = base + rng.between(-300, 1000)
+  var expected = first
+  while spans.any(span => span.start < expected + length and expected < span.end) { expected += 1 }
+
+  limit = first + rng.below(3000)
+  found = occupancy.first_room(0, first, limit, length)
+  expect if expected < limit { found == expected } else { limit <= found <= expected }
+}
+
 test "it agrees with a set of seconds" (steps: List<Step>, first: u8, length: Length) {
   // The seconds lie at the clock's start, or across the end of a slice or of an era.
   base = each(0, slice_seconds - 300, (1 << era_bits) - 100)
