@@ -155,3 +155,36 @@ pub inline fn Approach.entries_of(self, id: Int) -> [StepId] {
 pub inline fn Approach.detour(self, from: Int, to: Int) -> Int {
   @steps[to].to_go - (@steps[from].to_go - @steps[from].least_stay())
 }
+
+pub inline fn Approach.each_exit(self, id: StepId, visit: fn(StepId)) {
+  if @steps[id].leads_on { visit(id + 1) }
+  for next in @other_exits(id) { visit(next) }
+}
+
+// Whether there's a section that every route from the starts comes to twice.
+pub fn Approach.has_to_come_back(self, starts: [StepId]) -> Bool {
+  // Any such section is on a quickest route twice.
+  var id = starts.min_by(start => @steps[start].to_go) else return false
+  var seen = Set<SectionId>()
+  loop {
+    section = routes.section_of(@steps[id].place)
+    if seen.has(section) and not @has_route_through_once(starts, section) { return true }
+    if @ends.has(id) { return false }
+    seen.add(section)
+    from = id
+    @each_exit(from, next => if @detour(from, next) == 0 { id = next })
+  }
+}
+
+// Whether any route has at most one stay in the section.
+fn Approach.has_route_through_once(self, starts: [StepId], section: SectionId) -> Bool {
+  var is_seen = List.filled(@steps.size, [false; 2]), stack = starts.map(id => (id, 0))
+  while stack.pop() is some((id, stays_before)) {
+    stays = stays_before + Int(routes.section_of(@steps[id].place) == section)
+    if stays > 1 or replace(edit is_seen[id][stays], true) { continue }
+    if @ends.has(id) { return true }
+    @each_exit(id, next => stack.push((next, stays)))
+  }
+
+  false
+}

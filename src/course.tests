@@ -1,3 +1,5 @@
+import ./approach { Approach }
+
 // Single track through five sections of 10 seconds, where trains may wait in 0 and 3. One-way track
 // leads on from 3 to 5.
 fn branch() -> Layout {
@@ -48,4 +50,23 @@ test "a run leaves out the track that's not on the way" {
   (track, visits) = (branch(), visits_to([0, 3]))
   course = Course.new(track, visits)
   expect course.spots.all(spot => routes.section_of(spot.place) <= 3)
+}
+
+fn has_to_come_back(track: Layout, sections: [u32]) -> Bool {
+  visits = visits_to(sections)
+  course = Course.new(track, visits)
+  way = Approach.over(track, course, course.last_nodes)
+  way.has_to_come_back(way.steps_at(course.first_nodes))
+}
+
+test "a train has to come back only if no route avoids it, however slow" {
+  var track = branch()
+  expect not has_to_come_back(track, [0, 3, 5])
+  expect has_to_come_back(track, [1, 3, 0])
+
+  track.add_section("long way", 1000, may_wait: false)
+  track.add_link(3, 6, :up)
+  track.add_link(6, 0, :up)
+  expect not has_to_come_back(track, [1, 3, 0])
+  expect has_to_come_back(track, [0, 3, 0])
 }

@@ -47,6 +47,12 @@ pub inline fn History.add(edit self, step: Int, round: i32, reached: Window) -> 
   reached
 }
 
+// Takes the step to have been reached at every moment of those rounds, which come after its others.
+pub inline fn History.fill(edit self, step: u32, first_round: i32, last_round: i32) {
+  earlier = replace(edit @latest[step], u32(@records.size))
+  @records.push(Record { reached: window.full, first_round, last_round, step, earlier })
+}
+
 // Returns whether the record before this one has taken over its round.
 fn History.join_to_earlier(edit self, at: u32) -> Bool {
   record = @records[at]

@@ -1,5 +1,15 @@
 import random
 
+test "rounds that were filled in count as reached, and join those on either side" {
+  var history = History.new()
+  history.restart(1)
+  _ = history.add(0, 0, window.between(100, width))
+  history.fill(0, 1, 50)
+  _ = history.add(0, 51, window.between(0, 10))
+  expect history.last_up_to(0, 30 * width) == 30 * width
+  expect history.run_start(0, 51 * width + 9) == 100
+}
+
 // With so few shapes, rounds are often equal, and get joined.
 test "it agrees with a set of moments" (seed: u32) {
   var rng = random.new(seed), history = History.new(), model = Set<Int>()

@@ -17,6 +17,9 @@ const slice_seconds = 1 << slice_bits
 const mask_words = slice_seconds / 64
 const line_words = 8
 
+// Room for a longer stay is found sooner by testing its end, and leaping over what comes before.
+const skimmed_stay = 1024
+
 // An era is two slices in a row, which go to the same shard.
 const era_bits = slice_bits + 1
 const shard_count = 8
@@ -210,8 +213,36 @@ pub inline fn Occupancy.first_room(
     invariant every time in first..start { @holds_any(section, time, time + length) }
 
     last = @last_reserved(section, start, start + length) else break
-    free = window.without(window.full, @reserved_from(section, last))
-    start = last + (window.first(free) else window.width)
+    start = if length <= skimmed_stay { @skim(section, last + 1, length) } else { last + 1 }
+  }
+
+  start
+}
+
+// Passes over times with no room, for as far in the slice as the ends of each word show that.
+inline fn Occupancy.skim(self, section: u32, first: Int, length: Second) -> Int {
+  require length > 0, first.abs() <= 1 << 61
+  claim first <= result <= first + slice_seconds
+  claim every time in first..result { @holds_any(section, time, time + length) }
+
+  (mask, slice_start) = (@mask_at(section, first), first - offset_of(first))
+  prove every i in 0..slice_seconds { window.has(mask, i) == @holds(section, slice_start + i) }
+
+  var start = first
+  for k in offset_of(first) >> 6..mask_words {
+    invariant first <= start <= slice_start + slice_seconds
+    invariant every time in first..start { @holds_any(section, time, time + length) }
+
+    (word, word_start) = (mask[k], slice_start + 64 * k)
+    first_held = word_start + word.trailing_zeros()
+    last_held = word_start + 63 - word.leading_zeros()
+    if first_held >= start + length or (length < 64 and word != moments.all) { break }
+    prove word == 0 or (@holds(section, first_held) and @holds(section, last_held))
+    prove every second in word_start..word_start + 64 {
+      word != moments.all or @holds(section, second)
+    }
+
+    start = max(start, if word == 0 { start } else { last_held + 1 })
   }
 
   start

@@ -508,7 +508,7 @@ fn long_line(edit rng: random.Rng) -> (Text, Text) {
 
   for i in 0..40 by 8 { text.add("down a{i} b{i + 1}\ndown b{i} a{i + 1}\n") }
   for i in 0..=40 by 4 { text.add("station S{i} a{i} b{i}\n") }
-  choices = ["a0 b40", "S0+20 S12+30 S40", "S8+20 S16+30 S8+30 S40"]
+  choices = ["a0 b40", "S0+20 S12+30 S40", "a8+20 S16+30 a8+30 S40"]
   (text, choices[rng.below(if shape == "down" { 2 } else { 3 })])
 }
 

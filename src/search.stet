@@ -7,8 +7,13 @@
 // here on course to arrive at T + i". So a step along the quickest route leaves a window's bits
 // where they are, while a detour or a wait shifts them up, and maybe into a later round. The first
 // bit to reach the destination is the earliest arrival.
+//
+// While the line ahead is blocked, the search skips rounds, and takes it that the train could have
+// been anywhere behind the blockage. That only adds choices, so the best path among them is the
+// true best if the train can really run it. If it can't, the search starts again and skips less.
 import ./approach { Approach, Step, StepId }
 import ./atlas { Atlas }
+import ./blockage { Blockage, Reach }
 import ./clock { Time }
 import ./course { Course }
 import ./directory
@@ -29,11 +34,20 @@ const lookahead = 8
 // For how many steps the table's slots are loaded as a search begins.
 const slot_lookahead = 300
 
+// A skip ends this many rounds before its blockage does, which is time for other trains to rule out
+// most of what it took for granted. The margin grows each time that the search starts again.
+const first_margin = 2
+const margin_growth = 4
+
+// Fewer rounds than this aren't worth skipping, or stopping after to look for a blockage.
+const few_rounds = 4
+
 // `visit` is the first that can't be reached by way of those before it.
 pub type Outcome = found(Stays) | no_route(visit: Size) | too_late
 
-// The train leaves the step `delay` seconds after it would have arrived on an empty line.
-data Arrival { step: StepId, undelayed: Int, delay: Int }
+// The train leaves the step `delay` seconds after it would have arrived on an empty line. If the
+// search has skipped any rounds, that's only the soonest that it might.
+data Arrival { step: StepId, undelayed: Int, delay: Int, has_skipped: Bool }
 
 // Moments at which the train can come to a step, in a round that's yet to come.
 data Deferred { round: Int, step: StepId, moments: Window }
@@ -123,7 +137,8 @@ spec fn Trip.suits(self, trains: Timetable) -> Bool {
 
 // How long it takes on an empty line.
 fn Trip.least_time(self) -> Int {
-  @starts.map(id => @way.steps[id].to_go).min() else panic("a trip has a route")
+  quickest = @starts.min_by(id => @way.steps[id].to_go) else panic("a trip has a route")
+  @way.steps[quickest].to_go
 }
 
 // A train whose path would come to a section twice gets the one for its latest start.
@@ -136,14 +151,23 @@ fn Search.best_path(
 ) -> Outcome {
   proved require trip.suits(trains)
 
-  var stays =
-    @favored_path(track, trains, trip, request.ready, request.deadline) else return :too_late
+  // If every route comes back, any path will do to begin with. Cutting its loops could take as many
+  // steps as the hold-up has room for.
+  any_will_do = trip.has_calls and trip.way.has_to_come_back(trip.starts)
+  var stays = @favored_path(track, trains, trip, request.ready, request.deadline, not any_will_do)
+    else return :too_late
   if not @comes_back(track, stays) { return :found(stays) }
 
   start = @latest_start(track, trains, trip, stays)
-  if start > request.ready {
-    stays = @favored_path(track, trains, trip, start, stays[stays.size - 1].leaves)
-      else panic("the train can start then")
+  if start > request.ready or any_will_do {
+    stays = @favored_path(
+      track,
+      trains,
+      trip,
+      start,
+      stays[stays.size - 1].leaves,
+      cuts_loops: true,
+    ) else panic("the train can start then")
   }
 
   @had_loop = true
@@ -173,7 +197,8 @@ fn Search.latest_start(
   var possible = Int(stays[0].enters), limit = last.leaves - trip.least_time()
   var ready = possible + 1, stride = 0
   while possible < limit {
-    if @favored_path(track, trains, trip, Time(ready), last.leaves) is some(later)
+    if @favored_path(track, trains, trip, Time(ready), last.leaves, cuts_loops: false)
+          is some(later)
         and later[later.size - 1].section == last.section {
       possible = later[0].enters
     } else {
@@ -194,23 +219,34 @@ simd fn Search.favored_path(
   trip: Trip,
   ready: Time,
   deadline: Time,
+  cuts_loops: Bool,
 ) -> Stays? {
   proved require trip.suits(trains)
 
-  var arrival = try @run(trip, trains, ready, deadline)
-  arrival.step = @best_end(track, trip, arrival)
-  traced = @trace_back(trip.way, trip.from_origin, trip.starts, arrival, trip.has_calls)
-  if trip.has_calls or not @had_loop { return traced }
-  without_needless_loops(track, trains, traced)
+  var margin = first_margin
+  loop {
+    arrival = try @run(trip, trains, ready, deadline, margin)
+    if @trace_back(track, trains, trip, ready, arrival, cuts_loops and trip.has_calls)
+        is some(traced) {
+      if trip.has_calls or not cuts_loops or not @had_loop { return traced }
+      return without_needless_loops(track, trains, traced)
+    }
+
+    if not arrival.has_skipped { panic("the search reached each step from another") }
+    margin *= margin_growth
+  }
 }
 
-// Returns the earliest arrival, unless that's after the deadline.
+// Returns the earliest arrival, unless that's after the deadline. With a wider margin it also goes
+// on for longer before it skips, since the train may have to get under way before track closes
+// behind it.
 simd fn Search.run(
   edit self,
   trip: Trip,
   trains: Timetable,
   ready: Time,
   deadline: Time,
+  margin: Int,
 ) -> Arrival? {
   proved require trip.suits(trains)
 
@@ -230,6 +266,8 @@ simd fn Search.run(
   }
 
   var round: i32 = 0, round_start = first_arrival, loaded = 0, lookout = Lookout.new()
+  var patience = few_rounds + way.steps.size / 16, has_skipped = false
+  var next_look = patience + margin / 8
   while round_start <= deadline {
     @first_offer = way.steps.size
     for id in starts {
@@ -249,14 +287,77 @@ simd fn Search.run(
     }
 
     if delay <= deadline - first_arrival {
-      return Arrival { step: best, undelayed: first_arrival, delay }
+      return Arrival { step: best, undelayed: first_arrival, delay, has_skipped }
     }
 
     round += 1
-    round_start += width
+    if round >= next_look {
+      // A look goes over every step and offer, so it's made less and less often until one pays.
+      patience *= 2
+      if @blockage_ahead(trip, trains, ready, deadline, round, margin) is some(found) {
+        if found.until > deadline - first_arrival { break }
+        resumed = i32(found.until / width - margin)
+        if 2 * Int(resumed - round) >= patience { patience = few_rounds }
+        (round, has_skipped) = (resumed, true)
+        @skip_to(way, found, round)
+      }
+
+      next_look = round + patience + @distant.size / 64
+    }
+
+    round_start = first_arrival + Int(round) * width
   }
 
   none
+}
+
+// A blockage that's worth skipping, from the start of the round on.
+fn Search.blockage_ahead(
+  self,
+  trip: Trip,
+  trains: Timetable,
+  ready: Time,
+  deadline: Time,
+  round: Int,
+  margin: Int,
+) -> Blockage? {
+  (now, undelayed) = (round * width, ready + trip.least_time())
+  var sources = trip.starts.map(step => {
+    Reach { step, moment: max(now, trip.way.steps[step].to_go + ready - undelayed) }
+  })
+
+  for entries in @calendar {
+    for entry in entries {
+      sources.push(Reach { step: entry.step, moment: entry.round * width })
+    }
+  }
+
+  for entry in @distant.unordered() {
+    sources.push(Reach { step: entry.step, moment: entry.round * width })
+  }
+
+  least = (margin + few_rounds) * width
+  blockage.find(trip.way, trains, sources, now, deadline - undelayed, undelayed, least)
+}
+
+// Goes on from the round, as if the train could have been anywhere behind the blockage until then.
+simd fn Search.skip_to(edit self, way: Approach, found: Blockage, round: i32) {
+  for edit entries in @calendar { entries.retain(entry => entry.round >= round) }
+  @distant.retain(entry => entry.round >= round, is_due_sooner)
+
+  now = Int(round) * width
+  for reach in found.behind {
+    id = reach.step
+    if way.steps[id].is_passed_through { continue }
+    @history.fill(id, i32(reach.moment / width), round - 1)
+    if way.steps[id].may_wait { @defer(round, id, window.between(0, 1)) }
+    for next in way.other_exits(id) {
+      (first, end) = (reach.moment + way.detour(id, next), now + way.detour(id, next))
+      for due in max(first / width, round)..end.ceil_div(width) {
+        @defer(due, next, window.between(first - due * width, end - due * width))
+      }
+    }
+  }
 }
 
 inline fn Search.offer(edit self, id: StepId, moments: Window) {
@@ -494,14 +595,14 @@ inline fn Search.offer_deferred(edit self, round: Int) {
 
 // A last section without `wait` has a step for each heading. If the train can arrive in both, this
 // takes the one with the more direct way in, and then the one whose track was laid first.
-inline fn Search.best_end(edit self, track: Layout, trip: Trip, arrival: Arrival) -> StepId {
+inline fn Search.best_end(edit self, track: Layout, trip: Trip, arrival: Arrival) -> StepId? {
   (way, round) = (trip.way, i32(arrival.delay / width))
   if way.steps[arrival.step].may_wait or trip.starts.has(arrival.step) { return arrival.step }
 
   var best = arrival.step, best_rank = (routes.unreachable, 0)
   for id in way.ends {
     if @history.first_in(id, round) != arrival.delay { continue }
-    (previous, _) = @best_way_in(way, trip.from_origin, id, arrival.delay)
+    (previous, _) = try @best_way_in(way, trip.from_origin, id, arrival.delay)
     rank = (
       trip.from_origin[way.nodes[previous]],
       routes.entry_number(track, way.steps[previous].place, way.steps[id].place),
@@ -522,19 +623,24 @@ data Halt { at: Size, step: StepId, since: Int }
 //
 // A loop with a visit in it is needless only if the visit could have been made before the loop, and
 // that takes the search's history to tell. So `cuts_loops` has them cut as they're found.
+//
+// If the search has skipped rounds, this tests each stay, and returns none unless all are possible.
 inline fn Search.trace_back(
   edit self,
-  way: Approach,
-  from_origin: [Int],
-  starts: [StepId],
+  track: Layout,
+  trains: Timetable,
+  trip: Trip,
+  ready: Time,
   arrival: Arrival,
   cuts_loops: Bool,
-) -> Stays {
-  var stays = Stays(), id = arrival.step, moment = arrival.delay
+) -> Stays? {
+  way = trip.way
+  var stays = Stays(), id = try @best_end(track, trip, arrival), moment = arrival.delay
   var leaves = Time(arrival.undelayed + moment), may_loop = false, halts = Map<SectionId, Halt>()
   stays.reserve(160)
   loop {
     section = routes.section_of(way.steps[id].place)
+    var untested_end = leaves
     if cuts_loops and way.steps[id].may_wait {
       last_entry = Int(leaves) - way.steps[id].running_time
 
@@ -542,6 +648,9 @@ inline fn Search.trace_back(
       if halts.get(section) is some(halt)
           and halt.since <= last_entry
           and stays.get(halt.at)?.section == section {
+        // A train that stands here could be at any earlier stage, unless that needs a stop.
+        if arrival.has_skipped and way.steps[id].stop > 0 { return none }
+        untested_end = stays[halt.at].enters
         (id, leaves, may_loop) = (halt.step, stays[halt.at].leaves, true)
         moment = last_entry + way.steps[id].to_go - arrival.undelayed
         stays.truncate(halt.at)
@@ -552,20 +661,30 @@ inline fn Search.trace_back(
       }
     }
 
-    step = way.steps[id]
-    if starts.has(id) {
-      stays.push(Stay { section, enters: Time(leaves - step.least_stay()), leaves })
-      stays.reverse()
-      @had_loop = may_loop
-      return stays
+    is_start = trip.starts.has(id)
+    (previous, entered) = if is_start {
+      (id, moment)
+    } else {
+      try @best_way_in(way, trip.from_origin, id, moment)
     }
 
-    (previous, entered) = @best_way_in(way, from_origin, id, moment)
-    enters = Time(arrival.undelayed + entered - step.to_go)
-    stays.push(Stay { section, enters, leaves })
+    enters = arrival.undelayed + entered - way.steps[id].to_go
+    if enters < ready { return none }
+    stay = Stay { section, enters: Time(enters), leaves }
+    if arrival.has_skipped and not trains.has_room(Stay { ..stay, leaves: untested_end }) {
+      return none
+    }
+
+    stays.push(stay)
+    if is_start { break }
     may_loop = may_loop or previous > id
-    (id, moment, leaves) = (previous, entered - way.detour(previous, id), enters)
+    (id, moment, leaves) = (previous, entered - way.detour(previous, id), stay.enters)
+    if moment < 0 { return none }
   }
+
+  stays.reverse()
+  @had_loop = may_loop
+  stays
 }
 
 // The train is at the step at the given moment. Returns where it came from, and the step's moment
@@ -577,7 +696,7 @@ inline fn Search.best_way_in(
   from_origin: [Int],
   id: StepId,
   moment: Int,
-) -> (StepId, Int) {
+) -> (StepId, Int)? {
   entries = way.entries_of(id)
   may_wait = way.steps[id].may_wait
   if entries.size == 1 and not may_wait { return (entries[0], moment) }
@@ -602,7 +721,7 @@ inline fn Search.best_way_in(
     }
   }
 
-  if best_entered < 0 { panic("the search reached this step from another") }
+  if best_entered < 0 { return none }
   (best, best_entered)
 }
 

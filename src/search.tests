@@ -355,8 +355,9 @@ fn stretch_layout(track: Layout, tick: u32) -> Layout {
     stretched.add_section(section.name, section.running_time * tick, section.may_wait)
   }
 
-  for from, section in track.sections {
-    for link in section.exits { stretched.add_link(u32(from), link.section, link.heading) }
+  // The order of a section's ways in settles ties.
+  for to, section in track.sections {
+    for link in section.entries { stretched.add_link(link.section, u32(to), link.heading) }
   }
 
   stretched
@@ -416,6 +417,53 @@ test "it arrives when the plain version does, where diversions take hours" (seed
   check_world_with_diversions(seed)
 }
 
+// Sections close and open again at random, for long enough that a search skips rounds. So a train
+// often has to get under way early, and stand or run about until the line ahead opens.
+fn check_world_with_blockages(seed: Int) {
+  var rng = random.new(seed)
+  (tick, gap) = (u32(rng.between(60, 600)), u32(rng.between(1, 2)))
+  track = if rng.chance(0.5) {
+    shunting_layout(edit rng, longest: 3)
+  } else {
+    random_layout(edit rng, longest: [3, 20][rng.below(2)])
+  }
+
+  (size, real_track) = (track.sections.size, stretch_layout(track, tick))
+  var trains = Timetable.new(gap), real_trains = Timetable.new(gap * tick)
+  for i in 0..rng.between(2, 6 * size) {
+    (section, enters) = (u32(rng.below(size)), u32(rng.below(rng.between(1, 300))))
+    length = track.sections[section].running_time + u32(rng.below(2) * rng.below(200))
+    stay = Stay { section, enters, leaves: enters + length }
+    trains.add("booked {i}", Journey.of([stay])) catch Clash(_) { continue }
+    real_trains.add("booked {i}", Journey.of(stretch_stays([stay], tick)))
+  }
+
+  var search = Search.new()
+  for i in 0..4 {
+    (ready, deadline) = (u32(rng.below(40)), u32(rng.between(100, 600)))
+    request = if rng.chance(0.5) {
+      plain.direct(u32(rng.below(2)), u32(size - 1), ready, deadline)
+    } else {
+      Request { visits: random_visits(edit rng, track, longest: 2), ready, deadline }
+    }
+
+    visits = request.visits.map(visit => Visit { ..visit, stop: visit.stop * tick })
+    real_request = Request { visits, ready: ready * tick, deadline: deadline * tick }
+    outcome = search.path_on(real_track, real_trains, real_request)
+    held = trains.trains.values().flat_map(other => other.stays())
+    stays = plain.path(track, held, gap, request) else {
+      expect outcome is not :found(_)
+      continue
+    }
+
+    expect outcome == :found(stretch_stays(stays, tick))
+    trains.add("extra {i}", Journey.of(stays))
+    real_trains.add("extra {i}", Journey.of(stretch_stays(stays, tick)))
+  }
+}
+
+test "skipping over blockages changes no path" (seed: u32) { check_world_with_blockages(seed) }
+
 // Two routes lead from 0 to 3. The one through 2 is slower by the given time.
 fn two_routes(detour: u32) -> Layout {
   var track = Layout.new()
@@ -444,6 +492,19 @@ test "a detour is timed exactly, even past the end of the calendar" {
 
   expect earliest_path(two_routes(detour), trains, Request { ..request, deadline: 29 + detour })
     == :too_late
+}
+
+test "a train may set out on a detour during the time that's skipped" {
+  var trains = Timetable.new(5)
+  trains.add("behind", Journey.of([Stay { section: 0, enters: 20_000, leaves: 90_000 }]))
+  trains.add("works", Journey.of([Stay { section: 1, enters: 0, leaves: 90_000 }]))
+  trains.add("ahead", Journey.of([Stay { section: 3, enters: 0, leaves: 45_015 }]))
+  expect earliest_path(two_routes(30_000), trains, plain.direct(0, 3, ready: 0, deadline: 90_000))
+    == :found([
+      Stay { section: 0, enters: 15_000, leaves: 15_010 },
+      Stay { section: 2, enters: 15_010, leaves: 45_020 },
+      Stay { section: 3, enters: 45_020, leaves: 45_030 },
+    ])
 }
 
 // The slowed section is the origin, plain running line or the destination.
