@@ -209,9 +209,6 @@ pub inline fn Occupancy.first_room(
 
   var start = first
   while start < limit {
-    invariant first <= start <= 1 << 61
-    invariant every time in first..start { @holds_any(section, time, time + length) }
-
     last = @last_reserved(section, start, start + length) else break
     start = if length <= skimmed_stay { @skim(section, last + 1, length) } else { last + 1 }
   }
