@@ -1,10 +1,7 @@
 # Notes
 
 ## Open questions
-- Does "a few seconds" for the month with `retime` lines cover restrictions that are never lifted
-  and leave no room between the booked trains? For now it's taken not to. Trains then queue for
-  weeks, and the answers are right but take minutes (README.md has the times). Mending that would
-  take a search that can skip over a hold-up.
+None.
 
 ## Rules that must always hold
 1. No two trains hold the same section at once, and the gap passes between one leaving a section
@@ -36,7 +33,8 @@
 - A booked train can be canceled.
 - All extra trains run at the sections' latest speeds, and stand only for their stops and waits.
 - A `retime` goes by its place in the input, and not by the clock. A train above it keeps the old
-  time however late in the day it runs, and one below it gets the new time however early.
+  time however late in the day it runs, and isn't listed. One below it gets the new time however
+  early, and bookings that clash because of that stop the run.
 - `+0` counts as writing a stop. So it needs a station or a `wait` section, and
   `extra x 8:00 a+0 a` isn't the request for one section twice.
 - A booked train has to follow the track, but may stop or turn back anywhere.
@@ -50,8 +48,8 @@
 - An extra train never runs out and back to a section where it could have kept waiting, unless it
   makes a call on the way that it couldn't have made by the time it left.
 - If the path that those rules give would come to any section twice, the train starts as late as it
-  can for the same arrival and last platform. It gets the path that it would get if it were asked for
-  at that time, which may no longer come back to a section.
+  can for the same arrival and last platform. It gets the path that it would get if it were asked
+  for at that time, which may no longer come back to a section.
 - If several of a train's stays could be the visit to a place, the stop is shown on the first.
 - A call in a section without `wait` doesn't let a train turn back there.
 - A station can't be changed once it's named.
