@@ -409,6 +409,122 @@ test "a train starts late, rather than run a lap of a ring" with scenarios {
   })
 }
 
+test "a train that would come to a section twice starts at the last second that it can"
+    with scenarios {
+  with_tool(() => {
+    input = """
+      gap 2
+      section A 5 wait
+      section B 3 wait
+      section C 2 wait
+      section D 4 wait
+      section E 5 wait
+      both A B C D E
+      down A C
+      up E A
+      book local 8:00:40 A C D
+      extra x 8:00:28 B+2 D A+8
+
+      """
+    expected = """
+      x: starts 08:00:31, arrives 08:01:00, no waits
+        08:00:31-08:00:36  B  stops 2 s
+        08:00:36-08:00:38  C
+        08:00:38-08:00:42  D
+        08:00:42-08:00:47  E
+        08:00:47-08:01:00  A  stops 8 s
+
+      """
+    expect run_command("", input: input) == CommandResult { stdout: expected }
+  })
+}
+
+// It could start much later and arrive as early, but at E2.
+test "a train doesn't start later if that would take it to another last platform" with scenarios {
+  with_tool(() => {
+    input = """
+      gap 60
+      section B 30 wait
+      section C 30 wait
+      section link 60
+      section loop 30 wait
+      section E1 30 wait
+      section E2 30 wait
+      both B C
+      down B link loop E1
+      down B E2
+      station End E1 E2
+      book w1 8:00 E1+7110
+      book w2 8:00 E2+7110
+      book w3 8:30 link+7200
+      extra x 8:00 B C+60 End
+
+      """
+    expected = """
+      x: starts 08:25:30, arrives 10:00:30, waits 5430 s
+        08:25:30-08:26:00  B
+        08:26:00-08:27:30  C  stops 60 s
+        08:27:30-08:28:00  B
+        08:28:00-08:29:00  link
+        08:29:00-10:00:00  loop  waits 5430 s
+        10:00:00-10:00:30  E1
+
+      """
+    expect run_command("", input: input) == CommandResult { stdout: expected }
+  })
+}
+
+// Without the shunter, the ties would send the train into the siding and back, so it starts as late
+// as it can, by the goods line. The shunter comes nowhere near that path.
+test "a request sees a new train that's only in the way of the loop that made it start late"
+    with scenarios {
+  with_tool(() => {
+    input = """
+      gap 60
+      section yard 30
+      section main 60
+      section junction 30
+      section siding 30 wait
+      section branch 120
+      section halt 30 wait
+      section goods 600
+      section depot 30
+      down yard main junction depot
+      down junction siding junction
+      down yard branch halt junction
+      down yard goods depot
+      book w1 8:03 main+7200
+      book w2 8:03 junction+3330
+      book w3 8:10 branch+7200
+      book w4 8:00 depot+3540
+      extra shunter 8:30 siding siding
+      extra x 8:00 yard depot
+      cancel x
+      cancel shunter
+      extra y 8:00 yard depot
+
+      """
+    expected = """
+      shunter: starts 08:30:00, arrives 08:30:30, no waits
+        08:30:00-08:30:30  siding
+      x: starts 08:06:30, arrives 09:01:00, waits 3030 s
+        08:06:30-08:07:00  yard
+        08:07:00-08:09:00  branch
+        08:09:00-09:00:00  halt  waits 3030 s
+        09:00:00-09:00:30  junction
+        09:00:30-09:01:00  depot
+      x: canceled
+      shunter: canceled
+      y: starts 08:50:00, arrives 09:01:00, no waits
+        08:50:00-08:50:30  yard
+        08:50:30-09:00:30  goods
+        09:00:30-09:01:00  depot
+
+      """
+    expect run_command("", input: input) == CommandResult { stdout: expected }
+  })
+}
+
 test "a train takes the direct way into its last section, and leaves the loop free" with scenarios {
   with_tool(() => {
     input = """
@@ -656,6 +772,128 @@ test "each mistake in a retime line is explained, and ends the run" with scenari
       ..refusal("<stdin>:12: {message}"),
       stdout: "x: starts 08:00:00, arrives 08:00:20, no waits\n  08:00:00-08:00:20  A\n",
     }
+  })
+}
+
+test "a train that has to start at once waits out a closure in a spur" with scenarios {
+  with_tool(() => {
+    input = """
+      gap 30
+      section shed 20
+      section platform 20 wait
+      section spur 20 wait
+      section line 60
+      down shed platform line
+      both platform spur
+      book works 8:00 line+21510
+      book behind 8:00:50 shed+30000
+      book through 8:01:10 platform
+      book stabled 8:03 platform+21380
+      extra x 8:00 shed line
+
+      """
+    expected = """
+      x: starts 08:00:00, arrives 14:01:30, waits 21550 s
+        08:00:00-08:00:20  shed
+        08:00:20-08:00:40  platform
+        08:00:40-14:00:10  spur  waits 21550 s
+        14:00:10-14:00:30  platform
+        14:00:30-14:01:30  line
+
+      """
+    expect run_command("", input: input) == CommandResult { stdout: expected }
+  })
+}
+
+test "a slowed train waits for a quicker one, until that's canceled" with scenarios {
+  with_tool(() => {
+    input = """
+      gap 30
+      section A 20 wait
+      section bridge 40
+      section B 20 wait
+      down A bridge B
+      book quick 8:03 A bridge B
+      retime bridge 600
+      extra x 8:00 A B
+      cancel quick
+      cancel x
+      extra x 8:00 A B
+
+      """
+    expected = """
+      x: starts 08:04:10, arrives 08:14:50, no waits
+        08:04:10-08:04:30  A
+        08:04:30-08:14:30  bridge
+        08:14:30-08:14:50  B
+      quick: canceled
+      x: canceled
+      x: starts 08:00:00, arrives 08:10:40, no waits
+        08:00:00-08:00:20  A
+        08:00:20-08:10:20  bridge
+        08:10:20-08:10:40  B
+
+      """
+    expect run_command("", input: input) == CommandResult { stdout: expected }
+  })
+}
+
+test "a booking a second too close to an extra train ends the run, after that train's answer"
+    with scenarios {
+  with_tool(() => {
+    input = """
+      gap 60
+      section A 30 wait
+      section ab 90
+      section B 30 wait
+      down A ab B
+      extra relief 8:00 A B
+      book fits 8:02:30 A ab B
+      book early 7:57:31 A ab B
+      extra never 9:00 A B
+
+      """
+    expected = """
+      relief: starts 08:00:00, arrives 08:02:30, no waits
+        08:00:00-08:00:30  A
+        08:00:30-08:02:00  ab
+        08:02:00-08:02:30  B
+
+      """
+    clash = "ab at 07:58:01-07:59:31 is too close to relief, which is there at 08:00:30-08:02:00"
+    expect run_command("", input: input)
+      == CommandResult { ..refusal("<stdin>:8: {clash}"), stdout: expected }
+  })
+}
+
+test "only a booked train may turn back in a section without wait" with scenarios {
+  with_tool(() => {
+    input = """
+      gap 60
+      section A 30 wait
+      section neck 40
+      section B 30 wait
+      down A neck
+      up neck B
+      extra x 8:00 A B
+      book shunt 8:00 A neck+20 B
+      extra x 8:00 neck B
+      cancel x
+      extra y 8:00 B A
+      cancel y
+
+      """
+    expected = """
+      x: no route leads from A to B
+      x: starts 08:02:30, arrives 08:03:40, no waits
+        08:02:30-08:03:10  neck
+        08:03:10-08:03:40  B
+      x: canceled
+      y: no route leads from B to A
+
+      """
+    expect run_command("", input: input)
+      == CommandResult { ..refusal("<stdin>:12: there's no train named y"), stdout: expected }
   })
 }
 
