@@ -13,6 +13,7 @@ import ./layout { Layout }
 import ./padding { Padding, blank_padding }
 import ./report { Printout, Printouts }
 import ./request { Request, is_on_track, is_well_timed }
+import ./routes
 import ./search { Search }
 import ./statement { Extra, Waypoint }
 import ./timetable { Timetable }
@@ -232,7 +233,7 @@ inline fn Desk.still_holds(self, trains: Timetable, wanted: Request, guess: Answ
   if guess is :no_route(_) { return true }
   arrival = last_arrival(wanted, guess)
   not trains.any_change(wanted.ready, arrival + trains.gap, (changed, is_cancellation) => {
-    if not search.depends_on(@maps, wanted, arrival, changed, trains.gap) { return false }
+    if not is_within_reach(@maps, wanted, arrival, changed, trains.gap) { return false }
     if is_cancellation { return true }
 
     // A new train only takes choices away, so the best path is still the best if it's still free.
@@ -241,6 +242,27 @@ inline fn Desk.still_holds(self, trains: Timetable, wanted: Request, guess: Answ
       else => false
     }
   })
+}
+
+// Whether the journey holds any track at a time when the request's train could be there, on its way
+// to arriving by the given time. If not, adding or canceling it can't change the search's answer.
+// The atlas doesn't show where a train with calls could be, so any journey may be in its way.
+fn is_within_reach(maps: Atlas, request: Request, arrival: Int, other: Journey, gap: Int) -> Bool {
+  ends = request.direct_ends() else return true
+  (way, from_origin) = (maps.approach(ends), maps.from_origin(ends))
+  var is_in_reach = false
+  for stay in other.unpack() {
+    if stay.leaves + gap <= request.ready or stay.enters >= arrival + gap { continue }
+    way.each_step_of(stay.section, id => {
+      step = way.steps[id]
+      if from_origin[step.place] == routes.unreachable { return }
+      first_entry = from_origin[step.place] - step.running_time + request.ready
+      last_exit = arrival - step.to_go + step.running_time
+      if first_entry < stay.leaves + gap and stay.enters < last_exit + gap { is_in_reach = true }
+    })
+  }
+
+  is_in_reach
 }
 
 // A search only reads the table from the request's time until the gap after its last arrival. So

@@ -14,6 +14,7 @@
 import ./approach { Approach, Step, StepId }
 import ./atlas { Atlas }
 import ./blockage { Blockage, Reach }
+import ./clashes
 import ./clock { Time }
 import ./course { Course }
 import ./directory
@@ -132,7 +133,7 @@ fn Search.path_with_calls(
 data Trip { way: read Approach, starts: [StepId], from_origin: [Int], has_calls: Bool }
 
 spec fn Trip.suits(self, trains: Timetable) -> Bool {
-  every step in @way.steps { knows_of_quicker_trains(step, trains) }
+  every step in @way.steps { clashes.knows_of_quicker_trains(step, trains) }
 }
 
 // How long it takes on an empty line.
@@ -391,7 +392,7 @@ inline fn Search.follow(
   edit loaded: Int,
   edit lookout: Lookout,
 ) {
-  proved require every step in way.steps { knows_of_quicker_trains(step, trains) }
+  proved require every step in way.steps { clashes.knows_of_quicker_trains(step, trains) }
   proved require lookout.suits(trains.occupancy)
   claim lookout.suits(trains.occupancy)
 
@@ -408,17 +409,17 @@ inline fn Search.follow(
     }
 
     while steps[id].is_passed_through {
-      moments = window.without(moments, blocked_in(trains, steps[id], round_start))
+      moments = window.without(moments, clashes.blocked_in(trains, steps[id], round_start))
       id += 1
     }
 
     step = steps[id]
     blocked = if step.is_slowed {
-      blocked_at_any_second(trains, step, id, round_start, edit lookout)
+      clashes.blocked_at_any_second(trains, step, id, round_start, edit lookout)
     } else if step.stop == 0 {
-      blocked_in(trains, step, round_start)
+      clashes.blocked_in(trains, step, round_start)
     } else {
-      blocked_from_stopping(trains, step, id, round_start, edit lookout)
+      clashes.blocked_from_stopping(trains, step, id, round_start, edit lookout)
     }
 
     moments = window.without(window.either(moments, @take_offer(id)), blocked)
@@ -443,122 +444,6 @@ inline fn Search.follow(
 inline fn Search.take_offer(edit self, id: Size) -> Window {
   @has_offer[id >> 6] &= ~(u64(1) << (id & 63))
   replace(edit @offered[id], window.empty)
-}
-
-// No train is in the step's section for less time than this one needs.
-spec fn is_quickest_through(step: Step, trains: Timetable) -> Bool {
-  trains.has_no_stay_under(routes.section_of(step.place), step.running_time)
-}
-
-// A step where some train is quicker is marked as slowed, and so is never just passed through.
-spec fn knows_of_quicker_trains(step: Step, trains: Timetable) -> Bool {
-  is_quickest_through(step, trains) or (step.is_slowed and not step.is_passed_through)
-}
-
-spec fn is_run_through(stay: Stay, step: Step, enters: Int) -> Bool {
-  stay.section == routes.section_of(step.place)
-    and stay.enters == enters
-    and stay.leaves == enters + step.running_time
-}
-
-spec fn is_stop_in(stay: Stay, step: Step, enters: Int) -> Bool {
-  stay.section == routes.section_of(step.place)
-    and stay.enters == enters
-    and stay.leaves == enters + step.running_time + step.stop
-}
-
-// The moments of the round at which the train has no room to run through the step. No reservation
-// of a section is shorter than this train's would be, so any that's in the way covers its first
-// second or its last.
-inline fn blocked_in(trains: Timetable, step: Step, round_start: Size) -> Window {
-  proved require is_quickest_through(step, trains)
-  claim every i in 0..width {
-    every stay: Stay {
-      if is_run_through(stay, step, round_start - step.to_go + i)
-          and trains.is_settled_between(stay.enters, stay.leaves + trains.gap) {
-        window.has(result, i) == trains.is_too_close(stay)
-      }
-    }
-  } by {
-    timetable.the_ends_show_any_clash(trains, stay)
-  }
-
-  trains.occupancy.reserved_at_either(
-    routes.section_of(step.place),
-    round_start - step.to_go,
-    Int(step.running_time) + trains.gap - 1,
-  )
-}
-
-// The same, for a step with a stop. Another train could come and go between its two ends.
-inline fn blocked_from_stopping(
-  trains: Timetable,
-  step: Step,
-  id: Int,
-  round_start: Size,
-  edit lookout: Lookout,
-) -> Window {
-  proved require is_quickest_through(step, trains) and lookout.suits(trains.occupancy)
-  claim lookout.suits(trains.occupancy)
-  claim every i in 0..width {
-    every stay: Stay {
-      if is_stop_in(stay, step, round_start - step.to_go + i)
-          and trains.is_settled_between(stay.enters, stay.leaves + trains.gap) {
-        window.has(result, i) == trains.is_too_close(stay)
-      }
-    }
-  } by {
-    if is_stop_in(stay, step, round_start - step.to_go + i)
-        and trains.is_settled_between(stay.enters, stay.leaves + trains.gap)
-        and step.stop <= step.running_time + trains.gap {
-      spec first = Stay { ..stay, leaves: Time(stay.leaves - step.stop) }
-      spec last = Stay { ..stay, enters: Time(stay.enters + step.stop) }
-      prove trains.is_too_close(stay) == (trains.is_too_close(first) or trains.is_too_close(last))
-    }
-  }
-
-  // Two runs through the section, one at each end of a short stop, reserve all that it does.
-  if step.stop <= Int(step.running_time) + trains.gap {
-    return window.either(
-      blocked_in(trains, step, round_start),
-      blocked_in(trains, step, round_start + step.stop),
-    )
-  }
-
-  blocked_at_any_second(trains, step, id, round_start, edit lookout)
-}
-
-// The same, for any step, however short the other trains' stays are.
-inline fn blocked_at_any_second(
-  trains: Timetable,
-  step: Step,
-  id: Int,
-  round_start: Size,
-  edit lookout: Lookout,
-) -> Window {
-  proved require lookout.suits(trains.occupancy)
-  claim lookout.suits(trains.occupancy)
-  claim every i in 0..width {
-    every stay: Stay {
-      if is_stop_in(stay, step, round_start - step.to_go + i)
-          and trains.is_settled_between(stay.enters, stay.leaves + trains.gap) {
-        window.has(result, i) == trains.is_too_close(stay)
-      }
-    }
-  } by {
-    if is_stop_in(stay, step, round_start - step.to_go + i)
-        and trains.is_settled_between(stay.enters, stay.leaves + trains.gap) {
-      timetable.room_is_distance_from_every_train(trains, stay)
-    }
-  }
-
-  lookout.reserved_within(
-    trains.occupancy,
-    id,
-    routes.section_of(step.place),
-    round_start - step.to_go,
-    step.least_stay() + trains.gap,
-  )
 }
 
 inline fn Search.send(edit self, round: Int, to: StepId, detour: Int, moments: Window) {
@@ -745,25 +630,4 @@ fn without_needless_loops(track: Layout, trains: Timetable, stays: [Stay]) -> St
   }
 
   kept
-}
-
-// Whether the journey holds any track at a time when the request's train could be there, on its way
-// to arriving by the given time. If not, adding or canceling it can't change the search's answer.
-// The atlas doesn't show where a train with calls could be, so any journey may be in its way.
-pub fn depends_on(maps: Atlas, request: Request, arrival: Int, other: Journey, gap: Int) -> Bool {
-  ends = request.direct_ends() else return true
-  (way, from_origin) = (maps.approach(ends), maps.from_origin(ends))
-  var is_in_reach = false
-  for stay in other.unpack() {
-    if stay.leaves + gap <= request.ready or stay.enters >= arrival + gap { continue }
-    way.each_step_of(stay.section, id => {
-      step = way.steps[id]
-      if from_origin[step.place] == routes.unreachable { return }
-      first_entry = from_origin[step.place] - step.running_time + request.ready
-      last_exit = arrival - step.to_go + step.running_time
-      if first_entry < stay.leaves + gap and stay.enters < last_exit + gap { is_in_reach = true }
-    })
-  }
-
-  is_in_reach
 }
