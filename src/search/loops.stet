@@ -1,0 +1,65 @@
+// Deals with a path that comes to a section twice.
+part of search
+
+inline fn Search.comes_back(edit self, track: Layout, stays: [Stay]) -> Bool {
+  @is_on_path.grow_to(track.sections.size, false)
+  result = stays.any(stay => replace(edit @is_on_path[stay.section], true))
+  for stay in stays { @is_on_path[stay.section] = false }
+  result
+}
+
+// A stay that's been traced, whose step the train could have entered at any time from `since` on
+// and then stood in. `at` counts the stays that come after it.
+data Halt { at: Size, step: StepId, since: Int }
+
+// Keeping each wait short can send a train out and back just to pass the time. Wherever it could
+// have stood still until its return, this has it do so.
+fn without_needless_loops(track: Layout, trains: Timetable, stays: [Stay]) -> Stays {
+  var kept = Stays(), last_visits = Map<SectionId, Size>()
+  for stay in stays {
+    // A visit may have been cut since it was noted.
+    if last_visits.get(stay.section) is some(at) and kept.get(at)?.section == stay.section {
+      // The train has room until it left, however long it had stood by then.
+      if trains.has_room(Stay { ..stay, enters: kept[at].leaves }) {
+        kept.truncate(at + 1)
+        kept[at].leaves = stay.leaves
+        continue
+      }
+    }
+
+    if track.sections[stay.section].may_wait { last_visits[stay.section] = kept.size }
+    kept.push(stay)
+  }
+
+  kept
+}
+
+// The latest start for the arrival and last platform of a path that arrives as early as any. This
+// is a binary search. It first tries a second later than the path, which often settles it, and then
+// works back from the arrival, since a later start is quicker to try.
+fn Search.latest_start(
+  edit self,
+  track: Layout,
+  trains: Timetable,
+  trip: Trip,
+  stays: [Stay],
+) -> Time {
+  proved require trip.suits(trains)
+
+  last = stays[stays.size - 1]
+  var possible = Int(stays[0].enters), limit = last.leaves - trip.least_time()
+  var ready = possible + 1, stride = 0
+  while possible < limit {
+    if @favored_path(track, trains, trip, Time(ready), last.leaves, cuts_loops: false)
+          is some(later)
+        and later[later.size - 1].section == last.section {
+      possible = later[0].enters
+    } else {
+      (limit, stride) = (ready - 1, 2 * stride + width)
+    }
+
+    ready = max(limit - stride, (possible + limit + 1) / 2)
+  }
+
+  Time(possible)
+}

@@ -1,0 +1,61 @@
+// NOTES.md's rules for ties, which choose among the paths that arrive equally early.
+part of search
+
+// A last section without `wait` has a step for each heading. If the train can arrive in both, this
+// takes the one with the more direct way in, and then the one whose track was laid first.
+inline fn Search.best_end(edit self, track: Layout, trip: Trip, arrival: Arrival) -> StepId? {
+  (way, round) = (trip.way, i32(arrival.delay / width))
+  if way.steps[arrival.step].may_wait or trip.starts.has(arrival.step) { return arrival.step }
+
+  var best = arrival.step, best_rank = (routes.unreachable, 0)
+  for id in way.ends {
+    if @history.first_in(id, round) != arrival.delay { continue }
+    (previous, _) = try @best_way_in(way, trip.from_origin, id, arrival.delay)
+    rank = (
+      trip.from_origin[way.nodes[previous]],
+      routes.entry_number(track, way.steps[previous].place, way.steps[id].place),
+    )
+
+    if rank < best_rank { (best, best_rank) = (id, rank) }
+  }
+
+  best
+}
+
+// The train is at the step at the given moment. Returns where it came from, and the step's moment
+// when it did. Of the ways that work, it takes the most direct one from the origin, and then the
+// one with the shortest wait here.
+inline fn Search.best_way_in(
+  edit self,
+  way: Approach,
+  from_origin: [Int],
+  id: StepId,
+  moment: Int,
+) -> (StepId, Int)? {
+  entries = way.entries_of(id)
+  may_wait = way.steps[id].may_wait
+  if entries.size == 1 and not may_wait { return (entries[0], moment) }
+
+  var earliest = if may_wait { 0 } else { moment }
+  if may_wait and entries.size > 1 {
+    @history.forget_after(id, moment)
+    earliest = @history.run_start(id, moment)
+  }
+
+  var best: StepId = 0, best_entered = -1, least_time = routes.unreachable
+  for previous in entries {
+    detour = way.detour(previous, id)
+    @history.forget_after(previous, moment)
+    entered = detour + (@history.last_up_to(previous, moment - detour) else continue)
+    if entered < earliest { continue }
+    if entries.size == 1 { return (previous, entered) }
+
+    time = from_origin[way.nodes[previous]]
+    if time < least_time or (time == least_time and entered > best_entered) {
+      (best, best_entered, least_time) = (previous, entered, time)
+    }
+  }
+
+  if best_entered < 0 { return none }
+  (best, best_entered)
+}
