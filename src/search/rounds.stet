@@ -26,9 +26,7 @@ data Deferred { round: Int, step: StepId, moments: Window }
 
 fn is_due_sooner(one: Deferred, other: Deferred) -> Bool { one.round < other.round }
 
-// Returns the earliest arrival, unless that's after the deadline. With a wider margin it also goes
-// on for longer before it skips, since the train may have to get under way before track closes
-// behind it.
+// Returns the earliest arrival, unless that's after the deadline. `margin` is for its skips.
 simd fn Search.run(
   edit self,
   trip: Trip,
@@ -39,27 +37,15 @@ simd fn Search.run(
 ) -> Arrival? {
   proved require trip.suits(trains)
 
-  (way, starts, first_arrival) = (trip.way, trip.starts, ready + trip.least_time())
-  @history.restart(way.steps.size)
-  @offered.grow_to(way.steps.size, window.empty)
-  @has_offer.clear()
-  @has_offer.grow_to(way.steps.size.ceil_div(64), 0)
-  for edit entries in @calendar { entries.clear() }
-  @distant.clear()
-
-  for first_id in starts {
-    for id in first_id..min(first_id + slot_lookahead, way.steps.size) by directory.group_size / 2 {
-      step = way.steps[id]
-      trains.occupancy.prefetch_slot(routes.section_of(step.place), first_arrival - step.to_go)
-    }
-  }
+  (way, first_arrival) = (trip.way, ready + trip.least_time())
+  @restart(way.steps.size)
+  prefetch_slots(trip, trains, first_arrival)
 
   var round: i32 = 0, round_start = first_arrival, loaded = 0, lookout = Lookout.new()
-  var patience = few_rounds + way.steps.size / 16, has_skipped = false
-  var next_look = patience + margin / 8
+  var skips = Skips.new(way.steps.size, margin)
   while round_start <= deadline {
     @first_offer = way.steps.size
-    for id in starts {
+    for id in trip.starts {
       @offer(id, window.between(way.steps[id].to_go + ready - round_start, width))
     }
 
@@ -68,36 +54,38 @@ simd fn Search.run(
       @follow(way, trains, id, round, round_start, edit loaded, edit lookout)
     }
 
-    var best: StepId = 0, delay = Int.max_value()
-    for id in way.ends {
-      if @history.first_in(id, round) is some(moment) and moment < delay {
-        (best, delay) = (id, moment)
-      }
-    }
-
-    if delay <= deadline - first_arrival {
-      return Arrival { step: best, undelayed: first_arrival, delay, has_skipped }
+    if @first_end(way, round) is some((step, delay)) and delay <= deadline - first_arrival {
+      return Arrival { step, undelayed: first_arrival, delay, has_skipped: skips.has_skipped }
     }
 
     round += 1
-    if round >= next_look {
-      // A look goes over every step and offer, so it's made less and less often until one pays.
-      patience *= 2
-      if @blockage_ahead(trip, trains, ready, deadline, round, margin) is some(found) {
-        if found.until > deadline - first_arrival { break }
-        resumed = i32(found.until / width - margin)
-        if 2 * Int(resumed - round) >= patience { patience = few_rounds }
-        (round, has_skipped) = (resumed, true)
-        @skip_to(way, found, round)
-      }
-
-      next_look = round + patience + @distant.size / 64
+    if round >= skips.next_look {
+      round = try @skip_any_blockage(trip, trains, ready, deadline, round, edit skips)
     }
 
     round_start = first_arrival + Int(round) * width
   }
 
   none
+}
+
+inline fn Search.restart(edit self, step_count: Size) {
+  @history.restart(step_count)
+  @offered.grow_to(step_count, window.empty)
+  @has_offer.clear()
+  @has_offer.grow_to(step_count.ceil_div(64), 0)
+  for edit entries in @calendar { entries.clear() }
+  @distant.clear()
+}
+
+inline fn prefetch_slots(trip: Trip, trains: Timetable, first_arrival: Int) {
+  steps = trip.way.steps[..]
+  for first_id in trip.starts {
+    for id in first_id..min(first_id + slot_lookahead, steps.size) by directory.group_size / 2 {
+      step = steps[id]
+      trains.occupancy.prefetch_slot(routes.section_of(step.place), first_arrival - step.to_go)
+    }
+  }
 }
 
 inline fn Search.offer(edit self, id: StepId, moments: Window) {

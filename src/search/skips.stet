@@ -13,6 +13,54 @@ const margin_growth = 4
 // Fewer rounds than this aren't worth skipping, or stopping after to look for a blockage.
 const few_rounds = 4
 
+// A look for a blockage goes over all of the search's steps and distant offers, while a round may
+// touch only a few. To keep the looks cheap beside the rounds, the first waits a round for this
+// many steps, and each later one for this many offers. These are rough ratios, and no answer rests
+// on them.
+const steps_per_round = 16
+const offers_per_round = 64
+
+// A search often has to start again because its train must get under way before track closes behind
+// it, which only a round that isn't skipped can show. So the first look also waits a round for this
+// much margin. That adds nothing to a first try, and grows with each new one.
+const margin_per_round = 8
+
+// One search's skips. `patience` is the least number of rounds from one look to the next.
+type Skips { margin: Int, patience: Int, next_look: Int, has_skipped: Bool = false }
+
+inline fn Skips.new(step_count: Size, margin: Int) -> Skips {
+  patience = few_rounds + step_count / steps_per_round
+  Skips { margin, patience, next_look: patience + margin / margin_per_round }
+}
+
+// Looks are made less and less often, until one saves as many rounds as the search waited for it.
+inline fn Skips.plan_next_look(edit self, round: Int, rounds_saved: Int, distant_offers: Size) {
+  @patience = if rounds_saved >= @patience { few_rounds } else { 2 * @patience }
+  @next_look = round + @patience + distant_offers / offers_per_round
+}
+
+// Looks for a blockage from the start of the round on, and returns the round to go on from. Returns
+// none if the line is blocked until after the deadline.
+inline fn Search.skip_any_blockage(
+  edit self,
+  trip: Trip,
+  trains: Timetable,
+  ready: Time,
+  deadline: Time,
+  round: i32,
+  edit skips: Skips,
+) -> i32? {
+  var resumed = round
+  if @blockage_ahead(trip, trains, ready, deadline, round, skips.margin) is some(found) {
+    if found.until > deadline - (ready + trip.least_time()) { return none }
+    (resumed, skips.has_skipped) = (i32(found.until / width - skips.margin), true)
+    @skip_to(trip.way, found, resumed)
+  }
+
+  skips.plan_next_look(resumed, resumed - round, @distant.size)
+  resumed
+}
+
 // A blockage that's worth skipping, from the start of the round on.
 fn Search.blockage_ahead(
   self,

@@ -1,6 +1,19 @@
 // NOTES.md's rules for ties, which choose among the paths that arrive equally early.
 part of search
 
+// The end that the train reaches first in the round, and the moment when it does. Of those that it
+// reaches together, this takes the platform that's listed first.
+inline fn Search.first_end(self, way: Approach, round: i32) -> (StepId, Int)? {
+  var best: StepId = 0, delay = Int.max_value()
+  for id in way.ends {
+    if @history.first_in(id, round) is some(moment) and moment < delay {
+      (best, delay) = (id, moment)
+    }
+  }
+
+  if delay == Int.max_value() { none } else { (best, delay) }
+}
+
 // A last section without `wait` has a step for each heading. If the train can arrive in both, this
 // takes the one with the more direct way in, and then the one whose track was laid first.
 inline fn Search.best_end(edit self, track: Layout, trip: Trip, arrival: Arrival) -> StepId? {
