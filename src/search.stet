@@ -160,13 +160,20 @@ simd fn Search.favored_path(
   var margin = first_margin
   loop {
     arrival = try @run(trip, trains, ready, deadline, margin)
-    if @trace_back(track, trains, trip, ready, arrival, cuts_loops and trip.has_calls)
-        is some(traced) {
-      if trip.has_calls or not cuts_loops or not @had_loop { return traced }
-      return without_needless_loops(track, trains, traced)
+    traced = @trace_back(
+      track,
+      trains,
+      trip,
+      ready,
+      arrival,
+      cuts_loops and trip.has_calls,
+    ) catch ImpossiblePath(_) {
+      if not arrival.has_skipped { panic("the search reached each step from another") }
+      margin *= margin_growth
+      continue
     }
 
-    if not arrival.has_skipped { panic("the search reached each step from another") }
-    margin *= margin_growth
+    if trip.has_calls or not cuts_loops or not @had_loop { return traced }
+    return without_needless_loops(track, trains, traced)
   }
 }

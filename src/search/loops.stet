@@ -12,6 +12,34 @@ inline fn Search.comes_back(edit self, track: Layout, stays: [Stay]) -> Bool {
 // and then stood in. `at` counts the stays that come after it.
 data Halt { at: Size, step: StepId, since: Int }
 
+// The halt that was last traced in each section.
+type Halts = Map<SectionId, Halt>
+
+// If the train comes back to the trace's section, and could have stood there until then, this drops
+// the stays in between. A loop with a visit in it is needless only if the visit could have been
+// made before the loop, and that takes the search's history to tell.
+inline fn Search.cut_any_loop(edit self, edit trace: Trace, edit halts: Halts) {
+  (way, id, undelayed) = (trace.trip.way, trace.step, trace.arrival.undelayed)
+  if not way.steps[id].may_wait { return }
+  section = routes.section_of(way.steps[id].place)
+  last_entry = Int(trace.leaves) - way.steps[id].running_time
+
+  // A halt may have been cut since it was noted.
+  if halts.get(section) is some(halt)
+      and halt.since <= last_entry
+      and trace.stays.get(halt.at)?.section == section {
+    trace.check_cut()
+    later = trace.stays[halt.at]
+    (trace.step, trace.moment) = (halt.step, last_entry + way.steps[halt.step].to_go - undelayed)
+    (trace.leaves, trace.untested_until, trace.may_loop) = (later.leaves, later.enters, true)
+    trace.stays.truncate(halt.at)
+  } else {
+    @history.forget_after(id, trace.moment)
+    since = undelayed + @history.run_start(id, trace.moment) - way.steps[id].to_go
+    halts[section] = Halt { at: trace.stays.size, step: id, since }
+  }
+}
+
 // Keeping each wait short can send a train out and back just to pass the time. Wherever it could
 // have stood still until its return, this has it do so.
 fn without_needless_loops(track: Layout, trains: Timetable, stays: [Stay]) -> Stays {

@@ -109,3 +109,22 @@ simd fn Search.skip_to(edit self, way: Approach, found: Blockage, round: i32) {
     }
   }
 }
+
+// The path that's being traced rests on something that a skip took for granted, and that the train
+// may not be able to do.
+data ImpossiblePath {}
+
+// Each stay is tested as it's traced, even if a loop is then cut with it. The rules for ties might
+// have led elsewhere without that stay.
+inline fn Trace.check_stay(self, trains: Timetable, section: SectionId, enters: Int) {
+  if enters < @ready { fail ImpossiblePath {} }
+  if not @arrival.has_skipped { return }
+  untested = Stay { section, enters: Time(enters), leaves: @untested_until }
+  if not trains.has_room(untested) { fail ImpossiblePath {} }
+}
+
+// Cutting a loop at the step takes the history's word that its visits could have been made before.
+// A train that stands here could be at any earlier stage, unless that needs a stop.
+inline fn Trace.check_cut(self) {
+  if @arrival.has_skipped and @trip.way.steps[@step].stop > 0 { fail ImpossiblePath {} }
+}

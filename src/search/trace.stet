@@ -1,13 +1,30 @@
 // Follows a search's history back from the arrival, to make a path.
 part of search
 
+// A path that's been followed back as far as `step`, which the train is at by `moment` and holds
+// until `leaves`.
+type Trace {
+  trip: Trip,
+  ready: Time,
+  arrival: Arrival,
+  stays: Stays,  // those that come after the step, last first
+  step: StepId,
+  moment: Int,
+  leaves: Time,
+  untested_until: Time,  // before `leaves` if the rest of the stay has been traced once already
+  is_complete: Bool = false,
+  may_loop: Bool = false,
+}
+
+inline fn Trace.new(trip: Trip, ready: Time, arrival: Arrival, step: StepId) -> Trace {
+  (moment, leaves) = (arrival.delay, Time(arrival.undelayed + arrival.delay))
+  var stays = Stays()
+  stays.reserve(160)
+  Trace { trip, ready, arrival, stays, step, moment, leaves, untested_until: leaves }
+}
+
 // Works back from the arrival to the origin, where the train can always start just when it needs
 // to. Notes in `had_loop` whether the path may have come to some place twice.
-//
-// A loop with a visit in it is needless only if the visit could have been made before the loop, and
-// that takes the search's history to tell. So `cuts_loops` has them cut as they're found.
-//
-// If the search has skipped rounds, this tests each stay, and returns none unless all are possible.
 inline fn Search.trace_back(
   edit self,
   track: Layout,
@@ -16,56 +33,37 @@ inline fn Search.trace_back(
   ready: Time,
   arrival: Arrival,
   cuts_loops: Bool,
-) -> Stays? {
-  way = trip.way
-  var stays = Stays(), id = try @best_end(track, trip, arrival), moment = arrival.delay
-  var leaves = Time(arrival.undelayed + moment), may_loop = false, halts = Map<SectionId, Halt>()
-  stays.reserve(160)
-  loop {
-    section = routes.section_of(way.steps[id].place)
-    var untested_end = leaves
-    if cuts_loops and way.steps[id].may_wait {
-      last_entry = Int(leaves) - way.steps[id].running_time
-
-      // A halt may have been cut since it was noted.
-      if halts.get(section) is some(halt)
-          and halt.since <= last_entry
-          and stays.get(halt.at)?.section == section {
-        // A train that stands here could be at any earlier stage, unless that needs a stop.
-        if arrival.has_skipped and way.steps[id].stop > 0 { return none }
-        untested_end = stays[halt.at].enters
-        (id, leaves, may_loop) = (halt.step, stays[halt.at].leaves, true)
-        moment = last_entry + way.steps[id].to_go - arrival.undelayed
-        stays.truncate(halt.at)
-      } else {
-        @history.forget_after(id, moment)
-        since = arrival.undelayed + @history.run_start(id, moment) - way.steps[id].to_go
-        halts[section] = Halt { at: stays.size, step: id, since }
-      }
-    }
-
-    is_start = trip.starts.has(id)
-    (previous, entered) = if is_start {
-      (id, moment)
-    } else {
-      try @best_way_in(way, trip.from_origin, id, moment)
-    }
-
-    enters = arrival.undelayed + entered - way.steps[id].to_go
-    if enters < ready { return none }
-    stay = Stay { section, enters: Time(enters), leaves }
-    if arrival.has_skipped and not trains.has_room(Stay { ..stay, leaves: untested_end }) {
-      return none
-    }
-
-    stays.push(stay)
-    if is_start { break }
-    may_loop = may_loop or previous > id
-    (id, moment, leaves) = (previous, entered - way.detour(previous, id), stay.enters)
-    if moment < 0 { return none }
+) -> Stays {
+  end = @best_end(track, trip, arrival) else fail ImpossiblePath {}
+  var trace = Trace.new(trip, ready, arrival, end), halts = Halts()
+  while not trace.is_complete {
+    if cuts_loops { @cut_any_loop(edit trace, edit halts) }
+    @trace_one_stay(trains, edit trace)
   }
 
-  stays.reverse()
-  @had_loop = may_loop
-  stays
+  trace.stays.reverse()
+  @had_loop = trace.may_loop
+  take trace.stays
+}
+
+// Adds the stay in the trace's step, and goes back to the step before it.
+inline fn Search.trace_one_stay(edit self, trains: Timetable, edit trace: Trace) {
+  (way, id) = (trace.trip.way, trace.step)
+  trace.is_complete = trace.trip.starts.has(id)
+  (previous, entered) = if trace.is_complete {
+    (id, trace.moment)
+  } else {
+    @best_way_in(way, trace.trip.from_origin, id, trace.moment) else fail ImpossiblePath {}
+  }
+
+  section = routes.section_of(way.steps[id].place)
+  enters = trace.arrival.undelayed + entered - way.steps[id].to_go
+  trace.check_stay(trains, section, enters)
+  trace.stays.push(Stay { section, enters: Time(enters), leaves: trace.leaves })
+  if trace.is_complete { return }
+
+  trace.may_loop = trace.may_loop or previous > id
+  (trace.step, trace.moment) = (previous, entered - way.detour(previous, id))
+  (trace.leaves, trace.untested_until) = (Time(enters), Time(enters))
+  if trace.moment < 0 { fail ImpossiblePath {} }
 }
