@@ -14,7 +14,7 @@ import ./padding { Padding, blank_padding }
 import ./report { Printout, Printouts }
 import ./request { Request, is_on_track, is_well_timed }
 import ./routes
-import ./search { Search }
+import ./search { Reliance, Search }
 import ./statement { Extra, Waypoint }
 import ./timetable { Timetable }
 
@@ -36,8 +36,7 @@ const second_try = 3600
 
 pub type Order = place(Extra, Request) | cancel(train: Str)
 
-// `had_loop` is whether the search's first path for it may have come to some place twice.
-type Answer = found(Journey, had_loop: Bool) | no_route(visit: Size) | too_late | canceled
+type Answer = found(Journey, Reliance) | no_route(visit: Size) | too_late | canceled
 
 // If the answer has a path, it's one that the request allows.
 spec fn Answer.is_allowed(self, wanted: Request, track: Layout) -> Bool {
@@ -236,10 +235,10 @@ inline fn Desk.still_holds(self, trains: Timetable, wanted: Request, guess: Answ
     if not is_within_reach(@maps, wanted, arrival, changed, trains.gap) { return false }
     if is_cancellation { return true }
 
-    // A new train only takes choices away, so the best path is still the best if it's still free.
     match guess {
-      :found(journey, had_loop) => had_loop or journey.comes_within(trains.gap, changed)
-      else => false
+      :found(journey, :own_track) => journey.comes_within(trains.gap, changed)
+      :found(_, :other_track) => true
+      else => false  // A new train can't make room for one that was refused.
     }
   })
 }
@@ -305,7 +304,7 @@ fn answer_by(
 
   limited = Request { ..wanted, deadline: Time(min(limit, wanted.deadline)) }
   match searcher.earliest_path(track, maps, trains, limited) {
-    :found(stays) => :found(Journey.of(stays), searcher.had_loop)
+    :found(stays, reliance) => :found(Journey.of(stays), reliance)
     :no_route(visit) => :no_route(visit)
     :too_late => if limit < wanted.deadline { none } else { :too_late }
   }

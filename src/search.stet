@@ -23,11 +23,18 @@ import ./timetable { Timetable }
 import ./window { Window, width }
 
 // `visit` is the first that can't be reached by way of those before it.
-pub type Outcome = found(Stays) | no_route(visit: Size) | too_late
+pub type Outcome = found(Stays, Reliance) | no_route(visit: Size) | too_late
+
+// Which track has to stay free of new trains for a path to remain the answer.
+//
+// A new train only takes choices away, so the best path is usually still the best while its own
+// track is free. But one that had a loop also relies on other track. A train that isn't on the path
+// could block the loop that was cut from it, or that put off its start, and the rules for ties
+// might then lead somewhere else.
+pub type Reliance = own_track | other_track
 
 // A search's working memory, which is kept for the next one.
 pub type Search {
-  pub readonly had_loop: Bool = false,  // whether the last path had to be checked for loops
   history: History,
   offered: List<Window> = [],  // for each step, the moments that this round has yet to try
   has_offer: List<u64> = [],  // a bit for each step
@@ -50,7 +57,7 @@ pub fn Search.earliest_path(
 ) -> Outcome {
   proved require trains.runs_on(track) and maps.suits(track)
   proved require trains.is_settled_between(request.ready, request.deadline + trains.gap)
-  claim if result is :found(stays) {
+  claim if result is :found(stays, _) {
     request.is_served_by(track, stays) and is_well_timed(track, stays) and is_on_track(track, stays)
   }
 
@@ -59,7 +66,7 @@ pub fn Search.earliest_path(
     none => @path_with_calls(track, trains, request)
   }
 
-  if outcome is :found(stays) and not request.allows(track, stays) {
+  if outcome is :found(stays, _) and not request.allows(track, stays) {
     panic("the search found a path that breaks the rules")
   }
 
@@ -125,55 +132,16 @@ fn Search.best_path(
   // If every route comes back, any path will do to begin with. Cutting its loops could take as many
   // steps as the hold-up has room for.
   any_will_do = trip.has_calls and trip.way.has_to_come_back(trip.starts)
-  var stays = @favored_path(track, trains, trip, request.ready, request.deadline, not any_will_do)
-    else return :too_late
-  if not @comes_back(track, stays) { return :found(stays) }
+  cutting = if any_will_do { :no_cuts } else { trip.cutting() }
+  Path { stays, had_loop } = @favored_path(
+    track, trains, trip, request.ready, request.deadline, cutting,
+  ) else return :too_late
+  if not had_loop { return :found(stays, :own_track) }
+  if not @comes_back(track, stays) { return :found(stays, :other_track) }
 
-  start = @latest_start(track, trains, trip, stays)
-  if start > request.ready or any_will_do {
-    stays = @favored_path(
-      track,
-      trains,
-      trip,
-      start,
-      stays[stays.size - 1].leaves,
-      cuts_loops: true,
-    ) else panic("the train can start then")
-  }
-
-  @had_loop = true
-  :found(stays)
-}
-
-// Of the paths that arrive earliest, the one that the rules for ties lead to.
-simd fn Search.favored_path(
-  edit self,
-  track: Layout,
-  trains: Timetable,
-  trip: Trip,
-  ready: Time,
-  deadline: Time,
-  cuts_loops: Bool,
-) -> Stays? {
-  proved require trip.suits(trains)
-
-  var margin = first_margin
-  loop {
-    arrival = try @run(trip, trains, ready, deadline, margin)
-    traced = @trace_back(
-      track,
-      trains,
-      trip,
-      ready,
-      arrival,
-      cuts_loops and trip.has_calls,
-    ) catch ImpossiblePath(_) {
-      if not arrival.has_skipped { panic("the search reached each step from another") }
-      margin *= margin_growth
-      continue
-    }
-
-    if trip.has_calls or not cuts_loops or not @had_loop { return traced }
-    return without_needless_loops(track, trains, traced)
-  }
+  (start, arrival) = (@latest_start(track, trains, trip, stays), stays[stays.size - 1].leaves)
+  if start == request.ready and not any_will_do { return :found(stays, :other_track) }
+  later = @favored_path(track, trains, trip, start, arrival, trip.cutting())
+    else panic("the train can start then")
+  :found(later.stays, :other_track)
 }

@@ -4,12 +4,23 @@ import ./plain
 import ./request { Visit }
 import ./timetable { Clash }
 
-fn earliest_path(track: Layout, trains: Timetable, request: Request) -> Outcome {
+// An outcome, apart from which track its path relies on.
+type Answer = found(Stays) | no_route(visit: Size) | too_late
+
+fn earliest_path(track: Layout, trains: Timetable, request: Request) -> Answer {
   var search = Search.new()
   search.path_on(track, trains, request)
 }
 
-fn Search.path_on(edit self, track: Layout, trains: Timetable, request: Request) -> Outcome {
+fn Search.path_on(edit self, track: Layout, trains: Timetable, request: Request) -> Answer {
+  match @outcome_on(track, trains, request) {
+    :found(stays, _) => :found(stays)
+    :no_route(visit) => :no_route(visit)
+    :too_late => :too_late
+  }
+}
+
+fn Search.outcome_on(edit self, track: Layout, trains: Timetable, request: Request) -> Outcome {
   var maps = Atlas.new()
   maps.prepare(track, [request].filter_map(wanted => wanted.direct_ends()))
   @earliest_path(track, maps, trains, request)
@@ -569,5 +580,30 @@ test "a train makes its stop the first time round, rather than go back for it" {
     Stay { section: 1, enters: 60, leaves: 100 },
     Stay { section: 2, enters: 100, leaves: 900 },
     Stay { section: 3, enters: 900, leaves: 910 },
+  ])
+}
+
+// The train has to start at once and clear the platform for another, and its way out is closed for
+// much longer. It could pass that time in the spur, or come back and pass it at the platform.
+test "where two loops overlap, a direct request loses the earlier one and any other the later" {
+  var track = Layout.new(), trains = Timetable.new(10)
+  for name in ["start", "platform", "link", "end", "spur"] {
+    track.add_section(name, 10, name == "platform" or name == "spur")
+  }
+
+  for (from, to) in [(u32(0), u32(1)), (1, 2), (2, 3), (1, 4)] { track.add_link(from, to, :down) }
+  track.add_link(4, 1, :up)
+  trains.add("works", Journey.of([Stay { section: 3, enters: 0, leaves: 500 }]))
+  trains.add("behind", Journey.of([Stay { section: 0, enters: 20, leaves: 900 }]))
+  trains.add("through", Journey.of([Stay { section: 1, enters: 30, leaves: 40 }]))
+  (visited, back_at) = each(([u32(0), 3].list(), u32(490)), ([u32(0), 2, 3].list(), u32(50)))
+  visits = visited.map(section => Visit { sections: [section] })
+  expect earliest_path(track, trains, Request { visits, ready: 0, deadline: 1000 }) == :found([
+    Stay { section: 0, enters: 0, leaves: 10 },
+    Stay { section: 1, enters: 10, leaves: 20 },
+    Stay { section: 4, enters: 20, leaves: back_at },
+    Stay { section: 1, enters: back_at, leaves: 500 },
+    Stay { section: 2, enters: 500, leaves: 510 },
+    Stay { section: 3, enters: 510, leaves: 520 },
   ])
 }

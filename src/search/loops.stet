@@ -1,5 +1,23 @@
 // Deals with a path that comes to a section twice.
+//
+// Keeping each wait short can send a train out and back just to pass the time. Such a loop is cut
+// wherever the train could have stood still instead. If any loop is left, the train starts as late
+// as it can.
 part of search
+
+// There are two ways to cut loops, and they can give different paths. So neither can replace the
+// other without changing some answers.
+// - `after_tracing` is for a direct request. It goes forward over the finished path, and only asks
+//   the table whether the train has room to stand.
+// - `while_tracing` is for any other. A loop with a visit in it is needless only if the visit could
+//   have been made before the loop. That takes the search's history to tell, and may change the way
+//   in, so this cuts each loop as the trace goes back over it.
+// Where two loops overlap, the first way cuts the earlier one and the second cuts the later.
+type Cutting = after_tracing | while_tracing | no_cuts
+
+fn Trip.cutting(self) -> Cutting {
+  if @has_calls { :while_tracing } else { :after_tracing }
+}
 
 inline fn Search.comes_back(edit self, track: Layout, stays: [Stay]) -> Bool {
   @is_on_path.grow_to(track.sections.size, false)
@@ -16,8 +34,7 @@ data Halt { at: Size, step: StepId, since: Int }
 type Halts = Map<SectionId, Halt>
 
 // If the train comes back to the trace's section, and could have stood there until then, this drops
-// the stays in between. A loop with a visit in it is needless only if the visit could have been
-// made before the loop, and that takes the search's history to tell.
+// the stays in between.
 inline fn Search.cut_any_loop(edit self, edit trace: Trace, edit halts: Halts) {
   (way, id, undelayed) = (trace.trip.way, trace.step, trace.arrival.undelayed)
   if not way.steps[id].may_wait { return }
@@ -31,7 +48,7 @@ inline fn Search.cut_any_loop(edit self, edit trace: Trace, edit halts: Halts) {
     trace.check_cut()
     later = trace.stays[halt.at]
     (trace.step, trace.moment) = (halt.step, last_entry + way.steps[halt.step].to_go - undelayed)
-    (trace.leaves, trace.untested_until, trace.may_loop) = (later.leaves, later.enters, true)
+    (trace.leaves, trace.untested_until, trace.has_cut_loop) = (later.leaves, later.enters, true)
     trace.stays.truncate(halt.at)
   } else {
     @history.forget_after(id, trace.moment)
@@ -40,8 +57,7 @@ inline fn Search.cut_any_loop(edit self, edit trace: Trace, edit halts: Halts) {
   }
 }
 
-// Keeping each wait short can send a train out and back just to pass the time. Wherever it could
-// have stood still until its return, this has it do so.
+// Wherever the train could have stood still until its return, this has it do so.
 fn without_needless_loops(track: Layout, trains: Timetable, stays: [Stay]) -> Stays {
   var kept = Stays(), last_visits = Map<SectionId, Size>()
   for stay in stays {
@@ -78,10 +94,9 @@ fn Search.latest_start(
   var possible = Int(stays[0].enters), limit = last.leaves - trip.least_time()
   var ready = possible + 1, stride = 0
   while possible < limit {
-    if @favored_path(track, trains, trip, Time(ready), last.leaves, cuts_loops: false)
-          is some(later)
-        and later[later.size - 1].section == last.section {
-      possible = later[0].enters
+    if @favored_path(track, trains, trip, Time(ready), last.leaves, :no_cuts) is some(later)
+        and later.stays[later.stays.size - 1].section == last.section {
+      possible = later.stays[0].enters
     } else {
       (limit, stride) = (ready - 1, 2 * stride + width)
     }

@@ -1,5 +1,32 @@
-// NOTES.md's rules for ties, which choose among the paths that arrive equally early.
+// NOTES.md's rules for ties, which choose among the paths that arrive equally early. In order:
+// 1. `first_end` takes the platform that's listed first.
+// 2. `best_end` and `best_way_in` take the most direct way into each section, from the destination
+//    back, then the shortest wait, and then the track that was laid first.
+// 3. Any needless loop that this makes is cut, in the way that `Cutting` describes.
 part of search
+
+// Of the paths that arrive earliest, the one that those rules lead to.
+simd fn Search.favored_path(
+  edit self,
+  track: Layout,
+  trains: Timetable,
+  trip: Trip,
+  ready: Time,
+  deadline: Time,
+  cutting: Cutting,
+) -> Path? {
+  proved require trip.suits(trains)
+
+  var margin = first_margin
+  loop {
+    arrival = try @run(trip, trains, ready, deadline, margin)
+    return @trace_back(track, trains, trip, ready, arrival, cutting) catch ImpossiblePath(_) {
+      if not arrival.has_skipped { panic("the search reached each step from another") }
+      margin *= margin_growth
+      continue
+    }
+  }
+}
 
 // The end that the train reaches first in the round, and the moment when it does. Of those that it
 // reaches together, this takes the platform that's listed first.

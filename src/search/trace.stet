@@ -13,7 +13,7 @@ type Trace {
   leaves: Time,
   untested_until: Time,  // before `leaves` if the rest of the stay has been traced once already
   is_complete: Bool = false,
-  may_loop: Bool = false,
+  has_cut_loop: Bool = false,
 }
 
 inline fn Trace.new(trip: Trip, ready: Time, arrival: Arrival, step: StepId) -> Trace {
@@ -23,8 +23,11 @@ inline fn Trace.new(trip: Trip, ready: Time, arrival: Arrival, step: StepId) -> 
   Trace { trip, ready, arrival, stays, step, moment, leaves, untested_until: leaves }
 }
 
+// `had_loop` is whether the path came to any section twice, before any of its loops were cut.
+data Path { stays: Stays, had_loop: Bool }
+
 // Works back from the arrival to the origin, where the train can always start just when it needs
-// to. Notes in `had_loop` whether the path may have come to some place twice.
+// to.
 inline fn Search.trace_back(
   edit self,
   track: Layout,
@@ -32,18 +35,20 @@ inline fn Search.trace_back(
   trip: Trip,
   ready: Time,
   arrival: Arrival,
-  cuts_loops: Bool,
-) -> Stays {
+  cutting: Cutting,
+) -> Path {
   end = @best_end(track, trip, arrival) else fail ImpossiblePath {}
   var trace = Trace.new(trip, ready, arrival, end), halts = Halts()
   while not trace.is_complete {
-    if cuts_loops { @cut_any_loop(edit trace, edit halts) }
+    if cutting is :while_tracing { @cut_any_loop(edit trace, edit halts) }
     @trace_one_stay(trains, edit trace)
   }
 
-  trace.stays.reverse()
-  @had_loop = trace.may_loop
-  take trace.stays
+  var stays = take trace.stays
+  stays.reverse()
+  had_loop = trace.has_cut_loop or @comes_back(track, stays)
+  if had_loop and cutting is :after_tracing { stays = without_needless_loops(track, trains, stays) }
+  Path { stays, had_loop }
 }
 
 // Adds the stay in the trace's step, and goes back to the step before it.
@@ -62,7 +67,6 @@ inline fn Search.trace_one_stay(edit self, trains: Timetable, edit trace: Trace)
   trace.stays.push(Stay { section, enters: Time(enters), leaves: trace.leaves })
   if trace.is_complete { return }
 
-  trace.may_loop = trace.may_loop or previous > id
   (trace.step, trace.moment) = (previous, entered - way.detour(previous, id))
   (trace.leaves, trace.untested_until) = (Time(enters), Time(enters))
   if trace.moment < 0 { fail ImpossiblePath {} }
