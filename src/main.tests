@@ -932,6 +932,28 @@ test "each mistake is explained" with scenarios {
   })
 }
 
+test "a train's first mistake is the one that's explained, with or without a gap" with scenarios {
+  with_tool(() => {
+    no_gap = "a gap line has to come before the first train"
+    no_calls = "expected book TRAIN TIME SECTION[+SECONDS]..."
+    bad_stop = "a+ needs a number of seconds up to 4294967295 after its +"
+    (mistake, message, message_without_gap) = each(
+      ("book t 8:00 # a", no_calls, no_calls),
+      ("book t 8:00# a", no_calls, no_calls),
+      ("book t 8:00 x a+", bad_stop, bad_stop),
+      ("book t 8:00 x", "there's no section named x", no_gap),
+      ("book t 1193046:28:00 a", "the train would run past 1193046:28:15", no_gap),
+      ("extra t 8:00 a x", "there's no section or station named x", no_gap),
+      ("cancel t", "there's no train named t", no_gap),
+      ("cancel t u", "expected cancel TRAIN", "expected cancel TRAIN"),
+    )
+
+    expect run_on_line(mistake) == refusal("<stdin>:6: {message}")
+    expect run_command("", input: "section a 20\n{mistake}")
+      == refusal("<stdin>:2: {message_without_gap}")
+  })
+}
+
 test "each mistake with a station is explained" with scenarios {
   with_tool(() => {
     only_sections = "S is a station, and this line takes only sections"

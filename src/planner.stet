@@ -1,4 +1,9 @@
 // Carries out the input's lines, with the result of doing so one at a time.
+//
+// This file acts on the lines. Where it can't make a journey of a booking, or a batch stops at an
+// order, planner/mistakes explains why.
+part planner/mistakes
+
 import parallel
 import ./calls
 import ./clock { Gap, Time }
@@ -98,7 +103,7 @@ pub fn Planner.run_some(edit self, script: Script, edit at: Int, edit out: Print
     :blank => {}
     :booking(_) => return @book_run(script, edit at)
     :order(_) => return @serve_batch(script, edit at, edit out)
-    :other(line) => @run(script.bytes(line))
+    :other(line) => @set_up(script.bytes(line))
   }
 
   at += 1
@@ -155,18 +160,17 @@ fn Planner.book_in_bulk(edit self, script: Script, lines: [Line]) -> Bool {
 fn Planner.book_one(edit self, script: Script, booking: Booking) {
   claim if succeeds { @has_booking(script, booking) }
 
-  pattern = calls.journey_of(@layout, script.bytes(booking.calls))
-  if pattern?.starting_at(booking.start) is some(journey) {
-    @book(script.train_of(booking), journey)
-  } else {
-    @run(script.line_of(booking))
+  text = script.bytes(booking.calls)
+  journey = calls.journey_of(@layout, text)?.starting_at(booking.start) else {
+    @explain_booking(booking.start, text)
     panic("a booking's calls are only refused for a mistake")
   }
+
+  @book(script.train_of(booking), journey)
 }
 
-// Carries out a line by itself. A booking or an order only comes here to have its mistake
-// explained.
-fn Planner.run(edit self, line: [u8]) {
+// Carries out a line that gives the gap or changes the layout. It fails for one that can't be read.
+fn Planner.set_up(edit self, line: [u8]) {
   match statement.parse(line) {
     :blank => {}
     :gap(gap) => @set_gap(gap)
@@ -184,21 +188,7 @@ fn Planner.run(edit self, line: [u8]) {
       @lay_track(sections, :down)
       @lay_track(sections.reversed(), :up)
     }
-    :book(train, start, stops) => {
-      if @timetable is none { fail PlanError.no_gap }
-      @book(train, Journey.of(booked_stays(@layout, start, stops)))
-    }
-    :extra(extra) => {
-      trains = @timetable else fail PlanError.no_gap
-      trains.check_unused(extra.train)
-      _ = request_of(@layout, extra)
-      panic("a batch only stops at a mistake")
-    }
-    :cancel(train) => {
-      trains = @timetable else fail PlanError.no_gap
-      if not trains.trains.has(train) { fail TrainError.unknown(train) }
-      panic("a batch only stops at a mistake")
-    }
+    :book(_, _, _) | :extra(_) | :cancel(_) => panic("a script sets the lines about trains apart")
   }
 }
 
@@ -254,7 +244,8 @@ fn Planner.serve_batch(edit self, script: Script, edit at: Int, edit out: Printo
 
   if done < texts.size {
     at = positions[done]
-    @run(script.bytes(texts[done]))
+    @explain_order(script.bytes(texts[done]))
+    panic("a batch only stops at a mistake")
   }
 
   at = positions[done - 1] + 1
@@ -299,31 +290,4 @@ fn visit_to(track: Layout, place: Waypoint) -> Visit {
   stop = place.stop else return Visit { sections }
   if not sections.all(id => track.sections[id].may_wait) { fail PlanError.no_stopping(place.name) }
   Visit { sections, stop }
-}
-
-// A booked train has to follow the track, but it may stand or turn back anywhere.
-fn booked_stays(track: Layout, start: Time, stops: [Call]) -> Stays {
-  claim if succeeds { is_never_too_fast(track, result) }
-
-  var stays = Stays(), enters = start
-  stays.reserve(stops.size)
-  for call in stops {
-    invariant is_never_too_fast(track, stays)
-
-    section = track.find(call.section)
-    if stays.last() is some(last) and not is_linked(track, last.section, section) {
-      fail PlanError.not_linked(track.sections[last.section].name, call.section)
-    }
-
-    leaves = Time.of(Int(enters) + track.sections[section].running_time + call.dwell)
-      else fail PlanError.clock_runs_out
-    stays.push(Stay { section, enters, leaves })
-    enters = leaves
-  }
-
-  stays
-}
-
-fn is_linked(track: Layout, from: SectionId, to: SectionId) -> Bool {
-  track.has_link(from, to, :down) or track.has_link(from, to, :up)
 }

@@ -49,8 +49,8 @@ fn PlainPlanner.run(edit self, line: Str) {
     :section(name, running_time, may_wait) => @track.add_section(name, running_time, may_wait)
     :station(name, platforms) => @track.add_station(name, platforms)
     :one_way(heading, [from, to]) => @track.add_link(@track.find(from), @track.find(to), heading)
-    :book(train, start, stops) => {
-      stays = booked_stays(@track, start, stops)
+    :book(train, start, calls) => {
+      stays = booked_stays(@track, start, calls)
       if @trains.has(train)
           or stays.any(own => others.any(other => plain.are_too_close(own, other, @gap))) {
         fail TrainError.duplicate(train)

@@ -31,11 +31,6 @@ pub fn Script.train_of(self, booking: Booking) -> Str {
   @bytes(booking.train).utf8() else panic("a booking's name has been checked")
 }
 
-// A line that means the same as the one that the booking was read from.
-pub fn Script.line_of(self, booking: Booking) -> List<u8> {
-  concat(["book {@train_of(booking)} {clock.format(booking.start)} ", @bytes(booking.calls)])
-}
-
 // `patterns` has the latest different lists of calls.
 fn Script.add_line(edit self, line: [u8], edit patterns: List<Extent>) {
   keyword = statement.cut_word(line).0.cut('#').0

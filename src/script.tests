@@ -8,7 +8,10 @@ fn lines_of(text: [u8], piece_size: Int) -> List<Text> {
 fn Script.describe(self) -> List<Text> {
   @lines.map(line => match line {
     :blank => ""
-    :booking(booking) => @line_of(booking).utf8_lossy()
+    :booking(booking) => {
+      calls = @bytes(booking.calls).utf8_lossy()
+      "book {@train_of(booking)} {clock.format(booking.start)} {calls}"
+    }
     :order(order) => "order {@bytes(order).utf8_lossy()}"
     :other(other) => "other {@bytes(other).utf8_lossy()}"
   })

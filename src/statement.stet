@@ -65,8 +65,7 @@ pub table Keyword | operands: Str {
 }
 
 pub fn parse(line: [u8]) -> Statement {
-  text = line.cut('#').0.utf8() else fail SyntaxError.not_utf8
-  words = text.words().list()
+  words = words_of(line)
   first = words.first() else return :blank
   keyword = Keyword.from_name(first) else fail SyntaxError.unknown_keyword(first)
   match (keyword, words[1..]) {
@@ -84,6 +83,19 @@ pub fn parse(line: [u8]) -> Statement {
     (:cancel, [train]) => :cancel(train)
     else => fail SyntaxError.bad_shape(keyword)
   }
+}
+
+// Reads the rest of a booking's line, after parse_booking_head.
+pub fn parse_calls(rest: [u8]) -> List<Call> {
+  words = words_of(rest)
+  if words.is_empty() { fail SyntaxError.bad_shape(:book) }
+  words.map(parse_call)
+}
+
+// Leaves out any comment.
+fn words_of(line: [u8]) -> List<Str> {
+  text = line.cut('#').0.utf8() else fail SyntaxError.not_utf8
+  text.words().list()
 }
 
 fn new_name(word: Str) -> Str {
