@@ -1,7 +1,7 @@
 // The track that leads to one destination, laid out in the order that a search goes over it.
 import ./clock { Seconds, Stop }
 import ./layout { Layout, SectionId }
-import ./routes { Network, Node, Place, unreachable }
+import ./routes { Network, Node, Passage, unreachable }
 
 // A position in Approach.steps.
 pub type StepId = u32
@@ -10,7 +10,7 @@ const no_step: StepId = u32.max_value()
 
 // A node from which the destination can be reached.
 pub data Step {
-  place: Place,
+  passage: Passage,
   running_time: Seconds,
   stop: Stop,
   to_go: Size,  // the least time from entering it to leaving the destination
@@ -42,7 +42,7 @@ pub type Approach {
 
 pub spec fn has_running_times(steps: [Step], track: Layout) -> Bool {
   every step in steps {
-    track.sections.get(routes.section_of(step.place)) is some(section)
+    track.sections.get(routes.section_of(step.passage)) is some(section)
       and step.running_time == section.running_time
       and step.is_slowed == section.is_slowed()
       and not (step.is_slowed and step.is_passed_through)
@@ -52,7 +52,7 @@ pub spec fn has_running_times(steps: [Step], track: Layout) -> Bool {
 pub fn Approach.new(track: Layout, destination: SectionId) -> Approach {
   claim has_running_times(result.steps, track)
 
-  Approach.over(track, track, routes.places_of(track, destination))
+  Approach.over(track, track, routes.passages_of(track, destination))
 }
 
 // The train arrives when it leaves any of the last nodes.
@@ -69,10 +69,10 @@ pub fn Approach.over(track: Layout, network: any Network, last_nodes: [Node]) ->
   for id, node in nodes {
     invariant has_running_times(steps, track)
 
-    place = network.place_of(node)
-    section = track.sections[routes.section_of(place)]
+    passage = network.passage_of(node)
+    section = track.sections[routes.section_of(passage)]
     var step = Step {
-      place,
+      passage,
       running_time: section.running_time,
       stop: network.stop_in(node),
       to_go: to_go[node],
@@ -134,11 +134,11 @@ pub fn Approach.steps_at(self, nodes: [Node]) -> List<StepId> {
   nodes.filter_map(node => if @step_ids[node] == no_step { none } else { @step_ids[node] })
 }
 
-// Visits the steps of the section's places, in an approach that's over the whole track.
+// Visits the steps of the section's passages, in an approach that's over the whole track.
 pub inline fn Approach.each_step_of(self, section: SectionId, visit: fn(StepId)) {
-  for place in 2 * Int(section)..2 * Int(section) + 2 {
-    if @step_ids[place] != no_step { visit(@step_ids[place]) }
-  }
+  routes.each_possible_passage(section, passage => {
+    if @step_ids[passage] != no_step { visit(@step_ids[passage]) }
+  })
 }
 
 // Leaves out the next step, if this one leads on to it.
@@ -167,7 +167,7 @@ pub fn Approach.has_to_come_back(self, starts: [StepId]) -> Bool {
   var id = starts.min_by(start => @steps[start].to_go) else return false
   var seen = Set<SectionId>()
   loop {
-    section = routes.section_of(@steps[id].place)
+    section = routes.section_of(@steps[id].passage)
     if seen.has(section) and not @has_route_through_once(starts, section) { return true }
     if @ends.has(id) { return false }
     seen.add(section)
@@ -180,7 +180,7 @@ pub fn Approach.has_to_come_back(self, starts: [StepId]) -> Bool {
 fn Approach.has_route_through_once(self, starts: [StepId], section: SectionId) -> Bool {
   var is_seen = List.filled(@steps.size, [false; 2]), stack = starts.map(id => (id, 0))
   while stack.pop() is some((id, stays_before)) {
-    stays = stays_before + Int(routes.section_of(@steps[id].place) == section)
+    stays = stays_before + Int(routes.section_of(@steps[id].passage) == section)
     if stays > 1 or replace(edit is_seen[id][stays], true) { continue }
     if @ends.has(id) { return true }
     @each_exit(id, next => stack.push((next, stays)))

@@ -11,7 +11,7 @@ fn diamond() -> Layout {
 
 test "each step comes after those that lead to it, and dead ends are left out" {
   approach = Approach.new(diamond(), 3)
-  expect approach.steps[..4].map(step => routes.section_of(step.place)) == [0, 2, 1, 3]
+  expect approach.steps[..4].map(step => routes.section_of(step.passage)) == [0, 2, 1, 3]
   expect approach.steps.size == 5
   expect approach.entries_of(3).list() == [2, 1]
   approach.each_step_of(4, _ => panic("a dead end has no step"))

@@ -6,8 +6,8 @@ import ./layout { Layout, SectionId }
 import ./request { Ends }
 import ./routes
 
-// When its tables cover this many places in all, it starts afresh. That's about 25 MB.
-const max_places = 1 << 20
+// When its tables cover this many passages in all, it starts afresh. That's about 25 MB.
+const max_passages = 1 << 20
 
 pub type Atlas { approaches: Map<SectionId, Approach>, from_origins: Map<SectionId, List<Int>> }
 
@@ -19,7 +19,7 @@ pub fn Atlas.new() -> Atlas { Atlas { approaches: Map(), from_origins: Map() } }
 
 // How many requests it can be prepared for at once, if they all name different sections.
 pub fn capacity(track: Layout) -> Size {
-  max(max_places / max(2 * routes.place_count(track), 1), 1)
+  max(max_passages / max(2 * routes.passage_count(track), 1), 1)
 }
 
 pub fn Atlas.prepare(edit self, track: Layout, requests: [Ends]) {
@@ -47,7 +47,7 @@ pub fn Atlas.approach(self, request: Ends) -> read Approach {
   @approaches.get(request.to) else panic("the atlas was prepared for this request")
 }
 
-// For each place, the least time from entering the request's origin to leaving that place.
+// For each passage, the least time from entering the request's origin to leaving that passage.
 pub fn Atlas.from_origin(self, request: Ends) -> [Int] {
   @from_origins.get(request.from) else panic("the atlas was prepared for this request")
 }

@@ -61,7 +61,7 @@ pub simd fn find(
 
 // The step has no room at any moment from `first` up to the result.
 inline fn first_room(trains: Timetable, step: Step, undelayed: Int, first: Int, limit: Int) -> Int {
-  (section, offset) = (routes.section_of(step.place), undelayed - step.to_go)
+  (section, offset) = (routes.section_of(step.passage), undelayed - step.to_go)
   length = min(step.least_stay() + trains.gap, longest_test)
   trains.occupancy.first_room(section, first + offset, limit + offset, length) - offset
 }

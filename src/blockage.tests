@@ -17,7 +17,10 @@ fn blockage_of(closed_until: [u32]) -> (List<u32>, Int)? {
   way = Approach.new(track, 3)
   sources = way.steps_at([0]).map(step => Reach { step, moment: 0 })
   found = try find(way, trains, sources, now: 0, last_moment: 1_000_000, undelayed: 30, least: 1000)
-  (found.behind.map(reach => routes.section_of(way.steps[reach.step].place)).sorted(), found.until)
+  (
+    found.behind.map(reach => routes.section_of(way.steps[reach.step].passage)).sorted(),
+    found.until,
+  )
 }
 
 test "a blockage covers every route, and ends when the first of them opens" {

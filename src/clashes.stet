@@ -12,7 +12,7 @@ import ./window { Window, width }
 
 // No train is in the step's section for less time than this one needs.
 spec fn is_quickest_through(step: Step, trains: Timetable) -> Bool {
-  trains.has_no_stay_under(routes.section_of(step.place), step.running_time)
+  trains.has_no_stay_under(routes.section_of(step.passage), step.running_time)
 }
 
 // A step where some train is quicker is marked as slowed, and so is never just passed through.
@@ -21,13 +21,13 @@ pub spec fn knows_of_quicker_trains(step: Step, trains: Timetable) -> Bool {
 }
 
 spec fn is_run_through(stay: Stay, step: Step, enters: Int) -> Bool {
-  stay.section == routes.section_of(step.place)
+  stay.section == routes.section_of(step.passage)
     and stay.enters == enters
     and stay.leaves == enters + step.running_time
 }
 
 spec fn is_stop_in(stay: Stay, step: Step, enters: Int) -> Bool {
-  stay.section == routes.section_of(step.place)
+  stay.section == routes.section_of(step.passage)
     and stay.enters == enters
     and stay.leaves == enters + step.running_time + step.stop
 }
@@ -49,7 +49,7 @@ pub inline fn blocked_in(trains: Timetable, step: Step, round_start: Size) -> Wi
   }
 
   trains.occupancy.reserved_at_either(
-    routes.section_of(step.place),
+    routes.section_of(step.passage),
     round_start - step.to_go,
     Int(step.running_time) + trains.gap - 1,
   )
@@ -120,7 +120,7 @@ pub inline fn blocked_at_any_second(
   lookout.reserved_within(
     trains.occupancy,
     id,
-    routes.section_of(step.place),
+    routes.section_of(step.passage),
     round_start - step.to_go,
     step.least_stay() + trains.gap,
   )

@@ -2,13 +2,14 @@
 //
 // The track is laid out once for each stage of the journey. Stage 2k is visit k, and stage 2k + 1
 // is the run from there to the next visit. So a search needn't count visits, and a place that the
-// train passes out of turn is just part of a run. A stage only has the places that are on the way.
+// train passes out of turn is just part of a run. A stage only has the passages that are on the
+// way.
 import ./clock { Stop }
 import ./layout { Layout }
 import ./request { Visit }
-import ./routes { Network, Node, Place }
+import ./routes { Network, Node, Passage }
 
-data Spot { stage: Int, place: Place }
+data Spot { stage: Int, passage: Passage }
 
 pub type Course {
   track: read Layout,
@@ -23,29 +24,29 @@ pub type Course {
 pub data Unreachable { visit: Size }
 
 pub fn Course.new(track: Layout, visits: [Visit]) -> Course {
-  var course = Course { track, visits }, platforms = places_of(track, visits[0])
-  course.first_nodes = platforms.map(place => course.add(Spot { stage: 0, place }))
+  var course = Course { track, visits }, platforms = passages_of(track, visits[0])
+  course.first_nodes = platforms.map(passage => course.add(Spot { stage: 0, passage }))
   course.last_nodes = course.first_nodes
   for k in 1..visits.size {
     is_onward = onward_from(track, platforms)
-    platforms = places_of(track, visits[k]).filter(place => is_onward[place])
+    platforms = passages_of(track, visits[k]).filter(passage => is_onward[passage])
     if platforms.is_empty() { fail Unreachable { visit: k } }
-    course.last_nodes = platforms.map(place => course.add(Spot { stage: 2 * k, place }))
+    course.last_nodes = platforms.map(passage => course.add(Spot { stage: 2 * k, passage }))
     course.add_run(2 * k - 1, is_onward, platforms)
   }
 
   course
 }
 
-fn places_of(track: Layout, visit: Visit) -> List<Place> {
-  visit.sections.flat_map(section => routes.places_of(track, section))
+fn passages_of(track: Layout, visit: Visit) -> List<Passage> {
+  visit.sections.flat_map(section => routes.passages_of(track, section))
 }
 
-// For each place, whether a train can come to it after leaving one of the platforms.
-fn onward_from(track: Layout, platforms: [Place]) -> List<Bool> {
-  var is_onward = List.filled(routes.place_count(track), false), stack = copy platforms
-  while stack.pop() is some(place) {
-    routes.each_next(track, place, next => {
+// For each passage, whether a train can come to it after leaving one of the platforms.
+fn onward_from(track: Layout, platforms: [Passage]) -> List<Bool> {
+  var is_onward = List.filled(routes.passage_count(track), false), stack = copy platforms
+  while stack.pop() is some(passage) {
+    routes.each_next(track, passage, next => {
       if not replace(edit is_onward[next], true) { stack.push(next) }
     })
   }
@@ -53,13 +54,13 @@ fn onward_from(track: Layout, platforms: [Place]) -> List<Bool> {
   is_onward
 }
 
-// Adds those of the onward places that lead to one of the platforms.
-fn Course.add_run(edit self, stage: Int, take is_onward: List<Bool>, platforms: [Place]) {
+// Adds those of the onward passages that lead to one of the platforms.
+fn Course.add_run(edit self, stage: Int, take is_onward: List<Bool>, platforms: [Passage]) {
   var stack = copy platforms
-  while stack.pop() is some(place) {
-    routes.each_previous(@track, place, previous => {
+  while stack.pop() is some(passage) {
+    routes.each_previous(@track, passage, previous => {
       if replace(edit is_onward[previous], false) {
-        _ = @add(Spot { stage, place: previous })
+        _ = @add(Spot { stage, passage: previous })
         stack.push(previous)
       }
     })
@@ -73,11 +74,11 @@ fn Course.add(edit self, spot: Spot) -> Node {
   node
 }
 
-// A train goes on from a visit or a run into that run or the next visit. A place's visit is listed
-// before its run, so that a search favors the visit.
+// A train goes on from a visit or a run into that run or the next visit. A passage's visit is
+// listed before its run, so that a search favors the visit.
 pub Course is Network {
   fn node_count(self) -> Size { @spots.size }
-  fn place_of(self, node: Node) -> Place { @spots[node].place }
+  fn passage_of(self, node: Node) -> Passage { @spots[node].passage }
 
   fn stop_in(self, node: Node) -> Stop {
     stage = @spots[node].stage
@@ -86,18 +87,22 @@ pub Course is Network {
 
   fn each_after(self, node: Node, visit: fn(Node)) {
     run = @spots[node].stage | 1
-    routes.each_next(@track, @spots[node].place, place => @each_node_at(place, run, visit))
+    routes.each_next(@track, @spots[node].passage, passage => @each_node_at(passage, run, visit))
   }
 
   fn each_before(self, node: Node, visit: fn(Node)) {
     run = (@spots[node].stage - 1) | 1
-    routes.each_previous(@track, @spots[node].place, place => @each_node_at(place, run - 1, visit))
+    routes.each_previous(
+      @track,
+      @spots[node].passage,
+      passage => @each_node_at(passage, run - 1, visit),
+    )
   }
 }
 
-// Visits the place's nodes in the given stage and the one after it.
-inline fn Course.each_node_at(self, place: Place, first_stage: Int, visit: fn(Node)) {
+// Visits the passage's nodes in the given stage and the one after it.
+inline fn Course.each_node_at(self, passage: Passage, first_stage: Int, visit: fn(Node)) {
   for stage in first_stage..first_stage + 2 {
-    if @nodes.get(Spot { stage, place }) is some(node) { visit(node) }
+    if @nodes.get(Spot { stage, passage }) is some(node) { visit(node) }
   }
 }

@@ -49,7 +49,7 @@ test "the first visit that can't be reached by way of those before it is named" 
 test "a run leaves out the track that's not on the way" {
   (track, visits) = (branch(), visits_to([0, 3]))
   course = Course.new(track, visits)
-  expect course.spots.all(spot => routes.section_of(spot.place) <= 3)
+  expect course.spots.all(spot => routes.section_of(spot.passage) <= 3)
 }
 
 fn has_to_come_back(track: Layout, sections: [u32]) -> Bool {

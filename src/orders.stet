@@ -34,7 +34,7 @@ const longest_guess: Int = 24 * 3600
 // How much later than its wrong guess a train is first assumed to arrive.
 const second_try = 3600
 
-pub type Order = place(Extra, Request) | cancel(train: Str)
+pub type Order = extra(Extra, Request) | cancel(train: Str)
 
 type Answer = found(Journey, Reliance) | no_route(visit: Size) | too_late | canceled
 
@@ -47,7 +47,7 @@ spec fn Answer.is_allowed(self, wanted: Request, track: Layout) -> Bool {
 }
 
 spec fn Order.allows(self, answer: Answer?, track: Layout) -> Bool {
-  (:place(_, wanted), some(given)) = (self, answer) else return true
+  (:extra(_, wanted), some(given)) = (self, answer) else return true
   given.is_allowed(wanted, track)
 }
 
@@ -98,7 +98,7 @@ pub fn Desk.carry_out(
   claim trains.runs_on(track) and @suits(track) and trains.is_settled()
   claim keeps_trains(trains, old trains, orders)
 
-  @maps.prepare(track, orders.filter_map(order => if order is :place(_, wanted) {
+  @maps.prepare(track, orders.filter_map(order => if order is :extra(_, wanted) {
     wanted.direct_ends()
   } else {
     none
@@ -158,7 +158,7 @@ inline fn Job.guess(
     invariant @guesses.size == i and @is_in_step(k, orders, track)
 
     @guesses.push(match order {
-      :place(_, wanted) if not is_paused =>
+      :extra(_, wanted) if not is_paused =>
         answer_by(edit @search, track, maps, trains, wanted, Int(wanted.ready) + longest_guess)
       else => none
     })
@@ -167,7 +167,7 @@ inline fn Job.guess(
 
 spec fn Order.names(self, name: Str) -> Bool {
   match self {
-    :place(extra, _) => extra.train == name
+    :extra(extra, _) => extra.train == name
     :cancel(train) => train == name
   }
 }
@@ -177,7 +177,7 @@ spec fn Order.names(self, name: Str) -> Bool {
 spec fn are_recorded(answers: [Answer], orders: [Order], trains: Timetable) -> Bool {
   answers.size <= orders.size and every i, answer in answers {
     match (orders[i], answer) {
-      (:place(extra, _), :found(journey, _)) => trains.trains.get(extra.train) == journey
+      (:extra(extra, _), :found(journey, _)) => trains.trains.get(extra.train) == journey
         or any later in i + 1..answers.size { orders[later].names(extra.train) }
       (:cancel(train), _) => not trains.trains.has(train)
         or any later in i + 1..answers.size { orders[later].names(train) }
@@ -207,7 +207,7 @@ fn Desk.confirm(edit self, track: Layout, edit trains: Timetable, orders: [Order
         trains.cancel(train) catch _ { break }
         answers.push(:canceled)
       }
-      :place(extra, wanted) => {
+      :extra(extra, wanted) => {
         trains.check_unused(extra.train) catch _ { break }
         answer = match take @jobs[i / searches_per_job].guesses[i % searches_per_job].take() {
           some(guess) if @still_holds(trains, wanted, guess) => guess
@@ -254,8 +254,8 @@ fn is_within_reach(maps: Atlas, request: Request, arrival: Int, other: Journey, 
     if stay.leaves + gap <= request.ready or stay.enters >= arrival + gap { continue }
     way.each_step_of(stay.section, id => {
       step = way.steps[id]
-      if from_origin[step.place] == routes.unreachable { return }
-      first_entry = from_origin[step.place] - step.running_time + request.ready
+      if from_origin[step.passage] == routes.unreachable { return }
+      first_entry = from_origin[step.passage] - step.running_time + request.ready
       last_exit = arrival - step.to_go + step.running_time
       if first_entry < stay.leaves + gap and stay.enters < last_exit + gap { is_in_reach = true }
     })
@@ -323,7 +323,7 @@ fn print_all(edit out: Printouts, track: Layout, orders: [Order], answers: [Answ
 fn print(edit page: Printout, track: Layout, order: Order, answer: Answer) {
   match order {
     :cancel(train) => page.add("{train}: canceled\n")
-    :place(extra, wanted) => match answer {
+    :extra(extra, wanted) => match answer {
       :found(journey, _) => {
         stays = journey.stays()
         page.add_path(track, extra.train, stays, wanted.stops_in(track, stays))

@@ -4,7 +4,7 @@ import ./clock
 import ./journey { Stay, Stays }
 import ./layout { Layout, Link }
 import ./request { Request, Visit }
-import ./routes { Place }
+import ./routes { Passage }
 
 pub fn are_too_close(one: Stay, other: Stay, gap: Int) -> Bool {
   one.section == other.section
@@ -19,26 +19,26 @@ pub fn direct(from: u32, to: u32, ready: u32, deadline: u32) -> Request {
   Request { visits, ready, deadline }
 }
 
-// The train is in the place, and has made that many visits. `is_visit` is whether this stay is the
-// last of them.
-data State { place: Place, made: Int, is_visit: Bool }
+// The train is in the passage, and has made that many visits. `is_visit` is whether this stay is
+// the last of them.
+data State { passage: Passage, made: Int, is_visit: Bool }
 
 fn State.least_stay(self, track: Layout, request: Request) -> Int {
-  routes.running_time(track, @place) + if @is_visit { request.visits[@made - 1].stop } else { 0 }
+  routes.running_time(track, @passage) + if @is_visit { request.visits[@made - 1].stop } else { 0 }
 }
 
 fn visit_states(track: Layout, request: Request, made: Int) -> List<State> {
   request.visits[made - 1].sections
-    .flat_map(section => routes.places_of(track, section))
-    .map(place => State { place, made, is_visit: true })
+    .flat_map(section => routes.passages_of(track, section))
+    .map(passage => State { passage, made, is_visit: true })
 }
 
 fn State.each_next(self, track: Layout, request: Request, visit: fn(State)) {
   wanted = request.visits.get(@made) else return
-  routes.each_next(track, @place, place => {
-    visit(State { place, made: @made, is_visit: false })
-    if wanted.sections.has(routes.section_of(place)) {
-      visit(State { place, made: @made + 1, is_visit: true })
+  routes.each_next(track, @passage, passage => {
+    visit(State { passage, made: @made, is_visit: false })
+    if wanted.sections.has(routes.section_of(passage)) {
+      visit(State { passage, made: @made + 1, is_visit: true })
     }
   })
 }
@@ -72,7 +72,7 @@ pub fn path(track: Layout, others: [Stay], gap: Int, request: Request) -> Stays?
 
   last = stays[stays.size - 1]
   starts = find_departures(track, others, gap, request).filter_map(((state, time), start) => {
-    is_last = state.made == request.visits.size and routes.section_of(state.place) == last.section
+    is_last = state.made == request.visits.size and routes.section_of(state.passage) == last.section
     if is_last and time == last.leaves { start } else { none }
   })
 
@@ -91,16 +91,16 @@ fn favored_path(track: Layout, others: [Stay], gap: Int, request: Request) -> St
   var state = ends[0]
 
   // The ways into a last section without `wait` are compared, whichever heading they give.
-  last_id = routes.section_of(state.place)
+  last_id = routes.section_of(state.passage)
   if request.visits.size > 1 and not track.sections[last_id].may_wait {
     var ways = List<(State, Int)>()
     for link in track.sections[last_id].entries {
-      (end, from) = (place_in(track, last_id, link), place_in(track, link.section, link))
+      (end, from) = (passage_in(track, last_id, link), passage_in(track, link.section, link))
       for is_visit in [true, false] {
-        previous = State { place: from, made: state.made - 1, is_visit }
+        previous = State { passage: from, made: state.made - 1, is_visit }
         if departures.has((previous, arrival - state.least_stay(track, request)))
-            and ends.has(State { ..state, place: end }) {
-          ways.push((State { ..state, place: end }, from_origin[previous]))
+            and ends.has(State { ..state, passage: end }) {
+          ways.push((State { ..state, passage: end }, from_origin[previous]))
         }
       }
     }
@@ -110,7 +110,7 @@ fn favored_path(track: Layout, others: [Stay], gap: Int, request: Request) -> St
 
   var traced = List<(State, Stay)>(), leaves = arrival
   loop {
-    section = routes.section_of(state.place)
+    section = routes.section_of(state.passage)
     may_wait = track.sections[section].may_wait
     var last_entry = leaves - state.least_stay(track, request)
 
@@ -120,7 +120,7 @@ fn favored_path(track: Layout, others: [Stay], gap: Int, request: Request) -> St
         and traced.find_last_where(later => later.1.section == section) is some(at) {
       (later, stay) = traced[at]
       (entry, length) =
-        (leaves - routes.running_time(track, state.place), later.least_stay(track, request))
+        (leaves - routes.running_time(track, state.passage), later.least_stay(track, request))
       if every time in entry + length..Int(stay.leaves) { departures.has((later, time)) } {
         (state, leaves, last_entry) = (later, stay.leaves, entry)
         traced.truncate(at)
@@ -133,9 +133,9 @@ fn favored_path(track: Layout, others: [Stay], gap: Int, request: Request) -> St
     }
 
     var ways = List<(State, Int)>()
-    routes.each_previous(track, state.place, place => {
+    routes.each_previous(track, state.passage, passage => {
       for is_visit in [true, false] {
-        previous = State { place, made: state.made - Int(state.is_visit), is_visit }
+        previous = State { passage, made: state.made - Int(state.is_visit), is_visit }
         var enters = last_entry
         while departures.has((state, enters + state.least_stay(track, request))) {
           if departures.has((previous, enters)) { ways.push((previous, enters)) }
@@ -156,9 +156,9 @@ fn favored_path(track: Layout, others: [Stay], gap: Int, request: Request) -> St
 }
 
 // Where a train is in the section, when it has the link's heading.
-fn place_in(track: Layout, section: u32, link: Link) -> Place {
-  places = routes.places_of(track, section)
-  if link.heading == :up { places[0] } else { places[places.size - 1] }
+fn passage_in(track: Layout, section: u32, link: Link) -> Passage {
+  passages = routes.passages_of(track, section)
+  if link.heading == :up { passages[0] } else { passages[passages.size - 1] }
 }
 
 // Each time at which the train can leave each state, up to its first arrival, and the latest start
@@ -175,7 +175,7 @@ fn find_departures(
   while time < last_arrival {
     entering = (entries.swap_remove(time) else []) + starts.map(state => (state, time))
     for (state, start) in entering.sorted_by(((_, started)) => -started) {
-      section = routes.section_of(state.place)
+      section = routes.section_of(state.passage)
       leaves = time + state.least_stay(track, request)
       if leaves > last_arrival or departures.has((state, leaves)) { continue }
       own = Stay { section, enters: u32(time), leaves: u32(leaves) }

@@ -255,7 +255,7 @@ fn Planner.serve_batch(edit self, script: Script, edit at: Int, edit out: Printo
 fn order_of(track: Layout, line: [u8]) -> Order? {
   parsed = statement.parse(line) catch _ { return none }
   match parsed {
-    :extra(extra) => :place(extra, request_of(track, extra) catch _ { return none })
+    :extra(extra) => :extra(extra, request_of(track, extra) catch _ { return none })
     :cancel(train) => :cancel(train)
     else => none
   }

@@ -1,84 +1,85 @@
 // Where an extra train can go on an empty line, and how long that takes.
 //
-// A train has to stop to turn back, so it can only change its heading where it may wait. A section
-// where it may not is two places, one for each heading. One where it may is a single place.
+// A train has to stop to turn back, so it can only change its heading where it may wait. A route
+// is therefore made of passages. A section without `wait` has a passage for each heading, and a
+// section with it has just one.
 import ./clock { Stop }
 import ./layout { Heading, Layout, Link, SectionId }
 
-// Twice the section's id, plus 1 for the second of its places.
-pub type Place = u32
+// Twice the section's id, plus 1 for the second of its passages.
+pub type Passage = u32
 
 pub const unreachable = Int.max_value()
 
-pub fn place_count(track: Layout) -> Size { 2 * track.sections.size }
+pub fn passage_count(track: Layout) -> Size { 2 * track.sections.size }
 
-pub inline fn section_of(place: Place) -> SectionId { place / 2 }
+pub inline fn section_of(passage: Passage) -> SectionId { passage / 2 }
 
-pub fn places_of(track: Layout, section: SectionId) -> List<Place> {
+pub fn passages_of(track: Layout, section: SectionId) -> List<Passage> {
   if track.sections[section].may_wait { [2 * section] } else { [2 * section, 2 * section + 1] }
 }
 
-pub inline fn running_time(track: Layout, place: Place) -> Int {
-  track.sections[section_of(place)].running_time
+// Visits both of the numbers that are kept for the section, whether or not it has a second passage.
+pub inline fn each_possible_passage(section: SectionId, visit: fn(Passage)) {
+  for second in SectionId(0)..2 { visit(2 * section + second) }
 }
 
-pub inline fn each_next(track: Layout, place: Place, visit: fn(Place)) {
-  each_neighbor(track, place, track.sections[section_of(place)].exits, visit)
+pub inline fn running_time(track: Layout, passage: Passage) -> Int {
+  track.sections[section_of(passage)].running_time
 }
 
-pub inline fn each_previous(track: Layout, place: Place, visit: fn(Place)) {
-  each_neighbor(track, place, track.sections[section_of(place)].entries, visit)
+pub inline fn each_next(track: Layout, passage: Passage, visit: fn(Passage)) {
+  each_neighbor(track, passage, track.sections[section_of(passage)].exits, visit)
 }
 
-// How many links into the second place's section were laid before the one from the first place.
-pub fn entry_number(track: Layout, from: Place, to: Place) -> Int {
+pub inline fn each_previous(track: Layout, passage: Passage, visit: fn(Passage)) {
+  each_neighbor(track, passage, track.sections[section_of(passage)].entries, visit)
+}
+
+// How many links into the second passage's section were laid before the one from the first passage.
+pub fn entry_number(track: Layout, from: Passage, to: Passage) -> Int {
   track.sections[section_of(to)].entries.find_where(link => {
-    place_at(track, link.section, link.heading) == from
-      and place_at(track, section_of(to), link.heading) == to
-  }) else panic("track leads from one place to the other")
+    passage_at(track, link.section, link.heading) == from
+      and passage_at(track, section_of(to), link.heading) == to
+  }) else panic("track leads from one passage to the other")
 }
 
-inline fn each_neighbor(track: Layout, place: Place, links: [Link], visit: fn(Place)) {
+inline fn each_neighbor(track: Layout, passage: Passage, links: [Link], visit: fn(Passage)) {
   for link in links {
-    if place_at(track, section_of(place), link.heading) == place {
-      visit(place_at(track, link.section, link.heading))
+    if passage_at(track, section_of(passage), link.heading) == passage {
+      visit(passage_at(track, link.section, link.heading))
     }
   }
 }
 
-inline fn place_at(track: Layout, section: SectionId, heading: Heading) -> Place {
+inline fn passage_at(track: Layout, section: SectionId, heading: Heading) -> Passage {
   2 * section + if heading == :down and not track.sections[section].may_wait { 1 } else { 0 }
 }
 
 // A position in a Network.
 pub type Node = u32
 
-// The ways that a train may go. Each node is a stay in some place, and may include a stop.
+// The ways that a train may go. Each node is a stay in some passage, and may include a stop.
 pub trait Network {
   node_count(self) -> Size
-  place_of(self, node: Node) -> Place
+  passage_of(self, node: Node) -> Passage
   stop_in(self, node: Node) -> Stop
   each_after(self, node: Node, visit: fn(Node))
   each_before(self, node: Node, visit: fn(Node))
 }
 
-// The whole track, with a node for each place.
+// The whole track, with a node for each passage.
 pub Layout is Network {
-  inline fn node_count(self) -> Size { place_count(self) }
-  inline fn place_of(self, node: Node) -> Place { node }
+  inline fn node_count(self) -> Size { passage_count(self) }
+  inline fn passage_of(self, node: Node) -> Passage { node }
   inline fn stop_in(self, _node: Node) -> Stop { 0 }
   inline fn each_after(self, node: Node, visit: fn(Node)) { each_next(self, node, visit) }
   inline fn each_before(self, node: Node, visit: fn(Node)) { each_previous(self, node, visit) }
 }
 
-// For each place, the least time from entering it to leaving the destination.
-pub fn times_to(track: Layout, destination: SectionId) -> List<Int> {
-  least_times(track, track, places_of(track, destination), is_backward: true)
-}
-
-// For each place, the least time from entering the origin to leaving that place.
+// For each passage, the least time from entering the origin to leaving that passage.
 pub fn times_from(track: Layout, origin: SectionId) -> List<Int> {
-  least_times(track, track, places_of(track, origin), is_backward: false)
+  least_times(track, track, passages_of(track, origin), is_backward: false)
 }
 
 // The least time between each node and any of the sources, including the time in both. This is
@@ -112,7 +113,7 @@ inline fn reach(
   edit queue: Heap<(Int, Node)>,
 ) {
   if times[node] != unreachable { return }
-  times[node] = time + running_time(track, network.place_of(node)) + network.stop_in(node)
+  times[node] = time + running_time(track, network.passage_of(node)) + network.stop_in(node)
   queue.push((times[node], node), is_sooner)
 }
 

@@ -9,6 +9,11 @@ fn junction(may_wait: Bool) -> Layout {
   track
 }
 
+// For each passage, the least time from entering it to leaving the destination.
+fn times_to(track: Layout, destination: SectionId) -> List<Int> {
+  least_times(track, track, passages_of(track, destination), is_backward: true)
+}
+
 test "a train turns back only where it may wait" {
   expect times_to(junction(may_wait: true), 1)[0] == 70
   expect times_from(junction(may_wait: true), 0)[2] == 70

@@ -84,7 +84,7 @@ fn Search.direct_path(
   proved require trains.runs_on(track) and maps.suits(track)
 
   way = maps.approach(ends)
-  starts = way.steps_at(routes.places_of(track, ends.from))
+  starts = way.steps_at(routes.passages_of(track, ends.from))
   if starts.is_empty() { return :no_route(1) }
   trip = Trip { way, starts, from_origin: maps.from_origin(ends), has_calls: false }
   @best_path(track, trains, trip, request)

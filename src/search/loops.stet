@@ -38,7 +38,7 @@ type Halts = Map<SectionId, Halt>
 inline fn Search.cut_any_loop(edit self, edit trace: Trace, edit halts: Halts) {
   (way, id, undelayed) = (trace.trip.way, trace.step, trace.arrival.undelayed)
   if not way.steps[id].may_wait { return }
-  section = routes.section_of(way.steps[id].place)
+  section = routes.section_of(way.steps[id].passage)
   last_entry = Int(trace.leaves) - way.steps[id].running_time
 
   // A halt may have been cut since it was noted.

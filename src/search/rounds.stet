@@ -1,9 +1,9 @@
 // Finds the earliest arrival for an extra train, trying 256 arrival times at once.
 //
 // A train that can't wait just anywhere may need to reach a section later than it could, so the
-// search has to know every second at which the train can be in each place, and not just the first.
+// search has to know every second at which the train can be at each step, and not just the first.
 // It keeps those seconds as bits. As in A*, they're ordered by when the train would arrive if
-// nothing else held it up: in a round that starts at time T, bit i of any place means "can leave
+// nothing else held it up: in a round that starts at time T, bit i of any step means "can leave
 // here on course to arrive at T + i". So a step along the quickest route leaves a window's bits
 // where they are, while a detour or a wait shifts them up, and maybe into a later round. The first
 // bit to reach the destination is the earliest arrival.
@@ -83,7 +83,7 @@ inline fn prefetch_slots(trip: Trip, trains: Timetable, first_arrival: Int) {
   for first_id in trip.starts {
     for id in first_id..min(first_id + slot_lookahead, steps.size) by directory.group_size / 2 {
       step = steps[id]
-      trains.occupancy.prefetch_slot(routes.section_of(step.place), first_arrival - step.to_go)
+      trains.occupancy.prefetch_slot(routes.section_of(step.passage), first_arrival - step.to_go)
     }
   }
 }
@@ -129,7 +129,7 @@ inline fn Search.follow(
   loop {
     if loaded < min(id + lookahead, steps.size) {
       for ahead in steps[loaded..].first_items(2 * lookahead) {
-        trains.occupancy.prefetch(routes.section_of(ahead.place), round_start - ahead.to_go)
+        trains.occupancy.prefetch(routes.section_of(ahead.passage), round_start - ahead.to_go)
       }
 
       loaded += 2 * lookahead

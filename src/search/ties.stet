@@ -53,7 +53,7 @@ inline fn Search.best_end(edit self, track: Layout, trip: Trip, arrival: Arrival
     (previous, _) = try @best_way_in(way, trip.from_origin, id, arrival.delay)
     rank = (
       trip.from_origin[way.nodes[previous]],
-      routes.entry_number(track, way.steps[previous].place, way.steps[id].place),
+      routes.entry_number(track, way.steps[previous].passage, way.steps[id].passage),
     )
 
     if rank < best_rank { (best, best_rank) = (id, rank) }

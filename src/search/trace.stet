@@ -61,7 +61,7 @@ inline fn Search.trace_one_stay(edit self, trains: Timetable, edit trace: Trace)
     @best_way_in(way, trace.trip.from_origin, id, trace.moment) else fail ImpossiblePath {}
   }
 
-  section = routes.section_of(way.steps[id].place)
+  section = routes.section_of(way.steps[id].passage)
   enters = trace.arrival.undelayed + entered - way.steps[id].to_go
   trace.check_stay(trains, section, enters)
   trace.stays.push(Stay { section, enters: Time(enters), leaves: trace.leaves })
