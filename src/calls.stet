@@ -9,7 +9,7 @@ import ./timetable
 // none, and leaves the planner to explain it.
 pub fn journey_of(track: Layout, text: [u8]) -> Journey? {
   claim if result is some(pattern) {
-    timetable.is_pattern(pattern) and journey.is_never_too_fast(track, pattern.path)
+    timetable.is_pattern(pattern) and journey.respects_current_running_times(track, pattern.path)
   }
 
   var stays = Stays(), rest = text.cut('#').0.trim_start(), enters: Time = 0
@@ -21,7 +21,7 @@ pub fn journey_of(track: Layout, text: [u8]) -> Journey? {
       enters == 0
     }
 
-    invariant journey.is_never_too_fast(track, stays)
+    invariant journey.respects_current_running_times(track, stays)
     invariant every i in 1..stays.size { stays[i - 1].leaves == stays[i].enters }
 
     section = if stays.last() is some(last) {

@@ -10,8 +10,8 @@ pub data Stay { section: SectionId, enters: Time, leaves: Time } where enters < 
 // The sections that a train passes through, in order.
 pub type Stays = List<Stay>
 
-// Each stay is in a section of the track, and lasts at least its running time.
-pub spec fn is_never_too_fast(track: Layout, stays: [Stay]) -> Bool {
+// Each stay is in a section of the track, and lasts at least the running time that it has now.
+pub spec fn respects_current_running_times(track: Layout, stays: [Stay]) -> Bool {
   every stay in stays {
     stay.section < track.sections.size
       and stay.leaves - stay.enters >= track.sections[stay.section].running_time
@@ -20,7 +20,7 @@ pub spec fn is_never_too_fast(track: Layout, stays: [Stay]) -> Bool {
 
 // The same, by the shortest running time that each section has ever had. That stays true of a train
 // when a section is retimed.
-pub spec fn was_never_too_fast(track: Layout, stays: [Stay]) -> Bool {
+pub spec fn respects_shortest_running_times(track: Layout, stays: [Stay]) -> Bool {
   every stay in stays {
     stay.section < track.sections.size
       and stay.leaves - stay.enters >= track.sections[stay.section].shortest_time

@@ -245,7 +245,7 @@ inline fn Desk.still_holds(self, trains: Timetable, wanted: Request, guess: Answ
 
 // Whether the journey holds any track at a time when the request's train could be there, on its way
 // to arriving by the given time. If not, adding or canceling it can't change the search's answer.
-// The atlas doesn't show where a train with calls could be, so any journey may be in its way.
+// The atlas only has the routes of direct requests, so any journey counts as in reach of the rest.
 fn is_within_reach(maps: Atlas, request: Request, arrival: Int, other: Journey, gap: Int) -> Bool {
   ends = request.direct_ends() else return true
   (way, from_origin) = (maps.approach(ends), maps.from_origin(ends))

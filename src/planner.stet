@@ -7,7 +7,7 @@ part planner/mistakes
 import parallel
 import ./calls
 import ./clock { Gap, Time }
-import ./journey { Journey, Stay, Stays, is_never_too_fast }
+import ./journey { Journey, Stay, Stays, respects_current_running_times }
 import ./layout { Heading, Layout, SectionId }
 import ./orders { Desk, Order }
 import ./report { Printouts }
@@ -204,7 +204,7 @@ fn Planner.lay_track(edit self, names: [Str], heading: Heading) {
 }
 
 fn Planner.book(edit self, train: Str, take journey: Journey) {
-  proved require is_never_too_fast(@layout, journey.path)
+  proved require respects_current_running_times(@layout, journey.path)
 
   edit trains = @timetable else fail PlanError.no_gap
   trains.add(train, journey) catch Clash(clash) {

@@ -81,7 +81,7 @@ fn PlainPlanner.run(edit self, line: Str) {
 fn random_line(
   edit rng: random.Rng,
   is_booking: Bool,
-  has_calls: Bool,
+  has_visits: Bool,
   name: Str,
   model: PlainPlanner,
 ) -> Text {
@@ -96,8 +96,8 @@ fn random_line(
 
   if rng.chance(0.02) and from != to { return "up s{to} s{from}" }
   if rng.chance(0.25) and rng.choice(model.trains.keys()) is some(train) { return "cancel {train}" }
-  places = if has_calls and rng.chance(0.7) {
-    random_calls(edit rng, model.track)
+  places = if has_visits and rng.chance(0.7) {
+    random_places(edit rng, model.track)
   } else {
     "s{from} s{to}"
   }
@@ -106,7 +106,7 @@ fn random_line(
 }
 
 // From the first section to the last, by way of some others or of the station Middle.
-fn random_calls(edit rng: random.Rng, track: Layout) -> Text {
+fn random_places(edit rng: random.Rng, track: Layout) -> Text {
   var places: List<Text> = ["s0", "s1", "s2", "s3", "s4"]
   if (track.find_place("Middle") catch _ { [] }).size > 0 and rng.chance(0.5) {
     places = ["s0", "Middle", "s4"]
@@ -122,7 +122,7 @@ fn random_calls(edit rng: random.Rng, track: Layout) -> Text {
   text
 }
 
-fn check_against_plain_planner(seed: Int, has_calls: Bool, has_retimes: Bool = false) {
+fn check_against_plain_planner(seed: Int, has_visits: Bool, has_retimes: Bool = false) {
   var rng = random.new(seed), model = PlainPlanner { track: Layout.new() }
   var lines: List<Text> = ["gap {rng.between(1, 20)}"]
   for i in 0..5 {
@@ -134,7 +134,7 @@ fn check_against_plain_planner(seed: Int, has_calls: Bool, has_retimes: Bool = f
   for line in lines { model.run(line) }
 
   platforms = [3, 1, 2].filter(i => model.track.sections[i].may_wait).map(i => "s{i}")
-  if has_calls and not platforms.is_empty() {
+  if has_visits and not platforms.is_empty() {
     lines.push("station Middle {platforms.join(" ")}")
     model.run(lines[lines.size - 1])
   }
@@ -146,7 +146,7 @@ fn check_against_plain_planner(seed: Int, has_calls: Bool, has_retimes: Bool = f
     line = if has_retimes and rng.chance(0.12) {
       "retime s{rng.below(5)} {rng.between(1, if rng.chance(0.5) { 15 } else { 90 })}"
     } else {
-      random_line(edit rng, is_booking: i < 25 or rng.chance(0.03), has_calls, name, model)
+      random_line(edit rng, is_booking: i < 25 or rng.chance(0.03), has_visits, name, model)
     }
 
     if bad_line is none {
@@ -164,15 +164,15 @@ fn check_against_plain_planner(seed: Int, has_calls: Bool, has_retimes: Bool = f
 }
 
 test "batches give the answers of a plain planner that takes a line at a time" (seed: u32) {
-  check_against_plain_planner(seed, has_calls: false)
+  check_against_plain_planner(seed, has_visits: false)
 }
 
 test "batches with calls and stops give the plain planner's answers too" (seed: u32) {
-  check_against_plain_planner(seed, has_calls: true)
+  check_against_plain_planner(seed, has_visits: true)
 }
 
 test "trains below a retime line get the plain planner's answers for the new time" (seed: u32) {
-  check_against_plain_planner(seed, has_calls: true, has_retimes: true)
+  check_against_plain_planner(seed, has_visits: true, has_retimes: true)
 }
 
 // There are enough of them to be booked in bulk, and they all have the same calls.

@@ -10,10 +10,10 @@ pub data Visit { sections: List<SectionId>, stop: Stop = 0 }
 // The train may begin its first visit at `ready` or later, and has to end its last by the deadline.
 pub data Request { visits: List<Visit>, ready: Time, deadline: Time } where visits.size > 0
 
-// The ends of a request that's only for a run from one section to another.
+// The ends of a direct request, which is only for a run from one section to another.
 pub data Ends { from: SectionId, to: SectionId }
 
-// Returns none if the request has a stop, a choice of platforms or a call on the way.
+// Returns none if the request has a stop, a choice of platforms or a visit on the way.
 pub fn Request.direct_ends(self) -> Ends? {
   if @visits.size > 2 or @visits.any(visit => visit.sections.size != 1 or visit.stop > 0) {
     return none

@@ -63,7 +63,7 @@ pub fn Search.earliest_path(
 
   outcome = match request.direct_ends() {
     some(ends) => @direct_path(track, maps, trains, request, ends)
-    none => @path_with_calls(track, trains, request)
+    none => @path_over_course(track, trains, request)
   }
 
   if outcome is :found(stays, _) and not request.allows(track, stays) {
@@ -86,12 +86,13 @@ fn Search.direct_path(
   way = maps.approach(ends)
   starts = way.steps_at(routes.passages_of(track, ends.from))
   if starts.is_empty() { return :no_route(1) }
-  trip = Trip { way, starts, from_origin: maps.from_origin(ends), has_calls: false }
+  trip = Trip { way, starts, from_origin: maps.from_origin(ends), is_direct: true }
   @best_path(track, trains, trip, request)
 }
 
-// Such requests are seldom alike, so their routes aren't kept in the atlas.
-fn Search.path_with_calls(
+// For a request with a stop, a choice of platforms or a visit on the way. Such requests are seldom
+// alike, so their routes aren't kept in the atlas.
+fn Search.path_over_course(
   edit self,
   track: Layout,
   trains: Timetable,
@@ -103,11 +104,12 @@ fn Search.path_with_calls(
   way = Approach.over(track, stages, stages.last_nodes)
   starts = way.steps_at(stages.first_nodes)
   from_origin = routes.least_times(track, stages, stages.first_nodes, is_backward: false)
-  @best_path(track, trains, Trip { way, starts, from_origin, has_calls: true }, request)
+  @best_path(track, trains, Trip { way, starts, from_origin, is_direct: false }, request)
 }
 
-// The track that a request's train may take. `from_origin` is by node.
-data Trip { way: read Approach, starts: [StepId], from_origin: [Int], has_calls: Bool }
+// The track that a request's train may take. `from_origin` is by node, and `is_direct` is whether
+// the request has direct_ends.
+data Trip { way: read Approach, starts: [StepId], from_origin: [Int], is_direct: Bool }
 
 spec fn Trip.suits(self, trains: Timetable) -> Bool {
   every step in @way.steps { clashes.knows_of_quicker_trains(step, trains) }
@@ -131,7 +133,7 @@ fn Search.best_path(
 
   // If every route comes back, any path will do to begin with. Cutting its loops could take as many
   // steps as the hold-up has room for.
-  any_will_do = trip.has_calls and trip.way.has_to_come_back(trip.starts)
+  any_will_do = not trip.is_direct and trip.way.has_to_come_back(trip.starts)
   cutting = if any_will_do { :no_cuts } else { trip.cutting() }
   Path { stays, had_loop } = @favored_path(
     track, trains, trip, request.ready, request.deadline, cutting,

@@ -223,7 +223,7 @@ fn expect_no_needless_loop(track: Layout, trains: Timetable, request: Request, s
   }
 }
 
-fn check_world_with_calls(seed: Int, longest: Int, has_retimes: Bool = false) {
+fn check_world_with_visits(seed: Int, longest: Int, has_retimes: Bool = false) {
   var rng = random.new(seed)
   var track = shunting_layout(edit rng, longest)
   size = track.sections.size
@@ -280,17 +280,17 @@ fn check_world_with_calls(seed: Int, longest: Int, has_retimes: Bool = false) {
 test "a train with calls arrives when the plain versions do, and runs no needless loop" (
   seed: u32,
 ) {
-  check_world_with_calls(seed, longest: 5)
+  check_world_with_visits(seed, longest: 5)
 }
 
 test "a train with calls arrives when the plain versions do, where a stop can outlast a round" {
-  check_world_with_calls(each(0..25), longest: 90)
+  check_world_with_visits(each(0..25), longest: 90)
 }
 
 test "a train with calls arrives when the plain versions do, where sections are retimed" (
   seed: u32,
 ) {
-  check_world_with_calls(seed, longest: 4, has_retimes: true)
+  check_world_with_visits(seed, longest: 4, has_retimes: true)
 }
 
 // The same track, with `up` and `down` swapped.

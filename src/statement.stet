@@ -2,7 +2,7 @@
 import ./clock { Gap, Seconds, Stop, Time }
 import ./layout { Heading }
 
-// A booked train stands in a section for `dwell` seconds beyond its running time.
+// One section of a booking, where the train stands for `dwell` seconds beyond its running time.
 pub data Call { section: Str, dwell: u32 }
 
 // A section or a station that a request names, and the stop that's written after it, if any.

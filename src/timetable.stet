@@ -8,7 +8,7 @@ part timetable/bulk, timetable/changes, timetable/rules, proofs/timetable
 import parallel
 import ./clock { Gap, Seconds, Time }
 import ./directory
-import ./journey { Journey, Stay, was_never_too_fast }
+import ./journey { Journey, Stay, respects_shortest_running_times }
 import ./layout { Layout }
 import ./occupancy { Occupancy, Second, Shard, Span }
 
@@ -59,7 +59,7 @@ pub spec fn reserves(stays: [Stay], gap: Seconds, section: u32, time: Int) -> Bo
 }
 
 pub spec fn Timetable.runs_on(self, track: Layout) -> Bool {
-  every _, journey in @trains { was_never_too_fast(track, journey.path) }
+  every _, journey in @trains { respects_shortest_running_times(track, journey.path) }
 }
 
 pub spec fn Timetable.is_settled(self) -> Bool { @changes.size == 0 }

@@ -28,12 +28,12 @@ fn Planner.explain_order(self, line: [u8]) {
 // No train is booked by this. The tests' plain planner uses it to check calls.journey_of, so the
 // two must share no code.
 fn booked_stays(track: Layout, start: Time, calls: [Call]) -> Stays {
-  claim if succeeds { is_never_too_fast(track, result) }
+  claim if succeeds { respects_current_running_times(track, result) }
 
   var stays = Stays(), enters = start
   stays.reserve(calls.size)
   for call in calls {
-    invariant is_never_too_fast(track, stays)
+    invariant respects_current_running_times(track, stays)
 
     section = track.find(call.section)
     if stays.last() is some(last) and not is_linked(track, last.section, section) {

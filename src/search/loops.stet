@@ -16,7 +16,7 @@ part of search
 type Cutting = after_tracing | while_tracing | no_cuts
 
 fn Trip.cutting(self) -> Cutting {
-  if @has_calls { :while_tracing } else { :after_tracing }
+  if @is_direct { :after_tracing } else { :while_tracing }
 }
 
 inline fn Search.comes_back(edit self, track: Layout, stays: [Stay]) -> Bool {
