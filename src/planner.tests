@@ -279,6 +279,14 @@ test "a request may name a section that was added after earlier requests" {
     .contains("y: starts 00:01:00, arrives 00:02:20,")
 }
 
+// A line that isn't an order ends a batch, so one after each line cuts every batch down to one.
+fn expect_the_same_line_by_line(lines: [Text]) {
+  apart = List.filled_by(lines.size, i => "{lines[i]}\nsection unused{i} 1\n")
+  together = run_all(lines.join("\n") + "\n", 1000)
+  expect together.bad_line is none
+  expect together == run_all(apart.join(""), 1000)
+}
+
 // Track with loops and new sections, and times on scales that reach past a guess's limits. The
 // plain planner would take too long on those.
 fn busy_lines(edit rng: random.Rng, unit: Int) -> List<Text> {
@@ -316,10 +324,7 @@ fn busy_lines(edit rng: random.Rng, unit: Int) -> List<Text> {
 test "cutting every batch down to one line changes no answer" (seed: u32) {
   var rng = random.new(seed)
   lines = busy_lines(edit rng, unit: [1, 70, 900][seed % 3])
-  apart = List.filled_by(lines.size, i => "{lines[i]}\nsection unused{i} 1\n")
-  together = run_all(lines.join("\n") + "\n", 1000)
-  expect together.bad_line is none
-  expect together == run_all(apart.join(""), 1000)
+  expect_the_same_line_by_line(lines)
 }
 
 // Single track with branches, and requests that go back and forth on it. Closures make some trains
@@ -355,10 +360,7 @@ fn shuttle_lines(edit rng: random.Rng, unit: Int) -> List<Text> {
 test "cutting every batch down to one line changes no answer for a train with calls" (seed: u32) {
   var rng = random.new(seed)
   lines = shuttle_lines(edit rng, unit: [1, 70, 900][seed % 3])
-  apart = List.filled_by(lines.size, i => "{lines[i]}\nsection unused{i} 1\n")
-  together = run_all(lines.join("\n") + "\n", 1000)
-  expect together.bad_line is none
-  expect together == run_all(apart.join(""), 1000)
+  expect_the_same_line_by_line(lines)
 }
 
 // No booking follows a retime line, so none can clash because of it.
@@ -374,10 +376,7 @@ test "cutting every batch down to one line changes no answer where sections are 
     }
   }
 
-  apart = List.filled_by(lines.size, i => "{lines[i]}\nsection unused{i} 1\n")
-  together = run_all(lines.join("\n") + "\n", 1000)
-  expect together.bad_line is none
-  expect together == run_all(apart.join(""), 1000)
+  expect_the_same_line_by_line(lines)
 }
 
 // Returns the first line that's printed, and fails if that takes too long. A test counts CPU time

@@ -26,10 +26,43 @@ fn Search.outcome_on(edit self, track: Layout, trains: Timetable, request: Reque
   @earliest_path(track, maps, trains, request)
 }
 
+fn stays_of(trains: Timetable) -> Stays { trains.trains.values().flat_map(train => train.stays()) }
+
+// A layout and its trains. One search serves all of its requests, as in the planner.
+type World { track: Layout, trains: Timetable, search: Search }
+
+fn World.new(take track: Layout, gap: Int) -> World {
+  World { track, trains: Timetable.new(u32(gap)), search: Search.new() }
+}
+
+fn World.add(edit self, stays: [Stay]) {
+  @trains.add("train {@trains.trains.size}", Journey.of(stays))
+}
+
+// A train that's only in one section, and stands there for `dwell` beyond its running time.
+data Booking { section: Int, enters: Int, dwell: Int }
+
+// Draws that many trains, and books those that don't clash.
+fn World.book_some(edit self, count: Int, draw: fn() -> Booking) {
+  for _ in 0..count {
+    Booking { section, enters, dwell } = draw()
+    leaves = enters + @track.sections[section].running_time + dwell
+    @add([
+      Stay { section: u32(section), enters: u32(enters), leaves: u32(leaves) },
+    ]) catch Clash(_) {}
+  }
+}
+
+fn World.answer(edit self, request: Request) -> Answer { @search.path_on(@track, @trains, request) }
+
+fn World.plain_path(self, request: Request) -> Stays? {
+  plain.path(@track, stays_of(@trains), @trains.gap, request)
+}
+
 // The plain version. It tries each second in turn, and compares the train with the others directly,
 // without the table.
 fn plain_arrival(track: Layout, trains: Timetable, request: Request) -> Int? {
-  others = trains.trains.values().flat_map(other => other.stays())
+  others = stays_of(trains)
 
   // Each has the number of visits that the train made before it came to the section.
   var entries = Set<(Int, u32, Heading, Int)>(), standing = Set<(Int, u32, Int)>()
@@ -116,35 +149,29 @@ fn retime_some(edit rng: random.Rng, edit track: Layout, longest: Int) {
 
 fn check_random_world(seed: Int, longest: Int, has_retimes: Bool = false) {
   var rng = random.new(seed)
-  var track = random_layout(edit rng, longest)
-  size = track.sections.size
-  var trains = Timetable.new(u32(rng.between(1, longest)))
-  for i in 0..5 * size {
-    enters = u32(rng.below(15 * longest))
-    section = u32(rng.below(size))
-    length = track.sections[section].running_time + u32(rng.below(longest))
-    stay = Stay { section, enters, leaves: enters + length }
+  var world = World(random_layout(edit rng, longest), gap: rng.between(1, longest))
+  size = world.track.sections.size
+  world.book_some(5 * size, () => {
+    Booking { enters: rng.below(15 * longest), section: rng.below(size), dwell: rng.below(longest) }
+  })
 
-    trains.add("booked {i}", Journey.of([stay])) catch Clash(_) {}
-  }
-
-  var search = Search.new()
   for i in 0..4 {
-    if has_retimes { retime_some(edit rng, edit track, longest) }
+    if has_retimes { retime_some(edit rng, edit world.track, longest) }
     ready = u32(rng.below(4 * longest))
     (from, to) = if i < 2 { (0, size - 1) } else { (rng.below(size), rng.below(size)) }
     request = plain.direct(u32(from), u32(to), ready, ready + u32(rng.below(30 * longest)))
+    outcome = world.answer(request)
+    World { track, trains, .. } = world
     expected = plain_arrival(track, trains, request)
-    :found(stays) = search.path_on(track, trains, request) else {
+    :found(stays) = outcome else {
       expect expected is none
       continue
     }
 
     expect expected == Int(stays[stays.size - 1].leaves)
     expect_no_needless_start(track, trains, request, stays)
-    others = trains.trains.values().flat_map(other => other.stays())
-    expect plain.path(track, others, trains.gap, request) == stays
-    for other in others {
+    expect world.plain_path(request) == stays
+    for other in stays_of(trains) {
       expect not stays.any(own => {
         own.section == other.section and are_too_close(other, own.enters, own.leaves, trains.gap)
       })
@@ -156,7 +183,7 @@ fn check_random_world(seed: Int, longest: Int, has_retimes: Bool = false) {
       expect not trains.has_room(Stay { ..visit, enters: earlier.enters })
     }
 
-    trains.add("extra {i}", Journey.of(stays))
+    world.add(stays)
   }
 }
 
@@ -225,37 +252,29 @@ fn expect_no_needless_loop(track: Layout, trains: Timetable, request: Request, s
 
 fn check_world_with_visits(seed: Int, longest: Int, has_retimes: Bool = false) {
   var rng = random.new(seed)
-  var track = shunting_layout(edit rng, longest)
-  size = track.sections.size
-  var trains = Timetable.new(u32(rng.between(1, longest)))
-  for i in 0..rng.below(6 * size) {
-    (section, enters) = (u32(rng.below(size)), u32(rng.below(30 * longest)))
-    extra = rng.below(if rng.chance(0.2) { 30 * longest } else { 2 })
-    stay = Stay {
-      section,
-      enters,
-      leaves: enters + track.sections[section].running_time + u32(extra),
-    }
+  var world = World(shunting_layout(edit rng, longest), gap: rng.between(1, longest))
+  size = world.track.sections.size
+  world.book_some(rng.below(6 * size), () => Booking {
+    section: rng.below(size),
+    enters: rng.below(30 * longest),
+    dwell: rng.below(if rng.chance(0.2) { 30 * longest } else { 2 }),
+  })
 
-    trains.add("booked {i}", Journey.of([stay])) catch Clash(_) {}
-  }
-
-  var search = Search.new()
-  for i in 0..4 {
-    if has_retimes { retime_some(edit rng, edit track, longest) }
+  for _ in 0..4 {
+    if has_retimes { retime_some(edit rng, edit world.track, longest) }
     ready = u32(rng.below(4 * longest))
-    visits = random_visits(edit rng, track, longest)
+    visits = random_visits(edit rng, world.track, longest)
     request = Request { visits, ready, deadline: ready + u32(rng.between(10, 80) * longest) }
-    (outcome, reached) =
-      (search.path_on(track, trains, request), plain.reachable_visits(track, request))
+    outcome = world.answer(request)
+    World { track, trains, .. } = world
+    reached = plain.reachable_visits(track, request)
     arrival = plain_arrival(track, trains, request) else {
       expect outcome == if reached < visits.size { :no_route(reached) } else { :too_late }
       continue
     }
 
     if outcome is :found(found) { expect_no_needless_start(track, trains, request, found) }
-    others = trains.trains.values().flat_map(other => other.stays())
-    stays = plain.path(track, others, trains.gap, request) else panic("the plain versions disagree")
+    stays = world.plain_path(request) else panic("the plain versions disagree")
     expect outcome == :found(stays) and stays[stays.size - 1].leaves == arrival
     expect stays[0].leaves
       == stays[0].enters + track.sections[stays[0].section].running_time + visits[0].stop
@@ -273,7 +292,7 @@ fn check_world_with_visits(seed: Int, longest: Int, has_retimes: Bool = false) {
 
     expect sections.is_empty() or plain_arrival(track, trains, rivals) is none
 
-    trains.add("extra {i}", Journey.of(stays))
+    world.add(stays)
   }
 }
 
@@ -378,49 +397,49 @@ fn stretch_stays(stays: [Stay], tick: u32) -> Stays {
   stays.map(stay => Stay { ..stay, enters: stay.enters * tick, leaves: stay.leaves * tick })
 }
 
-// The plain version is too slow to go through hours by the second. So the world is drawn in ticks
-// of a minute or more, and the search gets a copy in seconds. Every bound on a train's times is
-// then a whole number of ticks, and so is its earliest arrival.
+// The plain versions are too slow to go through hours by the second. So a world may be drawn in
+// ticks of a minute or more, and this gives the search a copy in seconds. Every bound on a train's
+// times is then a whole number of ticks, and so is its earliest arrival.
+fn World.stretched_answer(edit self, request: Request, tick: u32) -> Answer {
+  var trains = Timetable.new(@trains.gap * tick)
+  for name, train in @trains.trains {
+    trains.add(name, Journey.of(stretch_stays(train.stays(), tick)))
+  }
+
+  @search.path_on(stretch_layout(@track, tick), trains, Request {
+    visits: request.visits.map(visit => Visit { ..visit, stop: visit.stop * tick }),
+    ready: request.ready * tick,
+    deadline: request.deadline * tick,
+  })
+}
+
 fn check_world_with_diversions(seed: Int) {
   var rng = random.new(seed)
   tick = u32(rng.between(60, 300))
-  (hour, last, gap) = (3600 / Int(tick), rng.between(4, 6), u32(rng.between(1, 3)))
-  track = layout_with_diversions(edit rng, last, hour)
-  real_track = stretch_layout(track, tick)
-  var trains = Timetable.new(gap), real_trains = Timetable.new(gap * tick)
+  (hour, last, gap) = (3600 / Int(tick), rng.between(4, 6), rng.between(1, 3))
+  var world = World(layout_with_diversions(edit rng, last, hour), gap)
+  size = world.track.sections.size
 
   // The middle of the main line is closed for hours, and other trains run everywhere.
-  closure = Stay { section: 2, enters: 0, leaves: u32(rng.between(3 * hour, 14 * hour)) }
-  others = List.filled_by(10 * last, _ => {
-    section = u32(rng.below(track.sections.size))
-    enters = u32(rng.below(14 * hour))
-    length = track.sections[section].running_time + u32(rng.below(hour / 2))
-    Stay { section, enters, leaves: enters + length }
+  world.add([Stay { section: 2, enters: 0, leaves: u32(rng.between(3 * hour, 14 * hour)) }])
+  world.book_some(10 * last, () => {
+    Booking { section: rng.below(size), enters: rng.below(14 * hour), dwell: rng.below(hour / 2) }
   })
 
-  for i, stay in [closure] + others {
-    trains.add("booked {i}", Journey.of([stay])) catch Clash(_) { continue }
-    real_trains.add("booked {i}", Journey.of(stretch_stays([stay], tick)))
-  }
-
-  var search = Search.new()
-  for i in 0..4 {
+  for _ in 0..4 {
     ready = u32(rng.below(3 * hour))
     deadline = ready + u32(rng.between(2 * hour, 16 * hour))
     request = plain.direct(0, u32(last), ready, deadline)
-    real_request = Request { ..request, ready: ready * tick, deadline: deadline * tick }
-    outcome = search.path_on(real_track, real_trains, real_request)
-    arrival = plain_arrival(track, trains, request) else {
+    outcome = world.stretched_answer(request, tick)
+    arrival = plain_arrival(world.track, world.trains, request) else {
       expect outcome == :too_late
       continue
     }
 
-    held = trains.trains.values().flat_map(other => other.stays())
-    stays = plain.path(track, held, gap, request) else panic("the plain versions disagree")
+    stays = world.plain_path(request) else panic("the plain versions disagree")
     expect stays[stays.size - 1].leaves == arrival
     expect outcome == :found(stretch_stays(stays, tick))
-    trains.add("extra {i}", Journey.of(stays))
-    real_trains.add("extra {i}", Journey.of(stretch_stays(stays, tick)))
+    world.add(stays)
   }
 }
 
@@ -432,25 +451,22 @@ test "it arrives when the plain version does, where diversions take hours" (seed
 // often has to get under way early, and stand or run about until the line ahead opens.
 fn check_world_with_blockages(seed: Int) {
   var rng = random.new(seed)
-  (tick, gap) = (u32(rng.between(60, 600)), u32(rng.between(1, 2)))
+  (tick, gap) = (u32(rng.between(60, 600)), rng.between(1, 2))
   track = if rng.chance(0.5) {
     shunting_layout(edit rng, longest: 3)
   } else {
     random_layout(edit rng, longest: [3, 20][rng.below(2)])
   }
 
-  (size, real_track) = (track.sections.size, stretch_layout(track, tick))
-  var trains = Timetable.new(gap), real_trains = Timetable.new(gap * tick)
-  for i in 0..rng.between(2, 6 * size) {
-    (section, enters) = (u32(rng.below(size)), u32(rng.below(rng.between(1, 300))))
-    length = track.sections[section].running_time + u32(rng.below(2) * rng.below(200))
-    stay = Stay { section, enters, leaves: enters + length }
-    trains.add("booked {i}", Journey.of([stay])) catch Clash(_) { continue }
-    real_trains.add("booked {i}", Journey.of(stretch_stays([stay], tick)))
-  }
+  size = track.sections.size
+  var world = World(track, gap)
+  world.book_some(rng.between(2, 6 * size), () => Booking {
+    section: rng.below(size),
+    enters: rng.below(rng.between(1, 300)),
+    dwell: rng.below(2) * rng.below(200),
+  })
 
-  var search = Search.new()
-  for i in 0..4 {
+  for _ in 0..4 {
     (ready, deadline) = (u32(rng.below(40)), u32(rng.between(100, 600)))
     request = if rng.chance(0.5) {
       plain.direct(u32(rng.below(2)), u32(size - 1), ready, deadline)
@@ -458,18 +474,14 @@ fn check_world_with_blockages(seed: Int) {
       Request { visits: random_visits(edit rng, track, longest: 2), ready, deadline }
     }
 
-    visits = request.visits.map(visit => Visit { ..visit, stop: visit.stop * tick })
-    real_request = Request { visits, ready: ready * tick, deadline: deadline * tick }
-    outcome = search.path_on(real_track, real_trains, real_request)
-    held = trains.trains.values().flat_map(other => other.stays())
-    stays = plain.path(track, held, gap, request) else {
+    outcome = world.stretched_answer(request, tick)
+    stays = world.plain_path(request) else {
       expect outcome is not :found(_)
       continue
     }
 
     expect outcome == :found(stretch_stays(stays, tick))
-    trains.add("extra {i}", Journey.of(stays))
-    real_trains.add("extra {i}", Journey.of(stretch_stays(stays, tick)))
+    world.add(stays)
   }
 }
 
