@@ -487,6 +487,44 @@ fn check_world_with_blockages(seed: Int) {
 
 test "skipping over blockages changes no path" (seed: u32) { check_world_with_blockages(seed) }
 
+// The path is held while the new trains are booked, so that they fill the track around it.
+test "a path that only relies on its own track is still the answer when others are added" (
+  seed: u32,
+) {
+  var rng = random.new(seed)
+  var world = World(shunting_layout(edit rng, longest: 4), gap: rng.between(1, 3))
+  size = world.track.sections.size
+  world.book_some(2 * size, () => {
+    Booking {
+      section: rng.below(size),
+      enters: rng.below(60),
+      dwell: rng.below(2) * rng.below(100),
+    }
+  })
+
+  for _ in 0..20 {
+    request = if rng.chance(0.5) {
+      plain.direct(u32(rng.below(size)), u32(rng.below(size)), ready: 0, deadline: 400)
+    } else {
+      Request { visits: random_visits(edit rng, world.track, longest: 2), ready: 0, deadline: 400 }
+    }
+
+    :found(stays, :own_track) =
+      world.search.outcome_on(world.track, world.trains, request) else continue
+    var busier = copy world
+    busier.trains.add("held", Journey.of(stays))
+    busier.book_some(20 * size, () => Booking {
+      section: rng.below(size),
+      enters: rng.below(200),
+      dwell: 0,
+    })
+
+    busier.trains.cancel("held")
+    busier.trains.settle()
+    expect busier.answer(request) == :found(stays)
+  }
+}
+
 // Two routes lead from 0 to 3. The one through 2 is slower by the given time.
 fn two_routes(detour: u32) -> Layout {
   var track = Layout.new()
