@@ -51,4 +51,3 @@ isn't always the one with the latest start or the least waiting.
   `extra x 8:00 a+0 a` isn't the request for one section twice.
 - Track may be added between trains.
 - A name is one word, with no `+`, `#` or control character.
-- The clock ends at 1193046:28:15, and nothing else limits a running time or a booked train's stop.

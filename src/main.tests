@@ -1092,7 +1092,22 @@ const example_answers: [u8] = embed "../example/answers.txt"
 
 fn example_input() -> List<u8> { concat([example_line, example_booked, example_requests]) }
 
-test "the example in README.md" with scenarios {
+const readme: [u8] = embed "../README.md"
+
+fn readme_between(start: Str, end: Str) -> Text {
+  text = readme.utf8_lossy()
+  rest = text.cut_text(start).1 else panic("README.md has no {start}")
+  rest.cut_text(end).0
+}
+
+test "the example in README.md prints what's shown" with scenarios {
+  with_tool(() => {
+    expect run_command("", input: readme_between("<<'END'\n", "END\n"))
+      == CommandResult { stdout: readme_between("```text\n", "```") }
+  })
+}
+
+test "the example in example/ prints its answers" with scenarios {
   with_tool(() => {
     expect run_command("", input: example_input().utf8_lossy())
       == CommandResult { exit_code: 1, stdout: example_answers.utf8_lossy() }
