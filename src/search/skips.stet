@@ -1,8 +1,8 @@
 // Passes over the rounds of a search for which the line ahead is blocked.
 //
-// While the line ahead is blocked, the search skips rounds, and takes it that the train could have
-// been anywhere behind the blockage. That only adds choices, so the best path among them is the
-// true best if the train can really run it. If it can't, the search starts again and skips less.
+// A skip takes it that the train could have been anywhere behind the blockage. That only adds
+// choices, so the best path among them is the true best if the train can really run it. If it
+// can't, the search starts again and skips less.
 part of search
 
 // A skip ends this many rounds before its blockage does, which is time for other trains to rule out
@@ -14,15 +14,15 @@ const margin_growth = 4
 const few_rounds = 4
 
 // A look for a blockage goes over all of the search's steps and distant offers, while a round may
-// touch only a few. To keep the looks cheap beside the rounds, the first waits a round for this
-// many steps, and each later one for this many offers. These are rough ratios, and no answer rests
-// on them.
+// touch only a few. To keep the looks cheap beside the rounds, the first is put off by a round for
+// every so many steps, and each later one by a round for every so many offers. These are rough
+// ratios, and no answer rests on them.
 const steps_per_round = 16
 const offers_per_round = 64
 
-// A search often has to start again because its train must get under way before track closes behind
-// it, which only a round that isn't skipped can show. So the first look also waits a round for this
-// much margin. That adds nothing to a first try, and grows with each new one.
+// A search may have to start again because its train must get under way before track closes behind
+// it, which only a round that isn't skipped can show. So the first look is also put off by a round
+// for this much margin. That adds nothing to a first try, and grows with each new one.
 const margin_per_round = 8
 
 // One search's skips. `patience` is the least number of rounds from one look to the next.
